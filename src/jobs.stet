@@ -1,9 +1,20 @@
 // The rules for dispatching one repair. Nothing here calls a service or reads the clock.
-import ./repairs { Contractor, Id, Repair }
+import ./repairs { Approval, Contractor, Id, Repair }
 
 // What has happened to an offer, according to the offers service.
 pub data Event { contractor: Id, kind: EventKind }
-pub type EventKind = accepted | declined
+
+pub type EventKind =
+  | accepted
+  | declined
+  | cancel_acknowledged
+  | closed  // The offer is canceled, and no acceptance of it is still on its way.
+
+// What the two services said just now. A field is none if its service couldn't be read.
+pub data News {
+  events: List<Event>?,  // These are all of the repair's events so far, oldest first.
+  approval: Approval?,
+}
 
 // What a contractor is told. The offers service only lets an offer move forward in this order, so a
 // notice that's repeated or arrives late does no harm.
@@ -15,6 +26,13 @@ pub data Offer {
   delivered: Notice? = none,  // This is the last notice that the offers service confirmed.
   is_accepted: Bool = false,
   is_declined: Bool = false,
+  is_acknowledged: Bool = false,
+  is_closed: Bool = false,
+}
+
+// Says whether the offer's cancellation is final, so that its contractor won't turn up.
+pub fn Offer.is_settled(self) -> Bool {
+  @delivered == :canceled and @is_closed and (@is_acknowledged or not @is_accepted)
 }
 
 pub data Award { contractor: Id, at: Moment }
@@ -25,12 +43,23 @@ pub type Job {
   pub readonly offers: Map<Id, Offer> = Map(),
   pub readonly stage_ends: Moment,
   pub readonly award: Award? = none,
+  pub readonly withdrawn_at: Moment? = none,
+  pub readonly is_completed: Bool = false,
 }
   // The job goes to a contractor who accepted it, and never passes to another.
   claim if @award is some(award) {
     @offers.get(award.contractor) is some(offer) and offer.is_accepted
   }
   claim every method { old @award is none or @award == old @award }
+
+  // A withdrawal lasts, and nobody is offered or given the job after it.
+  claim every method {
+    if old @withdrawn_at is not none {
+      @withdrawn_at == old @withdrawn_at
+        and @award == old @award
+        and every id, _ in @offers { (old @offers).has(id) }
+    }
+  }
 
   // No offer or acceptance is ever forgotten.
   claim every method {
@@ -59,9 +88,31 @@ pub fn Job.is_stage_over(self, now: Moment) -> Bool {
   now >= @stage_ends or @offers.all((_, offer) => offer.is_declined)
 }
 
-// Moves the job on, given all of its events so far, oldest first.
-pub fn Job.advance(edit self, events: [Event], now: Moment, stage_length: Duration) {
-  @hear(events)
+pub fn Job.advance(edit self, news: News, now: Moment, stage_length: Duration) {
+  claim if news.approval == :withdrawn { @withdrawn_at is not none }
+
+  if news.events is some(events) { @hear(events) }
+  approval = news.approval else return
+  if @withdrawn_at is not none { return }
+
+  match approval {
+    // Without the events, someone may have accepted already, so no stage is opened.
+    :approved => if news.events is some(events) { @seek_contractor(events, now, stage_length) }
+    :completed if @is_award_delivered() => @is_completed = true
+    // A repair that was completed some other way needs no visit either.
+    :completed | :withdrawn => @withdrawn_at = now
+  }
+}
+
+pub fn Job.is_award_delivered(self) -> Bool {
+  @award is some(award)
+    and @offers.get(award.contractor) is some(offer)
+    and offer.delivered == :awarded
+}
+
+fn Job.seek_contractor(edit self, events: [Event], now: Moment, stage_length: Duration) {
+  require @withdrawn_at is none
+
   if @award is not none { return }
 
   if @first_to_accept(events) is some(contractor) {
@@ -77,17 +128,24 @@ fn Job.hear(edit self, events: [Event]) {
     match event.kind {
       :accepted => offer.is_accepted = true
       :declined => offer.is_declined = true
+      :cancel_acknowledged => offer.is_acknowledged = true
+      :closed => offer.is_closed = true
     }
   }
 }
 
 fn Job.first_to_accept(self, events: [Event]) -> Id? {
-  first = try events.first_where(event => event.kind is :accepted and @offers.has(event.contractor))
+  first = try events.first_where(event => {
+    event.kind is :accepted and @offers.get(event.contractor) is some(offer) and offer.is_accepted
+  })
+
   first.contractor
 }
 
 // Adds offers for the most preferred tier that's left, if any. Earlier offers stay open.
 fn Job.open_stage(edit self, ends: Moment) {
+  require @withdrawn_at is none
+
   waiting = @waiting()
   best = waiting.min_by(each => each.tier) else return
   for contractor in waiting {
@@ -99,7 +157,7 @@ fn Job.open_stage(edit self, ends: Moment) {
 
 // Returns when this contractor's offer was called off, or none if it still stands.
 pub fn Job.canceled_at(self, contractor: Str) -> Moment? {
-  if @award is some(award) and award.contractor != contractor { award.at } else { none }
+  if @award is some(award) and award.contractor != contractor { award.at } else { @withdrawn_at }
 }
 
 pub fn Job.notice_for(self, contractor: Str) -> Notice {
@@ -107,8 +165,19 @@ pub fn Job.notice_for(self, contractor: Str) -> Notice {
   if @award is none { :offered } else { :awarded }
 }
 
-// Returns what contractors have yet to be told.
-pub fn Job.outbox(self) -> List<Message> {
+// Returns what contractors have yet to be told. Only cancellations go out without an approval that
+// was read just now, since it may have been withdrawn while a message waited for its retry.
+pub fn Job.outbox(self, approval: Approval?) -> List<Message> {
+  claim every message in result {
+    message.notice is :canceled or (approval == :approved and @withdrawn_at is none)
+  }
+
+  claim if @withdrawn_at is not none {
+    every contractor, offer in @offers {
+      offer.delivered == :canceled or result.has(Message { contractor, notice: :canceled })
+    }
+  }
+
   claim every message in result {
     if message.notice is :awarded {
       @award is some(award) and award.contractor == message.contractor
@@ -118,7 +187,8 @@ pub fn Job.outbox(self) -> List<Message> {
   var messages = List<Message>()
   for contractor, offer in @offers {
     notice = @notice_for(contractor)
-    if offer.delivered != notice { messages.push(Message { contractor, notice }) }
+    may_send = notice is :canceled or approval == :approved
+    if may_send and offer.delivered != notice { messages.push(Message { contractor, notice }) }
   }
 
   messages
@@ -127,4 +197,16 @@ pub fn Job.outbox(self) -> List<Message> {
 pub fn Job.mark_delivered(edit self, message: Message) {
   edit offer = @offers.get(message.contractor) else panic("messages come from the outbox")
   offer.delivered = message.notice
+}
+
+// Returns the contractors whose offers were called off, but not yet for good.
+pub fn Job.unsettled(self) -> List<Id> {
+  var contractors = List<Id>()
+  for contractor, offer in @offers {
+    if @canceled_at(contractor) is not none and not offer.is_settled() {
+      contractors.push(contractor)
+    }
+  }
+
+  contractors
 }

@@ -1,82 +1,122 @@
-import ./samples { burst_pipe, event, minute, plumber }
-
-// Stages last ten minutes in these tests.
-fn Job.step(edit self, at: Int, events: List<Event> = []) { @advance(events, minute(at), 10m) }
-
-// Delivers the whole outbox, and returns it as "ann offered, bo offered".
-fn Job.flush(edit self) -> Text {
-  messages = @outbox()
-  for message in messages { @mark_delivered(message) }
-  messages.map(message => "{message.contractor} {message.notice.name}").join(", ")
-}
-
-fn started() -> Job {
-  var job = Job.new(burst_pipe(), minute(0))
-  job.step(0)
-  job
-}
+import ./samples { burst_pipe, event, flush, minute, plumber, started, step }
 
 test "each stage that times out adds the next tier in the trade" {
   var job = started()
-  job.step(9)
+  step(edit job, 9)
   expect job.offers.keys() == ["ann", "bo"]
-  job.step(10)
+  step(edit job, 10)
   expect job.offers.keys() == ["ann", "bo", "cy"]
-  job.step(20)
-  job.step(30)
+  step(edit job, 20)
+  step(edit job, 30)
   expect job.offers.keys() == ["ann", "bo", "cy", "di"]
 }
 
 test "a long pause skips no stage" {
   var job = started()
-  job.step(1_000_000)
-  job.step(1_000_009)
+  step(edit job, 1_000_000)
+  step(edit job, 1_000_009)
   expect job.offers.keys() == ["ann", "bo", "cy"]
 }
 
 test "a stage ends early only when everyone has declined" {
   var job = started()
-  job.step(1, [event("ann", :declined)])
+  step(edit job, 1, [event("ann", :declined)])
   expect job.offers.size == 2
-  job.step(2, [event("ann", :declined), event("bo", :declined)])
+  step(edit job, 2, [event("ann", :declined), event("bo", :declined)])
   expect job.offers.keys() == ["ann", "bo", "cy"]
 }
 
 test "a contractor who is listed twice takes up one stage" {
   contractors: List<Contractor> = [plumber("ann", 2), plumber("ann", -1), plumber("bo", 3)]
   var job = Job.new(Repair { ..burst_pipe(), contractors }, minute(0))
-  job.step(0)
-  job.step(10)
+  step(edit job, 0)
+  step(edit job, 10)
   expect job.offers.keys() == ["ann", "bo"]
 }
 
 test "of two who accept together, the first to reach the service gets the job" {
   var job = started()
-  expect job.flush() == "ann offered, bo offered"
-  job.step(1, [event("bo", :accepted), event("ann", :accepted)])
-  expect job.flush() == "ann canceled, bo awarded"
+  expect flush(edit job) == "ann offered, bo offered"
+  step(edit job, 1, [event("bo", :accepted), event("ann", :accepted)])
+  expect flush(edit job) == "ann canceled, bo awarded"
 
   // Nothing changes that, even events in another order after the stage has run out.
-  job.step(30, [event("ann", :accepted), event("bo", :accepted)])
-  expect job.flush() == ""
+  step(edit job, 30, [event("ann", :accepted), event("bo", :accepted)])
+  expect flush(edit job) == ""
 }
 
 test "an earlier stage's offer can be accepted, even as a later stage times out" {
   var job = started()
-  job.step(10)
-  job.step(20, [event("ann", :accepted)])
-  expect job.flush() == "ann awarded, bo canceled, cy canceled"
+  step(edit job, 10)
+  step(edit job, 20, [event("ann", :accepted)])
+  expect flush(edit job) == "ann awarded, bo canceled, cy canceled"
 }
 
 test "a contractor who wasn't asked can't take the job" {
   var job = started()
-  job.step(1, [event("sparks", :accepted), event("di", :accepted)])
+  step(edit job, 1, [event("sparks", :accepted), event("di", :accepted)])
   expect job.award is none
 }
 
 test "a message stays in the outbox until it's delivered" {
   var job = started()
   job.mark_delivered(Message { contractor: "ann", notice: :offered })
-  job.step(10)
-  expect job.flush() == "bo offered, cy offered"
+  step(edit job, 10)
+  expect flush(edit job) == "bo offered, cy offered"
+}
+
+test "a withdrawal cancels every offer, even an unconfirmed one, and ends the stages" {
+  var job = started()
+  job.mark_delivered(Message { contractor: "ann", notice: :offered })
+  step(edit job, 10, [], :withdrawn)
+  expect flush(edit job) == "ann canceled, bo canceled"
+
+  // A stale read that still says approved doesn't bring it back.
+  step(edit job, 30, [event("ann", :accepted)], :approved)
+  expect flush(edit job) == "" and job.award is none
+}
+
+test "an acceptance that crosses the withdrawal wins nothing, and has to be acknowledged" {
+  var job = started()
+  step(edit job, 1, [], :withdrawn)
+  _ = flush(edit job)
+  expect job.unsettled() == ["ann", "bo"]
+
+  var events: List<Event> = [event("ann", :accepted), event("ann", :closed), event("bo", :closed)]
+  step(edit job, 2, events, :withdrawn)
+  expect job.award is none and job.unsettled() == ["ann"]
+
+  events.push(event("ann", :cancel_acknowledged))
+  step(edit job, 3, events, :withdrawn)
+  expect job.unsettled().is_empty()
+}
+
+test "a withdrawal calls off the winner's visit" {
+  var job = started()
+  step(edit job, 1, [event("ann", :accepted)])
+  _ = flush(edit job)
+  step(edit job, 5, [event("ann", :accepted)], :withdrawn)
+  expect flush(edit job) == "ann canceled"
+  expect job.canceled_at("ann") == minute(5) and job.canceled_at("bo") == minute(1)
+}
+
+test "without a fresh approval, nothing is offered or awarded" {
+  var job = started()
+  job.advance(News { events: [event("ann", :accepted)], approval: none }, minute(20), 10m)
+  expect job.award is none and job.offers.size == 2 and job.outbox(none).is_empty()
+}
+
+test "without the events no stage opens, but a withdrawal still cancels" {
+  var job = started()
+  job.advance(News { events: none, approval: :approved }, minute(20), 10m)
+  expect job.offers.size == 2
+  job.advance(News { events: none, approval: :withdrawn }, minute(21), 10m)
+  expect job.outbox(none).map(message => message.notice) == [:canceled, :canceled]
+}
+
+test "a repair that's completed before the winner is told is called off" {
+  var job = started()
+  step(edit job, 1, [event("ann", :accepted)])
+  step(edit job, 2, [event("ann", :accepted)], :completed)
+  expect flush(edit job) == "ann canceled, bo canceled"
 }

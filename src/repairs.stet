@@ -14,5 +14,8 @@ pub data Contractor { id: Id, trades: List<Text>, tier: Int }
 pub data Repair { trade: Text, summary: Text, contractors: List<Contractor> }
 pub Repair is Json
 
+// A repair begins as approved. The landlord ends it by withdrawing it or marking it completed.
+pub type Approval = approved | withdrawn | completed
+
 expect is_id("unit-4b_17") and is_id("a".repeat(128))
 expect not is_id(each("", "..", "a/b", "R1", "é")) and not is_id("a".repeat(129))

@@ -1,6 +1,6 @@
 // Values that several files of tests share.
-import ./jobs { Event, EventKind }
-import ./repairs { Contractor, Id, Repair }
+import ./jobs { Event, EventKind, Job, News }
+import ./repairs { Approval, Contractor, Id, Repair }
 
 pub fn minute(n: Int) -> Moment { Moment.epoch() + 1m * n }
 
@@ -21,4 +21,23 @@ pub fn burst_pipe() -> Repair {
       plumber("bo", 1),
     ],
   }
+}
+
+// Advances a job whose stages last ten minutes.
+pub fn step(edit job: Job, at: Int, events: List<Event> = [], approval: Approval = :approved) {
+  job.advance(News { events, approval }, minute(at), 10m)
+}
+
+// Delivers the whole outbox, and returns it as "ann offered, bo offered".
+pub fn flush(edit job: Job) -> Text {
+  messages = job.outbox(:approved)
+  for message in messages { job.mark_delivered(message) }
+  messages.map(message => "{message.contractor} {message.notice.name}").join(", ")
+}
+
+// Returns the burst pipe's job, with its first stage opened at minute 0.
+pub fn started() -> Job {
+  var job = Job.new(burst_pipe(), minute(0))
+  step(edit job, 0)
+  job
 }

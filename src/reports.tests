@@ -1,0 +1,78 @@
+import ./jobs { Event }
+import ./repairs { Repair }
+import ./samples { burst_pipe, event, flush, minute, started, step }
+
+fn report_at(job: Job, at: Int) -> Report { report_on(job, minute(at), 15m) }
+
+test "a winner's silence is flagged until they acknowledge the cancellation" {
+  var job = started()
+  var events: List<Event> = [event("ann", :accepted)]
+  step(edit job, 1, events)
+  _ = flush(edit job)
+  step(edit job, 5, events, :withdrawn)
+  _ = flush(edit job)
+  events += [event("ann", :closed), event("bo", :closed)]
+  step(edit job, 6, events, :withdrawn)
+
+  waiting = Report {
+    status: :canceling,
+    contractor: "ann",
+    awaiting: ["ann"],
+    overdue: [],
+    needs_manager: false,
+  }
+
+  expect report_at(job, 19) == waiting
+  expect report_at(job, 20) == Report { ..waiting, overdue: ["ann"], needs_manager: true }
+  expect report_at(job, 1_000_000).status == :canceling
+
+  events.push(event("ann", :cancel_acknowledged))
+  step(edit job, 30, events, :withdrawn)
+  expect report_at(job, 30) == Report { ..waiting, status: :canceled, awaiting: [] }
+}
+
+test "a repair isn't over while a contractor who accepted and lost is silent" {
+  var job = started()
+  var events: List<Event> = [event("ann", :accepted), event("bo", :accepted)]
+  step(edit job, 1, events)
+  _ = flush(edit job)
+  events.push(event("bo", :closed))
+  step(edit job, 16, events, :completed)
+  expect report_at(job, 16) == Report {
+    status: :assigned,
+    contractor: "ann",
+    awaiting: ["bo"],
+    overdue: ["bo"],
+    needs_manager: true,
+  }
+
+  events.push(event("bo", :cancel_acknowledged))
+  step(edit job, 17, events, :completed)
+  expect report_at(job, 17).status == :completed
+}
+
+test "a repair that nobody takes is flagged, and can still be accepted" {
+  var job = started()
+  step(edit job, 10)
+  step(edit job, 20)
+  expect report_at(job, 29) is Report { status: :offering, needs_manager: false, .. }
+  expect report_at(job, 30) is Report { status: :unfilled, needs_manager: true, .. }
+
+  step(edit job, 40, [event("di", :accepted)])
+  _ = flush(edit job)
+  expect report_at(job, 40) is Report { status: :assigned, needs_manager: false, .. }
+}
+
+test "a repair with nobody in its trade is flagged at once" {
+  job = Job.new(Repair { ..burst_pipe(), trade: "roofing" }, minute(0))
+  expect report_at(job, 0) is Report { status: :unfilled, needs_manager: true, .. }
+}
+
+test "a stage or an award that's held up is flagged" {
+  var job = started()
+  expect report_at(job, 24).status == :offering
+  expect report_at(job, 25) is Report { status: :stalled, needs_manager: true, .. }
+
+  step(edit job, 30, [event("ann", :accepted)])
+  expect report_at(job, 44).status == :offering and report_at(job, 45).status == :stalled
+}

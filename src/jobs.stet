@@ -1,4 +1,5 @@
 // The rules for dispatching one repair. Nothing here calls a service or reads the clock.
+import json { Json }
 import ./repairs { Approval, Contractor, Id, Repair }
 
 // What has happened to an offer, according to the offers service.
@@ -72,6 +73,8 @@ pub type Job {
   claim every id, _ in @offers {
     @repair.contractors.any(each => each.id == id and each.trades.has(@repair.trade))
   }
+
+pub Job is Json
 
 pub fn Job.new(take repair: Repair, now: Moment) -> Job {
   claim result.offers.is_empty()

@@ -1,0 +1,56 @@
+// Keeps each job in a file of its own: in open/ while it's worked on, and then in done/.
+import io
+import json { Json }
+import ./jobs { Job }
+import ./repairs { Id }
+import ./reports { Report }
+
+pub data Progress {
+  job: Job,
+  report: Report? = none,
+  revision: Int = 0,  // This numbers the reports, so that a late one can't replace a newer one.
+}
+
+pub Progress is Json { is_saved = true }
+
+pub fn Progress.set_report(edit self, report: Report) {
+  claim @report == report and identical(@job, old @job)
+  claim @revision == old @revision + if old @report == report { 0 } else { 1 }
+
+  if @report == report { return }
+  @report = report
+  @revision += 1
+}
+
+pub type Store { folder: Path, _lock: io.Lock }
+
+// Fails with :busy if another worker has the folder, since two could choose different winners.
+pub fn Store.open(take folder: Path) -> Store {
+  io.make_private_folders("{folder}/open")
+  io.make_private_folders("{folder}/done")
+  Store { _lock: io.lock("{folder}/", 0s), folder }
+}
+
+pub fn Store.unfinished(self) -> List<Id> {
+  io.list_names("{@folder}/open").filter_map(name => Id.of(try name.strip_suffix(".json")))
+}
+
+pub fn Store.load(self, id: Id) -> Progress? {
+  saved = io.read("{@folder}/open/{id}.json") catch io.Error { reason: :missing, .. } {
+    return none
+  }
+
+  json.decode_saved<Progress>(saved)
+}
+
+pub fn Store.save(self, id: Id, progress: Progress) {
+  io.save("{@folder}/open/{id}.json", json.encode(progress))
+}
+
+// This is safe to repeat after a failure at any point, which a rename wouldn't be.
+pub fn Store.finish(self, id: Id, progress: Progress) {
+  io.save("{@folder}/done/{id}.json", json.encode(progress))
+  io.remove("{@folder}/open/{id}.json")
+}
+
+pub fn Store.is_finished(self, id: Id) -> Bool { io.exists("{@folder}/done/{id}.json") }

@@ -1,0 +1,31 @@
+import system { FakeDisk }
+import ./samples { event, flush, minute, started, step }
+
+with Fs, Disk, FileInfo, FileControl = FakeDisk.new()
+
+fn assigned() -> Progress {
+  var progress = Progress { job: started() }
+  step(edit progress.job, 1, [event("ann", :accepted)])
+  _ = flush(edit progress.job)
+  progress.set_report(reports.report_on(progress.job, minute(1), 15m))
+  progress
+}
+
+test "a job reads back as it was saved, until it's finished" {
+  store = Store.open("state")
+  expect store.load("r1") is none
+  store.save("r1", assigned())
+  expect store.load("r1") == assigned()
+  expect store.unfinished() == ["r1"] and not store.is_finished("r1")
+
+  for _ in 0..2 { store.finish("r1", assigned()) }
+  expect store.unfinished().is_empty() and store.is_finished("r1")
+}
+
+test "a damaged file isn't taken for a missing one" {
+  store = Store.open("state")
+  saved = json.encode(assigned())
+  winner_never_accepted = saved.replace(`"is_accepted":true`, `"is_accepted":false`)
+  io.save("state/open/r1.json", each("", saved[..40], winner_never_accepted[..]))
+  expect store.load("r1") fails json.Error { .. }
+}

@@ -1,0 +1,32 @@
+// The service that holds the landlord's approvals, and shows our reports to the manager.
+import json { Json }
+import web
+import ./repairs { Approval, Id, Repair }
+import ./reports { Report }
+
+pub type Approvals { api: web.Client }
+
+pub fn from_env() -> Approvals {
+  Approvals { api: web.from_env(url: "APPROVALS_URL", bearer: "APPROVALS_TOKEN") }
+}
+
+data Listing is Json { open: List<Text> }
+
+// Lists the repairs that have no final report. The ids aren't checked here, so that a bad one
+// doesn't hold up the others.
+pub fn Approvals.open_repairs(self) -> List<Text> { @api.get_json<Listing>("/repairs").open }
+
+pub fn Approvals.repair(self, id: Id) -> Repair { @api.get_json<Repair>("/repairs/{id}") }
+
+data Standing is Json { approval: Approval }
+
+pub fn Approvals.approval(self, id: Id) -> Approval {
+  @api.get_json<Standing>("/repairs/{id}/approval").approval
+}
+
+data NumberedReport is Json { revision: Int, report: Report }
+
+pub fn Approvals.send_report(self, id: Id, revision: Int, report: Report) {
+  body = json.encode(NumberedReport { revision, report })
+  _ = @api.request("/repairs/{id}/report", web.Request { method: "PUT", body: :json(body) })
+}

@@ -1,0 +1,27 @@
+// The service that carries offers to contractors, and brings back their replies.
+import json { Json }
+import web
+import ./jobs { Event, Message, Notice }
+import ./repairs { Id, Repair }
+
+pub type Offers { api: web.Client }
+
+pub fn from_env() -> Offers {
+  Offers { api: web.from_env(url: "OFFERS_URL", bearer: "OFFERS_TOKEN") }
+}
+
+data History is Json { events: List<Event> }
+
+pub fn Offers.events(self, id: Id) -> List<Event> {
+  @api.get_json<History>("/repairs/{id}/events").events
+}
+
+data NoticeBody is Json { notice: Notice, trade: Text, summary: Text }
+
+// An offer's address is its repair and its contractor, so sending it again can't make a second one.
+pub fn Offers.send(self, id: Id, repair: Repair, message: Message) {
+  body =
+    json.encode(NoticeBody { notice: message.notice, trade: repair.trade, summary: repair.summary })
+  call = web.Request { method: "PUT", body: :json(body) }
+  _ = @api.request("/repairs/{id}/offers/{message.contractor}", call)
+}

@@ -1,0 +1,170 @@
+// Both services, and the people behind them. They share no types with the worker, so they check
+// what it really sends. Each `expect` here is a rule that holds in every scene.
+import json
+import server/scenarios { FakeResponse, PeerRequest, Peers }
+
+// Every repair is this one. Its stages are ann and bo, then cy, then di.
+const details = `{"trade": "plumbing", "summary": "Burst pipe in 4B", "contractors": [`
+  + `{"id": "di", "trades": ["plumbing"], "tier": 3},`
+  + `{"id": "sparks", "trades": ["electrical"], "tier": 1},`
+  + `{"id": "ann", "trades": ["plumbing"], "tier": 1},`
+  + `{"id": "bo", "trades": ["plumbing"], "tier": 1},`
+  + `{"id": "cy", "trades": ["heating", "plumbing"], "tier": 2}]}`
+
+table rank(notice: Str) -> Int {
+  "offered"  => 1
+  "awarded"  => 2
+  "canceled" => 3
+  else       => 0
+}
+
+pub data FakeRepair {
+  approval: Text = "approved",
+  notices: Map<Text, Text> = Map(),
+  events: List<(Text, Text)> = [],
+  winner: Text? = none,
+  on_the_way: Set<Text> = Set(),  // These contractors' acceptances haven't arrived yet.
+  may_turn_up: Set<Text> = Set(),
+  accepted_in_time: Set<Text> = Set(),
+  revision: Int = 0,
+  status: Text = "",
+  report: Text = "",
+}
+
+fn FakeRepair.is_open(self) -> Bool { @status != "canceled" and @status != "completed" }
+
+fn FakeRepair.close_if_quiet(edit self, contractor: Str) {
+  if @notices.get(contractor) == "canceled" and not @on_the_way.has(contractor) {
+    @events.push_unique((contractor, "closed"))
+  }
+}
+
+fn FakeRepair.take_notice(edit self, contractor: Str, notice: Str) {
+  expect contractor != "sparks" and rank(notice) > 0
+  expect @is_open() or @notices.has(contractor)
+  if notice == "awarded" {
+    expect @winner is none or @winner == contractor
+    expect @accepted_in_time.has(contractor)
+    @winner = contractor
+  }
+
+  if rank(notice) > rank(@notices.get(contractor) else "") { @notices[contractor] = notice }
+  @close_if_quiet(contractor)
+}
+
+fn FakeRepair.take_report(edit self, request: PeerRequest) {
+  revision = request.int_at("revision")
+  if revision == @revision { expect request.body == @report }
+  if revision <= @revision { return }
+
+  expect @is_open()
+  @revision = revision
+  @report = request.body
+  @status = request.text_at("report.status")
+  if @is_open() { return }
+
+  // A final report leaves no offer open, and nobody who might turn up unwanted.
+  expect @approval != "approved"
+  for contractor, notice in @notices {
+    if @status == "completed" and @winner == contractor { continue }
+    expect notice == "canceled" and not @may_turn_up.has(contractor)
+  }
+}
+
+fn FakeRepair.history(self) -> Text {
+  events = @events.map(((contractor, kind)) => {
+    json.object().put("contractor", contractor).put("kind", kind).finish()
+  })
+
+  json.object().raw_list("events", events).finish()
+}
+
+pub shared type Services { pub repairs: Map<Text, FakeRepair> = Map() }
+
+pub Services is Peers {
+  fn respond(edit self, request: PeerRequest) -> FakeResponse {
+    expect request.header("authorization") == "Bearer {request.peer}-token"
+    if request.route is ["GET", "repairs"] {
+      open = @repairs.keys().filter(id => @repairs[id].is_open())
+      return FakeResponse { body: json.object().put("open", open).finish() }
+    }
+
+    edit repair = @repairs.get(request.route[2]) else return FakeResponse { status: 404 }
+    match (request.peer[..], request.route[..]) {
+      ("approvals", ["GET", "repairs", _]) => return FakeResponse { body: details }
+      ("approvals", ["GET", "repairs", _, "approval"]) => {
+        return FakeResponse { body: json.object().put("approval", repair.approval).finish() }
+      }
+      ("approvals", ["PUT", "repairs", _, "report"]) => repair.take_report(request)
+      ("offers", ["GET", "repairs", _, "events"]) => return FakeResponse { body: repair.history() }
+      ("offers", ["PUT", "repairs", _, "offers", contractor]) => {
+        repair.take_notice(contractor, request.text_at("notice"))
+      }
+      else => return FakeResponse { status: 404 }
+    }
+
+    FakeResponse { status: 204 }
+  }
+}
+
+// ## What people do
+
+pub fn Services.approve(edit self, id: Str) { @repairs[id] = FakeRepair {} }
+pub fn Services.withdraw(edit self, id: Str) { @repairs[id].approval = "withdrawn" }
+pub fn Services.complete(edit self, id: Str) { @repairs[id].approval = "completed" }
+
+pub fn Services.send_acceptance(edit self, id: Str, contractor: Str) {
+  edit repair = @repairs[id]
+  expect repair.notices.get(contractor) == "offered"
+  repair.on_the_way.add(contractor)
+  repair.may_turn_up.add(contractor)
+}
+
+pub fn Services.receive_acceptance(edit self, id: Str, contractor: Str) {
+  edit repair = @repairs[id]
+  repair.on_the_way.swap_remove(contractor)
+  repair.events.push((contractor, "accepted"))
+  if repair.approval == "approved" { repair.accepted_in_time.add(contractor) }
+  repair.close_if_quiet(contractor)
+}
+
+pub fn Services.accept(edit self, id: Str, contractor: Str) {
+  @send_acceptance(id, contractor)
+  @receive_acceptance(id, contractor)
+}
+
+pub fn Services.decline(edit self, id: Str, contractor: Str) {
+  @repairs[id].events.push((contractor, "declined"))
+}
+
+pub fn Services.acknowledge(edit self, id: Str, contractor: Str) {
+  edit repair = @repairs[id]
+  expect repair.notices.get(contractor) == "canceled"
+  repair.may_turn_up.swap_remove(contractor)
+  repair.events.push((contractor, "cancel_acknowledged"))
+}
+
+// ## What people see
+
+// Returns what each contractor was last told, as "ann awarded, bo canceled".
+pub fn Services.told(self, id: Str) -> Text {
+  @repairs[id].notices.map((contractor, notice) => "{contractor} {notice}").sorted().join(", ")
+}
+
+pub fn Services.status(self, id: Str) -> Text { @repairs[id].status }
+
+pub fn Services.is_flagged(self, id: Str) -> Bool {
+  @repairs[id].report.contains(`"needs_manager":true`)
+}
+
+test "the fake ignores a late offer, and closes only when no acceptance is on its way" {
+  var services = Services {}
+  services.approve("r1")
+  services.repairs["r1"].take_notice("ann", "offered")
+  services.send_acceptance("r1", "ann")
+  for notice in ["canceled", "offered"] { services.repairs["r1"].take_notice("ann", notice) }
+  expect services.told("r1") == "ann canceled" and services.repairs["r1"].events.is_empty()
+
+  services.receive_acceptance("r1", "ann")
+  expect services.repairs["r1"].events == [("ann", "accepted"), ("ann", "closed")]
+}

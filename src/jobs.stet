@@ -70,6 +70,7 @@ pub type Job {
   }
 
   // Only contractors in the repair's trade are offered it.
+  // allow(slow-guard): these are one landlord's contractors, and a run loads each job once.
   claim every id, _ in @offers {
     @repair.contractors.any(each => each.id == id and each.trades.has(@repair.trade))
   }

@@ -1,0 +1,99 @@
+// One turn of one job: read the services, decide, save, and only then send.
+import error
+import tasks
+import ./approvals { Approvals }
+import ./jobs { Job, News }
+import ./offers { Offers }
+import ./progress { Progress, Store }
+import ./repairs { Approval, Id }
+import ./reports
+
+const max_sends_at_once = 8
+
+pub data Timing { stage: Duration, patience: Duration, poll: Duration }
+
+pub data Dispatcher { approvals: Approvals, offers: Offers, store: Store, timing: Timing }
+
+// A job that this run is working on.
+pub type Active {
+  id: Id,
+  progress: Progress,
+  // This is none even for a job that was loaded, since a killed run may not have synced its file.
+  saved: Progress? = none,
+  reported_revision: Int = 0,
+}
+
+// Resumes the repair's job, or starts one. Returns none if it was finished earlier.
+pub fn Dispatcher.pick_up(self, id: Id) -> Active? {
+  if @store.load(id) is some(loaded) { return Active { id, progress: loaded } }
+  if @store.is_finished(id) { return none }
+
+  repair = @approvals.repair(id)
+  Active { id, progress: Progress { job: Job.new(repair, Clock.now()) } }
+}
+
+// Returns whether the job is finished. If a call fails, the turn does what it can without it before
+// it fails, so that trouble at one service doesn't hold up a cancellation or a report at the other.
+pub fn Dispatcher.take_turn(self, edit active: Active) -> Bool {
+  var failures = List<error.Error>()
+
+  // The approval is read last, so an acceptance that came after a withdrawal can never win.
+  events: List<jobs.Event>? = @offers.events(active.id) catch e {
+    failures.push(e)
+    none
+  }
+
+  approval: Approval? = @approvals.approval(active.id) catch e {
+    failures.push(e)
+    none
+  }
+
+  active.progress.job.advance(News { events, approval }, Clock.now(), @timing.stage)
+  @save(edit active)
+
+  for delivery in @deliver(active.id, active.progress.job, approval) {
+    match delivery {
+      :delivered(message) => active.progress.job.mark_delivered(message)
+      :failed(e) => failures.push(e)
+    }
+  }
+
+  report = reports.report_on(active.progress.job, Clock.now(), @timing.patience)
+  if active.progress.report != report { log_report(active.id, report) }
+  active.progress.set_report(report)
+  @save(edit active)
+  if active.reported_revision != active.progress.revision {
+    @approvals.send_report(active.id, active.progress.revision, report)
+    active.reported_revision = active.progress.revision
+  }
+
+  if failures.first() is some(e) { fail e }
+  if report.status.is_final { @store.finish(active.id, active.progress) }
+  report.status.is_final
+}
+
+fn Dispatcher.save(self, edit active: Active) {
+  if active.saved == active.progress { return }
+
+  active.saved = none  // A save that fails may leave either version on the disk.
+  @store.save(active.id, active.progress)
+  active.saved = active.progress
+}
+
+type Delivery = delivered(jobs.Message) | failed(error.Error)
+
+fn Dispatcher.deliver(self, id: Id, job: Job, approval: Approval?) -> List<Delivery> {
+  tasks.map(job.outbox(approval), max_tasks: max_sends_at_once, message => {
+    @offers.send(id, job.repair, message) catch e { return Delivery.failed(e) }
+    Delivery.delivered(message)
+  })
+}
+
+fn log_report(id: Id, report: reports.Report) {
+  var line: LogLine = "repair {id}: {report.status.name}"
+  if report.contractor is some(contractor) { line.add(", contractor {contractor}") }
+  if not report.awaiting.is_empty() { line.add(", cancellations pending: {report.awaiting.size}") }
+  for contractor in report.overdue { line.add(", no word from {contractor}") }
+  if report.needs_manager { line.add(", NEEDS MANAGER") }
+  Log.line(line)
+}

@@ -1,0 +1,78 @@
+// Finds repairs, and gives each one a task that takes turns until its job is finished.
+import backoff
+import queue
+import semaphore
+import tasks
+import ./dispatch { Dispatcher }
+import ./repairs { Id }
+
+// This bounds the connections and files that are open, and not the number of repairs.
+const max_turns_at_once = 32
+
+const first_retry_delay = 1s
+const max_retry_delay = 30s
+
+shared port Turns = semaphore.Semaphore
+shared port Followed = FollowedRepairs { add, remove }
+
+// The repairs that have a task. None ever has two, so a job needs no lock.
+type FollowedRepairs { ids: Set<Id> = Set() }
+
+fn FollowedRepairs.add(edit self, id: Id) -> Bool { @ids.add(id) }
+fn FollowedRepairs.remove(edit self, id: Id) { @ids.swap_remove(id) }
+
+// Frees a repair however its task ends, so one that panicked is picked up at the next listing.
+unique type Following { id: Id } cleanup Followed.remove(id)
+
+// Runs until it's canceled.
+pub fn run(dispatcher: Dispatcher) {
+  unfinished = dispatcher.store.unfinished()
+  with Turns = semaphore.Semaphore.new(max_turns_at_once), Followed = FollowedRepairs {} {
+    queue.Queue<Id>.new(max_turns_at_once).feed_workers(
+      max_tasks: tasks.unlimited,
+      start => find_repairs(dispatcher, unfinished, id => if Followed.add(id) { _ = start(id) }),
+      id => follow(dispatcher, id),
+    ) catch queue.Unfinished(_) {}  // The next run resumes those.
+  }
+}
+
+fn find_repairs(dispatcher: Dispatcher, unfinished: [Id], found: fn(Id)) {
+  for id in unfinished { found(id) }
+
+  while with_retries("listing repairs", () => dispatcher.approvals.open_repairs()) is some(listed) {
+    for text in listed {
+      if Id.of(text) is some(id) { found(id) } else { Log.line("repair {text}: invalid id") }
+    }
+
+    if tasks.sleep(dispatcher.timing.poll) is not :woke { return }
+  }
+}
+
+fn follow(dispatcher: Dispatcher, id: Id) {
+  _following = Following { id }
+  picked_up = with_retries(
+    "repair {id}",
+    () => semaphore.with_permit(Turns, () => dispatcher.pick_up(id)),
+  ) else return
+  var active = picked_up else return
+  loop {
+    is_finished = with_retries("repair {id}", () => {
+      semaphore.with_permit(Turns, () => dispatcher.take_turn(edit active))
+    }) else return
+
+    if is_finished or tasks.sleep(dispatcher.timing.poll) is not :woke { return }
+  }
+}
+
+// Repeats the attempt until it succeeds. Returns none only if the worker is stopping.
+fn with_retries<T, E: Shown>(subject: LogLine, attempt: fn() -> T fails E) -> T? {
+  var delays = backoff.Backoff.new(first_delay: first_retry_delay, max_delay: max_retry_delay)
+  loop {
+    return some(attempt() catch e {
+      if tasks.is_canceled() { return none }
+      Log.line("{subject}: will retry: {e}")
+      if tasks.sleep(delays.next_delay()) is not :woke { return none }
+      continue
+    })
+  }
+}

@@ -1,7 +1,8 @@
 // These tests run the real main against the fake services, on a simulated network, disk and clock.
 import server/scenarios {
-  HostProcess, Peers, becomes_true, checkpoint, consistently, peer_address, read_file, run_command,
-  start_command, wait,
+  Behavior, HostProcess, Peers, becomes_true, checkpoint, consistently, peer_address, power_loss,
+  read_file, run_command, set_disk_fault, set_peer, set_peer_behavior, start_command, wait,
+  write_file,
 }
 import ./fake_services { Services }
 
@@ -164,5 +165,168 @@ test "more repairs than there are turns all run at once, each to its own end" {
     for n in 0..40 {
       expect Peers.status("r{n}") == if n % 2 == 0 { "assigned" } else { "canceled" }
     }
+  })
+}
+
+// ## When things fail
+
+test "an award whose replies are lost goes to nobody else, even after a power cut" {
+  with_services(() => {
+    _ = start_worker()
+    expect is_soon_reported("offering")
+    set_peer_behavior("offers", Behavior { path: "/repairs/r1/offers", response: :late(3s) })
+    Peers.send_acceptance("r1", "ann")
+    Peers.accept("r1", "bo")
+    expect is_soon_told("ann canceled, bo awarded")
+
+    power_loss()
+    Peers.receive_acceptance("r1", "ann")
+    set_peer_behavior("offers", Behavior { path: "/repairs/r1/offers" })
+    _ = start_worker()
+    expect is_soon_reported("assigned") and Peers.told("r1") == "ann canceled, bo awarded"
+  })
+}
+
+test "offers that arrive after their cancellation don't reopen the repair" {
+  with_services(() => {
+    set_peer_behavior("offers", Behavior { path: "/repairs/r1/offers", response: :late(25s) })
+    _ = start_worker()
+    wait(2s)
+    Peers.withdraw("r1")
+    set_peer_behavior("offers", Behavior { path: "/repairs/r1/offers" })
+    wait(30s)
+    expect Peers.status("r1") == "canceled" and Peers.told("r1") == "ann canceled, bo canceled"
+  })
+}
+
+test "while the approval can't be read, nobody is offered or given the job" {
+  with_services(() => {
+    _ = start_worker()
+    expect is_soon_reported("offering")
+    set_peer("approvals", each(:down, :status(404)))
+    Peers.accept("r1", "ann")
+    expect consistently(70s, () => Peers.told("r1") == "ann offered, bo offered")
+
+    set_peer("approvals", :ok)
+    expect becomes_true(35s, () => Peers.told("r1") == "ann awarded, bo canceled")
+  })
+}
+
+test "while the offers service is down, the manager is told and a cancellation isn't final" {
+  with_services(() => {
+    since = checkpoint()
+    _ = start_worker()
+    expect is_soon_reported("offering")
+    set_peer("offers", :status(503))
+    expect becomes_true(4m, () => Peers.status("r1") == "stalled" and Peers.is_flagged("r1"))
+    Peers.withdraw("r1")
+    expect becomes_true(4m, () => Peers.status("r1") == "canceling" and Peers.is_flagged("r1"))
+
+    set_peer("offers", :ok)
+    expect becomes_true(40s, () => Peers.status("r1") == "canceled")
+    expect since.was_logged("will retry")
+    expect since.places_reached("offers-token") == [:peer("offers")]
+  })
+}
+
+test "a stop doesn't wait for a call that hangs, and the next run sends it again" {
+  with_services(() => {
+    set_peer_behavior("offers", Behavior { path: "/repairs/r1/offers", response: :stall })
+    process = start_worker()
+    wait(2s)
+    process.signal(:term)
+    expect process.wait_for_exit(1s) == 0
+
+    set_peer_behavior("offers", Behavior { path: "/repairs/r1/offers" })
+    _ = start_worker()
+    expect is_soon_told("ann offered, bo offered")
+  })
+}
+
+test "a contractor who can't be reached doesn't hold up the stages" {
+  with_services(() => {
+    set_peer_behavior("offers", Behavior { path: "/repairs/r1/offers/ann", response: :status(422) })
+    _ = start_worker()
+    expect becomes_true(95s, () => Peers.told("r1") == "bo offered, cy offered")
+  })
+}
+
+test "nothing is sent that couldn't be saved" {
+  with_services(() => {
+    _ = start_worker()
+    expect is_soon_reported("offering")
+    set_disk_fault(:full)
+    Peers.accept("r1", "ann")
+    expect consistently(20s, () => Peers.told("r1") == "ann offered, bo offered")
+
+    set_disk_fault(:ok)
+    expect becomes_true(35s, () => Peers.status("r1") == "assigned")
+  })
+}
+
+test "a damaged file or a bad id is logged, and doesn't hold up other repairs" {
+  with_services(() => {
+    for id in ["broken", "../escape"] { Peers.approve(id) }
+    write_file("state/open/broken.json", "\{")
+    process = start_worker()
+    wait(3s)
+    expect Peers.told("r1") == "ann offered, bo offered" and Peers.told("broken") == ""
+    expect read_file("state/open/broken.json") == "\{"
+    expect process.stderr().contains("repair broken: will retry: its saved file is damaged")
+    expect process.stderr().contains("../escape: invalid id")
+  })
+}
+
+// Runs the worker for a while, as a supervisor would, and then stops it.
+fn work_for(time: Duration) {
+  process = start_worker()
+  wait(time)
+  process.signal(:term)
+  expect process.wait_for_exit(15s) is not none
+}
+
+test "whatever fails, one of two who accept together gets the job" {
+  with_services(() => {
+    work_for(1s)
+    Peers.accept("r1", "bo")
+    Peers.accept("r1", "ann")
+    simulate(() => work_for(2s))
+
+    work_for(7s)
+    expect Peers.told("r1") == "ann canceled, bo awarded" and Peers.status("r1") == "assigned"
+  })
+}
+
+test "whatever fails while offers go out, a withdrawal cancels them all" {
+  with_services(() => {
+    simulate(() => {
+      work_for(2s)
+      Peers.withdraw("r1")
+      work_for(7s)
+    })
+
+    work_for(7s)
+    expect Peers.status("r1") == "canceled"
+    expect Peers.told("r1") is "" | "ann canceled, bo canceled"
+    expect read_file("state/open/r1.json") is none
+  })
+}
+
+test "whatever fails, an accepted visit is canceled only once that's acknowledged" {
+  with_services(() => {
+    work_for(1s)
+    Peers.send_acceptance("r1", "ann")
+    Peers.withdraw("r1")
+    simulate(() => {
+      work_for(2s)
+      Peers.receive_acceptance("r1", "ann")
+      work_for(2s)
+    })
+
+    work_for(7s)
+    expect Peers.status("r1") == "canceling"
+    Peers.acknowledge("r1", "ann")
+    work_for(1s)
+    expect Peers.status("r1") == "canceled"
   })
 }

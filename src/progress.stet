@@ -1,4 +1,5 @@
 // Keeps each job in a file of its own: in open/ while it's worked on, and then in done/.
+import error
 import io
 import json { Json }
 import ./jobs { Job }
@@ -40,7 +41,7 @@ pub fn Store.load(self, id: Id) -> Progress? {
     return none
   }
 
-  json.decode_saved<Progress>(saved)
+  json.decode_saved<Progress>(saved) catch e { fail error.other("its saved file is damaged: {e}") }
 }
 
 pub fn Store.save(self, id: Id, progress: Progress) {

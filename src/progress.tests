@@ -27,5 +27,5 @@ test "a damaged file isn't taken for a missing one" {
   saved = json.encode(assigned())
   winner_never_accepted = saved.replace(`"is_accepted":true`, `"is_accepted":false`)
   io.save("state/open/r1.json", each("", saved[..40], winner_never_accepted[..]))
-  expect store.load("r1") fails json.Error { .. }
+  expect store.load("r1") fails error.Error(e) and e.operator_message().contains("is damaged")
 }

@@ -1,5 +1,6 @@
 // One turn of one job: read the services, decide, save, and only then send.
 import error
+import random
 import tasks
 import ./approvals { Approvals }
 import ./jobs { Job, News }
@@ -9,6 +10,10 @@ import ./repairs { Approval, Id }
 import ./reports
 
 const max_sends_at_once = 8
+
+// A turn starts no send after this long, so a slow service can't delay the next look at the
+// approval.
+const send_window = 5s
 
 pub data Timing { stage: Duration, patience: Duration, poll: Duration }
 
@@ -55,6 +60,7 @@ pub fn Dispatcher.take_turn(self, edit active: Active) -> Bool {
     match delivery {
       :delivered(message) => active.progress.job.mark_delivered(message)
       :failed(e) => failures.push(e)
+      :postponed => {}
     }
   }
 
@@ -80,10 +86,17 @@ fn Dispatcher.save(self, edit active: Active) {
   active.saved = active.progress
 }
 
-type Delivery = delivered(jobs.Message) | failed(error.Error)
+type Delivery = delivered(jobs.Message) | failed(error.Error) | postponed
 
 fn Dispatcher.deliver(self, id: Id, job: Job, approval: Approval?) -> List<Delivery> {
-  tasks.map(job.outbox(approval), max_tasks: max_sends_at_once, message => {
+  // In a fixed order, the same few messages that hang could use up every turn.
+  var messages = job.outbox(approval)
+  var rng = random.new(Random.below(1 << 32))
+  rng.shuffle(edit messages)
+
+  deadline = Clock.monotonic() + send_window
+  tasks.map(messages, max_tasks: max_sends_at_once, message => {
+    if Clock.monotonic() >= deadline { return Delivery.postponed }
     @offers.send(id, job.repair, message) catch e { return Delivery.failed(e) }
     Delivery.delivered(message)
   })

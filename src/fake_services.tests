@@ -3,8 +3,8 @@
 import json
 import server/scenarios { FakeResponse, PeerRequest, Peers }
 
-// Every repair is this one. Its stages are ann and bo, then cy, then di.
-const details = `{"trade": "plumbing", "summary": "Burst pipe in 4B", "contractors": [`
+// The usual repair's stages are ann and bo, then cy, then di.
+const burst_pipe = `{"trade": "plumbing", "summary": "Burst pipe in 4B", "contractors": [`
   + `{"id": "di", "trades": ["plumbing"], "tier": 3},`
   + `{"id": "sparks", "trades": ["electrical"], "tier": 1},`
   + `{"id": "ann", "trades": ["plumbing"], "tier": 1},`
@@ -19,6 +19,7 @@ table rank(notice: Str) -> Int {
 }
 
 pub data FakeRepair {
+  details: Text = burst_pipe,
   approval: Text = "approved",
   notices: Map<Text, Text> = Map(),
   events: List<(Text, Text)> = [],
@@ -91,7 +92,7 @@ pub Services is Peers {
 
     edit repair = @repairs.get(request.route[2]) else return FakeResponse { status: 404 }
     match (request.peer[..], request.route[..]) {
-      ("approvals", ["GET", "repairs", _]) => return FakeResponse { body: details }
+      ("approvals", ["GET", "repairs", _]) => return FakeResponse { body: repair.details }
       ("approvals", ["GET", "repairs", _, "approval"]) => {
         return FakeResponse { body: json.object().put("approval", repair.approval).finish() }
       }
@@ -112,6 +113,18 @@ pub Services is Peers {
 pub fn Services.approve(edit self, id: Str) { @repairs[id] = FakeRepair {} }
 pub fn Services.withdraw(edit self, id: Str) { @repairs[id].approval = "withdrawn" }
 pub fn Services.complete(edit self, id: Str) { @repairs[id].approval = "completed" }
+
+// Approves a repair whose only stage has this many plumbers, named p0 and up.
+pub fn Services.approve_for_crowd(edit self, id: Str, size: Size) {
+  plumbers =
+    List.filled_by(size, n => `{"trades": ["plumbing"], "tier": 1, "id": "pN"}`.replace("N", "{n}"))
+  details = json.object()
+    .put("trade", "plumbing")
+    .put("summary", "Flood")
+    .raw_list("contractors", plumbers)
+    .finish()
+  @repairs[id] = FakeRepair { details }
+}
 
 pub fn Services.send_acceptance(edit self, id: Str, contractor: Str) {
   edit repair = @repairs[id]

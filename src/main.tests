@@ -251,6 +251,32 @@ test "a contractor who can't be reached doesn't hold up the stages" {
   })
 }
 
+test "a withdrawal cuts short a large stage that's going out slowly" {
+  with_services(() => {
+    Peers.approve_for_crowd("r1", 40)
+    set_peer_behavior("offers", Behavior { path: "/repairs/r1/offers", delay: 6s })
+    since = checkpoint()
+    _ = start_worker()
+    wait(1s)
+    Peers.withdraw("r1")
+    expect becomes_true(2m, () => Peers.status("r1") == "canceled")
+    expect since.outgoing_calls("PUT").count(call => call.contains("offered")) == 8
+  })
+}
+
+test "offers that always hang don't keep the others from going out" {
+  with_services(() => {
+    Peers.approve_for_crowd("r1", 9)
+    for n in 0..8 {
+      set_peer_behavior("offers", Behavior { path: "/repairs/r1/offers/p{n}", response: :stall })
+    }
+
+    _ = start_worker()
+    wait(1m)
+    expect Peers.told("r1") == "p8 offered"
+  })
+}
+
 test "nothing is sent that couldn't be saved" {
   with_services(() => {
     _ = start_worker()

@@ -40,6 +40,12 @@ pub fn Dispatcher.pick_up(self, id: Id) -> Active? {
 // Returns whether the job is finished. If a call fails, the turn does what it can without it before
 // it fails, so that trouble at one service doesn't hold up a cancellation or a report at the other.
 pub fn Dispatcher.take_turn(self, edit active: Active) -> Bool {
+  // Whatever a contractor is told comes from a job that's on the disk.
+  claim before Dispatcher.deliver(_, _, job, _) {
+    (old active.saved is some(saved) and saved.job == job)
+      or any Store.save(_, _, saved) returned _ { saved.job == job }
+  }
+
   var failures = List<error.Error>()
 
   // The approval is read last, so an acceptance that came after a withdrawal can never win.

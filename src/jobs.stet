@@ -93,7 +93,16 @@ pub fn Job.is_stage_over(self, now: Moment) -> Bool {
 }
 
 pub fn Job.advance(edit self, news: News, now: Moment, stage_length: Duration) {
-  claim if news.approval == :withdrawn { @withdrawn_at is not none }
+  claim if news.approval == :withdrawn { @withdrawn_at == (old @withdrawn_at else now) }
+
+  // Every acceptance is noted, even after a withdrawal.
+  claim if news.events is some(events) {
+    every event in events {
+      if event.kind is :accepted and (old @offers).has(event.contractor) {
+        @offers.get(event.contractor) is some(offer) and offer.is_accepted
+      }
+    }
+  }
 
   if news.events is some(events) { @hear(events) }
   approval = news.approval else return
@@ -117,6 +126,15 @@ pub fn Job.is_award_delivered(self) -> Bool {
 fn Job.seek_contractor(edit self, events: [Event], now: Moment, stage_length: Duration) {
   require @withdrawn_at is none
 
+  // Nobody new is asked until the stage has timed out, or everyone asked has declined.
+  claim every id, _ in @offers {
+    if not (old @offers).has(id) {
+      @award is none
+        and @stage_ends == now + stage_length
+        and (now >= old @stage_ends or every _, offer in old @offers { offer.is_declined })
+    }
+  }
+
   if @award is not none { return }
 
   if @first_to_accept(events) is some(contractor) {
@@ -127,6 +145,16 @@ fn Job.seek_contractor(edit self, events: [Event], now: Moment, stage_length: Du
 }
 
 fn Job.hear(edit self, events: [Event]) {
+  // Only the offers service can say that a cancellation was acknowledged, or an offer closed.
+  claim every contractor, offer in @offers {
+    (old @offers).get(contractor) is some(was)
+      and offer.is_accepted
+        == (was.is_accepted or events.has(Event { contractor, kind: :accepted }))
+      and offer.is_acknowledged
+        == (was.is_acknowledged or events.has(Event { contractor, kind: :cancel_acknowledged }))
+      and offer.is_closed == (was.is_closed or events.has(Event { contractor, kind: :closed }))
+  }
+
   for event in events {
     edit offer = @offers.get(event.contractor) else continue
     match event.kind {
@@ -150,6 +178,17 @@ fn Job.first_to_accept(self, events: [Event]) -> Id? {
 fn Job.open_stage(edit self, ends: Moment) {
   require @withdrawn_at is none
 
+  // Nobody is asked while a more preferred contractor in the trade has yet to have a stage.
+  claim every id, _ in @offers {
+    (old @offers).has(id) or any asked in @repair.contractors {
+      asked.id == id and every other in @repair.contractors {
+        if other.trades.has(@repair.trade) and other.tier < asked.tier {
+          (old @offers).has(other.id)
+        }
+      }
+    }
+  }
+
   waiting = @waiting()
   best = waiting.min_by(each => each.tier) else return
   for contractor in waiting {
@@ -161,6 +200,8 @@ fn Job.open_stage(edit self, ends: Moment) {
 
 // Returns when this contractor's offer was called off, or none if it still stands.
 pub fn Job.canceled_at(self, contractor: Str) -> Moment? {
+  claim if @withdrawn_at is not none { result is not none }
+
   if @award is some(award) and award.contractor != contractor { award.at } else { @withdrawn_at }
 }
 
@@ -205,6 +246,11 @@ pub fn Job.mark_delivered(edit self, message: Message) {
 
 // Returns the contractors whose offers were called off, but not yet for good.
 pub fn Job.unsettled(self) -> List<Id> {
+  claim every contractor in result { @offers.has(contractor) }
+  claim every contractor, offer in @offers {
+    result.has(contractor) == (@canceled_at(contractor) is not none and not offer.is_settled())
+  }
+
   var contractors = List<Id>()
   for contractor, offer in @offers {
     if @canceled_at(contractor) is not none and not offer.is_settled() {

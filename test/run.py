@@ -1,0 +1,132 @@
+#!/usr/bin/env python3
+# Runs the built worker on many repairs, over real sockets and a real disk. One server stands in for
+# both services, and loses some replies. The worker is stopped once and killed once along the way.
+import collections
+import http.server
+import json
+import os
+import random
+import subprocess
+import threading
+import time
+
+REPAIRS = int(os.environ.get("REPAIRS", 300))
+CONTRACTORS = int(os.environ.get("CONTRACTORS", 4))
+
+roster = [{"id": f"c{n}", "trades": ["plumbing"], "tier": 1} for n in range(CONTRACTORS)]
+
+
+class Repair:
+    """Everyone who is offered it accepts. Once it's assigned, the landlord ends it."""
+
+    def __init__(self, ending):
+        self.ending, self.approval = ending, "approved"
+        self.notices, self.events, self.winners = {}, [], set()
+        self.revision, self.status = 0, None
+
+    def is_open(self):
+        return self.status not in ("canceled", "completed")
+
+    def take_notice(self, contractor, notice):
+        if notice == "awarded":
+            self.winners.add(contractor)
+        order = [None, "offered", "awarded", "canceled"]
+        if order.index(notice) > order.index(self.notices.get(contractor)):
+            self.notices[contractor] = notice
+            kinds = {"offered": ["accepted"], "awarded": [], "canceled": ["closed", "cancel_acknowledged"]}
+            self.events += [{"contractor": contractor, "kind": kind} for kind in kinds[notice]]
+
+    def take_report(self, body):
+        if body["revision"] > self.revision:
+            self.revision, self.status = body["revision"], body["report"]["status"]
+            if self.status == "assigned":
+                self.approval = self.ending
+
+
+repairs = {f"r{n}": Repair("withdrawn" if n % 2 else "completed") for n in range(REPAIRS)}
+lock = threading.Lock()
+chance = random.Random(1)
+
+
+def answer(route, body):
+    match route:
+        case ["GET", "repairs"]:
+            return {"open": [id for id, repair in repairs.items() if repair.is_open()]}
+        case ["GET", "repairs", _]:
+            return {"trade": "plumbing", "summary": "Burst pipe", "contractors": roster}
+        case ["GET", "repairs", id, "approval"]:
+            return {"approval": repairs[id].approval}
+        case ["GET", "repairs", id, "events"]:
+            return {"events": repairs[id].events}
+        case ["PUT", "repairs", id, "offers", contractor]:
+            repairs[id].take_notice(contractor, body["notice"])
+        case ["PUT", "repairs", id, "report"]:
+            repairs[id].take_report(body)
+        case _:
+            raise ValueError(route)
+
+
+class Services(http.server.BaseHTTPRequestHandler):
+    protocol_version = "HTTP/1.1"
+    disable_nagle_algorithm = True
+
+    def do_GET(self):
+        body = self.rfile.read(int(self.headers.get("Content-Length", 0)))
+        with lock:
+            reply = json.dumps(answer([self.command, *self.path.split("/")[1:]], body and json.loads(body)))
+            is_lost = chance.random() < 0.01
+        self.send_response(500 if is_lost else 200)
+        self.send_header("Content-Length", str(len(reply)))
+        self.end_headers()
+        self.wfile.write(reply.encode())
+
+    do_PUT = do_GET
+
+    def handle(self):
+        try:
+            super().handle()
+        except ConnectionError:
+            pass  # The worker was stopped in the middle of a call.
+
+    def log_message(self, *_):
+        pass
+
+
+class Server(http.server.ThreadingHTTPServer):
+    request_queue_size = 1024
+
+
+server = Server(("127.0.0.1", int(os.environ["PORT"])), Services)
+threading.Thread(target=server.serve_forever, daemon=True).start()
+url = f"http://127.0.0.1:{server.server_port}"
+settings = {"APPROVALS_URL": url, "OFFERS_URL": url, "APPROVALS_TOKEN": "fake", "OFFERS_TOKEN": "fake"}
+
+
+def work_until(is_done, stop):
+    """Runs the worker until is_done(), stops it, and returns its exit code."""
+    command = [os.environ["PROGRAM"], "--state", "state", "--poll", "200ms"]
+    worker = subprocess.Popen(command, env={**os.environ, **settings})
+    try:
+        deadline = time.monotonic() + 120
+        while not is_done():
+            assert worker.poll() is None, "the worker quit"
+            assert time.monotonic() < deadline, collections.Counter(r.status for r in repairs.values())
+            time.sleep(0.02)
+        stop(worker)
+        return worker.wait(timeout=15)
+    finally:
+        worker.kill()
+
+
+def is_all_over():
+    return not any(repair.is_open() for repair in repairs.values()) and len(os.listdir("state/done")) >= REPAIRS
+
+
+assert work_until(lambda: any(r.notices for r in repairs.values()), subprocess.Popen.terminate) == 0
+work_until(lambda: any(r.winners for r in repairs.values()), subprocess.Popen.kill)
+assert work_until(is_all_over, subprocess.Popen.terminate) == 0
+
+for id, repair in repairs.items():
+    standing = {contractor for contractor, notice in repair.notices.items() if notice != "canceled"}
+    expected = ("completed", repair.winners) if repair.ending == "completed" else ("canceled", set())
+    assert len(repair.winners) == 1 and (repair.status, standing) == expected, (id, vars(repair))

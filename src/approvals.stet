@@ -1,4 +1,5 @@
 // The service that holds the landlord's approvals, and shows our reports to the manager.
+import error
 import json { Json }
 import web
 import ./repairs { Approval, Id, Repair }
@@ -14,19 +15,38 @@ data Listing is Json { open: List<Text> }
 
 // Lists the repairs that have no final report. The ids aren't checked here, so that a bad one
 // doesn't hold up the others.
-pub fn Approvals.open_repairs(self) -> List<Text> { @api.get_json<Listing>("/repairs").open }
+pub fn Approvals.open_repairs(self) -> List<Text> {
+  reply = @api.get_json<Listing>("/repairs") catch e {
+    fail error.with_context(e, "reading the open repairs")
+  }
 
-pub fn Approvals.repair(self, id: Id) -> Repair { @api.get_json<Repair>("/repairs/{id}") }
+  reply.open
+}
+
+pub fn Approvals.repair(self, id: Id) -> Repair {
+  @api.get_json<Repair>("/repairs/{id}") catch e {
+    fail error.with_context(e, "reading the repair")
+  }
+}
 
 data Standing is Json { approval: Approval }
 
 pub fn Approvals.approval(self, id: Id) -> Approval {
-  @api.get_json<Standing>("/repairs/{id}/approval").approval
+  reply = @api.get_json<Standing>("/repairs/{id}/approval") catch e {
+    fail error.with_context(e, "reading the approval")
+  }
+
+  reply.approval
 }
 
 data NumberedReport is Json { revision: Int, report: Report }
 
 pub fn Approvals.send_report(self, id: Id, revision: Int, report: Report) {
   body = json.encode(NumberedReport { revision, report })
-  _ = @api.request("/repairs/{id}/report", web.Request { method: "PUT", body: :json(body) })
+  _ = @api.request("/repairs/{id}/report", web.Request {
+    method: "PUT",
+    body: :json(body),
+  }) catch e {
+    fail error.with_context(e, "sending the report")
+  }
 }

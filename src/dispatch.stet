@@ -31,7 +31,10 @@ pub type Active {
 // Resumes the repair's job, or starts one. Returns none if it was finished earlier.
 pub fn Dispatcher.pick_up(self, id: Id) -> Active? {
   if @store.load(id) is some(loaded) { return Active { id, progress: loaded } }
-  if @store.is_finished(id) { return none }
+  if @store.is_finished(id) {
+    Log.line("repair {id}: listed as open, but already finished")
+    return none
+  }
 
   repair = @approvals.repair(id)
   Active { id, progress: Progress { job: Job.new(repair, Clock.now()) } }

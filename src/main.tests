@@ -134,6 +134,30 @@ test "after a clean stop, a stage carries on with the time that it had left" {
   })
 }
 
+test "a stage that ends far in the future can be resumed" {
+  with_services(() => {
+    process = start_command("--state state --stage {each("100000000h", "300000000h")}")
+    expect is_soon_reported("offering")
+    process.signal(:term)
+    expect process.wait_for_exit(1s) == 0
+
+    Peers.accept("r1", "ann")
+    _ = start_worker()
+    expect is_soon_reported("assigned")
+  })
+}
+
+test "a finished repair isn't started over if its id is used again" {
+  with_services(() => {
+    Peers.withdraw("r1")
+    process = start_worker()
+    expect is_soon_reported("canceled")
+    Peers.approve("r1")
+    wait(15s)
+    expect Peers.told("r1") == "" and process.stderr().contains("already finished")
+  })
+}
+
 test "a second worker on the same folder is refused" {
   with_services(() => {
     _ = start_worker()
@@ -224,7 +248,7 @@ test "while the offers service is down, the manager is told and a cancellation i
 
     set_peer("offers", :ok)
     expect becomes_true(40s, () => Peers.status("r1") == "canceled")
-    expect since.was_logged("will retry")
+    expect since.was_logged("repair r1: will retry: reading the offers' events")
     expect since.places_reached("offers-token") == [:peer("offers")]
   })
 }

@@ -1,4 +1,5 @@
 // The service that carries offers to contractors, and brings back their replies.
+import error
 import json { Json }
 import web
 import ./jobs { Event, Message, Notice }
@@ -13,7 +14,11 @@ pub fn from_env() -> Offers {
 data History is Json { events: List<Event> }
 
 pub fn Offers.events(self, id: Id) -> List<Event> {
-  @api.get_json<History>("/repairs/{id}/events").events
+  reply = @api.get_json<History>("/repairs/{id}/events") catch e {
+    fail error.with_context(e, "reading the offers' events")
+  }
+
+  reply.events
 }
 
 data NoticeBody is Json { notice: Notice, trade: Text, summary: Text }
@@ -23,5 +28,7 @@ pub fn Offers.send(self, id: Id, repair: Repair, message: Message) {
   body =
     json.encode(NoticeBody { notice: message.notice, trade: repair.trade, summary: repair.summary })
   call = web.Request { method: "PUT", body: :json(body) }
-  _ = @api.request("/repairs/{id}/offers/{message.contractor}", call)
+  _ = @api.request("/repairs/{id}/offers/{message.contractor}", call) catch e {
+    fail error.with_context(e, "sending a notice to {message.contractor}")
+  }
 }

@@ -39,7 +39,7 @@ pub fn run(dispatcher: Dispatcher) {
 fn find_repairs(dispatcher: Dispatcher, unfinished: [Id], found: fn(Id)) {
   for id in unfinished { found(id) }
 
-  while with_retries("listing repairs", () => dispatcher.approvals.open_repairs()) is some(listed) {
+  while with_retries("all repairs", () => dispatcher.approvals.open_repairs()) is some(listed) {
     for text in listed {
       if Id.of(text) is some(id) { found(id) } else { Log.line("repair {text}: invalid id") }
     }

@@ -12,3 +12,14 @@
 4. A visit that was accepted isn't called canceled until its contractor acknowledges that, even if the acceptance was still on its way at the withdrawal.
 5. The manager is told when a contractor stays silent about a cancellation, or when nobody takes a repair.
 6. No repair is lost or started over because a call failed or the worker stopped.
+
+## Other rules
+- An earlier stage's offers stay open as the stages widen. Of acceptances that come together, the first in the offers service's list wins.
+- A repair's trade, summary and contractors are read once, when the worker first sees it. A contractor who is listed twice is asked once, at the lower tier.
+- A stage is timed from when it opens, and a silence from when the worker decides to cancel, whether or not the notices get through. Both run on while the worker is stopped, but no stage is skipped.
+- Everyone who was asked gets a cancellation, even if they declined. One that the offers service doesn't confirm or close is flagged like a contractor's silence. A flag clears when its cause does.
+- An offer or an award can cross with a withdrawal that the worker hasn't read yet. It's then canceled like any other.
+- A repair that's marked completed before its award was confirmed is called off, as if it were withdrawn.
+- Any status but a 2xx, even a 404, is a failed call. A call has 10 s, and is retried without end, after waits that grow from at most 1 s to at most 30 s. Retry-After isn't read.
+- While a job can't be saved, nothing is sent for it, not even a cancellation. That, a damaged file, a repair that can't be read and an invalid id show only in the log, and other repairs go on.
+- A finished repair is never started again while its file is in done/. The worker doesn't remove those files.

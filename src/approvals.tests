@@ -14,3 +14,40 @@ test "an unclear answer is neither an approval nor a withdrawal" {
   var http = web.FakeHttp { replies: [reply] }
   with Http = edit http { expect service().approval("r1") fails error.Error { .. } }
 }
+
+fn flagged() -> Report {
+  Report {
+    status: :canceling,
+    contractor: "ann",
+    awaiting: ["ann", "bo"],
+    overdue: ["bo"],
+    needs_manager: true,
+  }
+}
+
+test "a report is sent as README.md shows it, with no contractor until there's a winner" {
+  unfilled = Report { ..flagged(), status: :unfilled, contractor: none, awaiting: [], overdue: [] }
+  var http = web.FakeHttp { replies: [web.reply(204), web.reply(204)] }
+  with Http = edit http {
+    service().send_report("r1", 4, flagged())
+    service().send_report("r2", 5, unfilled)
+  }
+
+  expect http.sent.map(call => "{call.method} {call.url}") == [
+    "PUT https://approvals.example/repairs/r1/report",
+    "PUT https://approvals.example/repairs/r2/report",
+  ]
+  expect http.sent[0].body.utf8()
+    == `{"revision":4,"report":{"status":"canceling",`
+      + `"contractor":"ann","awaiting":["ann","bo"],"overdue":["bo"],"needs_manager":true}}`
+  expect http.sent[1].body.utf8()
+    == `{"revision":5,"report":{"status":"unfilled",`
+      + `"awaiting":[],"overdue":[],"needs_manager":true}}`
+}
+
+test "a report that's refused doesn't count as sent" {
+  var http = web.FakeHttp { replies: [web.reply(each(302, 404, 409, 500))] }
+  with Http = edit http {
+    expect service().send_report("r1", 4, flagged()) fails error.Error { .. }
+  }
+}

@@ -4,12 +4,13 @@ import json
 import server/scenarios { FakeResponse, PeerRequest, Peers }
 
 // The usual repair's stages are ann and bo, then cy, then di.
-const burst_pipe = `{"trade": "plumbing", "summary": "Burst pipe in 4B", "contractors": [`
-  + `{"id": "di", "trades": ["plumbing"], "tier": 3},`
-  + `{"id": "sparks", "trades": ["electrical"], "tier": 1},`
-  + `{"id": "ann", "trades": ["plumbing"], "tier": 1},`
-  + `{"id": "bo", "trades": ["plumbing"], "tier": 1},`
-  + `{"id": "cy", "trades": ["heating", "plumbing"], "tier": 2}]}`
+const usual_contractors: List<Text> = [
+  `{"id": "di", "trades": ["plumbing"], "tier": 3}`,
+  `{"id": "sparks", "trades": ["electrical"], "tier": 1}`,
+  `{"id": "ann", "trades": ["plumbing"], "tier": 1}`,
+  `{"id": "bo", "trades": ["plumbing"], "tier": 1}`,
+  `{"id": "cy", "trades": ["heating", "plumbing"], "tier": 2}`,
+]
 
 table rank(notice: Str) -> Int {
   "offered"  => 1
@@ -19,7 +20,8 @@ table rank(notice: Str) -> Int {
 }
 
 pub data FakeRepair {
-  details: Text = burst_pipe,
+  summary: Text,
+  contractors: List<Text> = usual_contractors,
   approval: Text = "approved",
   notices: Map<Text, Text> = Map(),
   events: List<(Text, Text)> = [],
@@ -33,6 +35,14 @@ pub data FakeRepair {
 }
 
 fn FakeRepair.is_open(self) -> Bool { @status != "canceled" and @status != "completed" }
+
+fn FakeRepair.details(self) -> Text {
+  json.object()
+    .put("trade", "plumbing")
+    .put("summary", @summary)
+    .raw_list("contractors", @contractors)
+    .finish()
+}
 
 fn FakeRepair.close_if_quiet(edit self, contractor: Str) {
   if @notices.get(contractor) == "canceled" and not @on_the_way.has(contractor) {
@@ -92,13 +102,15 @@ pub Services is Peers {
 
     edit repair = @repairs.get(request.route[2]) else return FakeResponse { status: 404 }
     match (request.peer[..], request.route[..]) {
-      ("approvals", ["GET", "repairs", _]) => return FakeResponse { body: repair.details }
+      ("approvals", ["GET", "repairs", _]) => return FakeResponse { body: repair.details() }
       ("approvals", ["GET", "repairs", _, "approval"]) => {
         return FakeResponse { body: json.object().put("approval", repair.approval).finish() }
       }
       ("approvals", ["PUT", "repairs", _, "report"]) => repair.take_report(request)
       ("offers", ["GET", "repairs", _, "events"]) => return FakeResponse { body: repair.history() }
       ("offers", ["PUT", "repairs", _, "offers", contractor]) => {
+        expect request.text_at("trade") == "plumbing"
+        expect request.text_at("summary") == repair.summary
         repair.take_notice(contractor, request.text_at("notice"))
       }
       else => return FakeResponse { status: 404 }
@@ -110,7 +122,11 @@ pub Services is Peers {
 
 // ## What people do
 
-pub fn Services.approve(edit self, id: Str) { @repairs[id] = FakeRepair {} }
+// Each repair has a summary of its own, so that a notice can't describe another one.
+pub fn Services.approve(edit self, id: Str) {
+  @repairs[id] = FakeRepair { summary: "Burst pipe at {id}" }
+}
+
 pub fn Services.withdraw(edit self, id: Str) { @repairs[id].approval = "withdrawn" }
 pub fn Services.complete(edit self, id: Str) { @repairs[id].approval = "completed" }
 
@@ -118,12 +134,7 @@ pub fn Services.complete(edit self, id: Str) { @repairs[id].approval = "complete
 pub fn Services.approve_for_crowd(edit self, id: Str, size: Size) {
   plumbers =
     List.filled_by(size, n => `{"trades": ["plumbing"], "tier": 1, "id": "pN"}`.replace("N", "{n}"))
-  details = json.object()
-    .put("trade", "plumbing")
-    .put("summary", "Flood")
-    .raw_list("contractors", plumbers)
-    .finish()
-  @repairs[id] = FakeRepair { details }
+  @repairs[id] = FakeRepair { summary: "Flood at {id}", contractors: plumbers }
 }
 
 pub fn Services.send_acceptance(edit self, id: Str, contractor: Str) {

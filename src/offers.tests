@@ -13,9 +13,35 @@ test "events are read" {
   }
 }
 
+test "a notice goes to its contractor's offer, with the repair's trade and summary" {
+  notice = each(Notice.all)
+  var http = web.FakeHttp { replies: [web.reply(204)] }
+  with Http = edit http {
+    service().send("r1", burst_pipe(), Message { contractor: "ann", notice })
+  }
+
+  expect http.sent.size == 1 and http.sent[0].method == "PUT"
+  expect http.sent[0].url == "https://offers.example/repairs/r1/offers/ann"
+  expect http.sent[0].body.utf8()
+    == `{"notice":"NAME","trade":"plumbing","summary":"Burst pipe in 4B"}`.replace(
+      "NAME",
+      notice.name,
+    )
+}
+
+test "a history that can't be read isn't taken for an empty one" {
+  reply = each(
+    web.reply(404),
+    web.reply(200, `{}`),
+    web.reply(200, `{"events":[{"contractor":"ann","kind":"maybe"}]}`),
+  )
+  var http = web.FakeHttp { replies: [reply] }
+  with Http = edit http { expect service().events("r1") fails error.Error { .. } }
+}
+
 test "a notice that's refused doesn't count as delivered" {
   message = Message { contractor: "ann", notice: :canceled }
-  var http = web.FakeHttp { replies: [web.reply(each(404, 409, 500))] }
+  var http = web.FakeHttp { replies: [web.reply(each(302, 404, 409, 500))] }
   with Http = edit http {
     expect service().send("r1", burst_pipe(), message) fails error.Error { .. }
   }

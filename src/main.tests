@@ -1,8 +1,8 @@
 // These tests run the real main against the fake services, on a simulated network, disk and clock.
 import server/scenarios {
-  Behavior, HostProcess, Peers, becomes_true, checkpoint, consistently, peer_address, power_loss,
-  read_file, run_command, set_disk_fault, set_peer, set_peer_behavior, start_command, wait,
-  write_file,
+  Behavior, HostProcess, PeerResponse, Peers, becomes_true, checkpoint, consistently, peer_address,
+  power_loss, read_file, run_command, set_disk_fault, set_peer, set_peer_behavior, start_command,
+  wait, write_file,
 }
 import ./fake_services { Services }
 
@@ -194,18 +194,23 @@ test "more repairs than there are turns all run at once, each to its own end" {
 
 // ## When things fail
 
+// Sets how the offers service responds to r1's notices. Its events can still be read.
+fn set_notices(response: PeerResponse) {
+  set_peer_behavior("offers", Behavior { path: "/repairs/r1/offers", response })
+}
+
 test "an award whose replies are lost goes to nobody else, even after a power cut" {
   with_services(() => {
     _ = start_worker()
     expect is_soon_reported("offering")
-    set_peer_behavior("offers", Behavior { path: "/repairs/r1/offers", response: :late(3s) })
+    set_notices(:late(3s))
     Peers.send_acceptance("r1", "ann")
     Peers.accept("r1", "bo")
     expect is_soon_told("ann canceled, bo awarded")
 
     power_loss()
     Peers.receive_acceptance("r1", "ann")
-    set_peer_behavior("offers", Behavior { path: "/repairs/r1/offers" })
+    set_notices(:ok)
     _ = start_worker()
     expect is_soon_reported("assigned") and Peers.told("r1") == "ann canceled, bo awarded"
   })
@@ -213,11 +218,11 @@ test "an award whose replies are lost goes to nobody else, even after a power cu
 
 test "offers that arrive after their cancellation don't reopen the repair" {
   with_services(() => {
-    set_peer_behavior("offers", Behavior { path: "/repairs/r1/offers", response: :late(25s) })
+    set_notices(:late(25s))
     _ = start_worker()
     wait(2s)
     Peers.withdraw("r1")
-    set_peer_behavior("offers", Behavior { path: "/repairs/r1/offers" })
+    set_notices(:ok)
     wait(30s)
     expect Peers.status("r1") == "canceled" and Peers.told("r1") == "ann canceled, bo canceled"
   })
@@ -230,6 +235,53 @@ test "while the approval can't be read, nobody is offered or given the job" {
     set_peer("approvals", each(:down, :status(404)))
     Peers.accept("r1", "ann")
     expect consistently(70s, () => Peers.told("r1") == "ann offered, bo offered")
+
+    set_peer("approvals", :ok)
+    expect becomes_true(35s, () => Peers.told("r1") == "ann awarded, bo canceled")
+  })
+}
+
+test "an acceptance that comes after a withdrawal can't win, even between a turn's two reads" {
+  with_services(() => {
+    _ = start_worker()
+    expect is_soon_reported("offering")
+    set_peer_behavior("offers", Behavior { path: "/repairs/r1/events", response: :slow(2s) })
+    set_peer_behavior("approvals", Behavior { path: "/repairs/r1/approval", response: :slow(2s) })
+
+    // A turn and the wait after it now take 9 s, so these cover each part of one.
+    wait(500ms + 1s * each(0..9))
+    Peers.withdraw("r1")
+    Peers.accept("r1", "ann")
+    expect becomes_true(20s, () => Peers.status("r1") == "canceling")
+    expect Peers.told("r1") == "ann canceled, bo canceled" and Peers.repairs["r1"].winner is none
+  })
+}
+
+test "an offer that's waiting for its retry doesn't go out while the approval can't be read" {
+  with_services(() => {
+    set_notices(:status(503))
+    _ = start_worker()
+    expect is_soon_reported("offering")
+    set_peer("approvals", :down)
+    set_notices(:ok)
+    expect consistently(45s, () => Peers.told("r1") == "")
+
+    set_peer("approvals", :ok)
+    expect becomes_true(35s, () => Peers.told("r1").starts_with("ann offered, bo offered"))
+  })
+}
+
+test "while the approval can't be read, an award's retry waits and a cancellation's doesn't" {
+  with_services(() => {
+    _ = start_worker()
+    expect is_soon_reported("offering")
+    set_notices(:status(503))
+    Peers.accept("r1", "ann")
+    expect becomes_true(10s, () => Peers.repairs["r1"].report.contains(`"contractor":"ann"`))
+    set_peer("approvals", :down)
+    set_notices(:ok)
+    wait(70s)
+    expect Peers.told("r1") == "ann offered, bo canceled"
 
     set_peer("approvals", :ok)
     expect becomes_true(35s, () => Peers.told("r1") == "ann awarded, bo canceled")
@@ -255,13 +307,13 @@ test "while the offers service is down, the manager is told and a cancellation i
 
 test "a stop doesn't wait for a call that hangs, and the next run sends it again" {
   with_services(() => {
-    set_peer_behavior("offers", Behavior { path: "/repairs/r1/offers", response: :stall })
+    set_notices(:stall)
     process = start_worker()
     wait(2s)
     process.signal(:term)
     expect process.wait_for_exit(1s) == 0
 
-    set_peer_behavior("offers", Behavior { path: "/repairs/r1/offers" })
+    set_notices(:ok)
     _ = start_worker()
     expect is_soon_told("ann offered, bo offered")
   })

@@ -17,6 +17,10 @@ pub data News {
   approval: Approval?,
 }
 
+spec fn News.tells(self, contractor: Id, kind: EventKind) -> Bool {
+  @events is some(events) and events.has(Event { contractor, kind })
+}
+
 // What a contractor is told. The offers service only lets an offer move forward in this order, so a
 // notice that's repeated or arrives late does no harm.
 pub type Notice = offered | awarded | canceled
@@ -69,6 +73,13 @@ pub type Job {
     }
   }
 
+  // Only news can decide anything, or change what a contractor is taken to have said.
+  claim every pub method except [advance] {
+    identical(self, Job { ..old self, offers: @offers }) and every id, offer in @offers {
+      (old @offers).get(id) is some(was) and offer == Offer { ..was, delivered: offer.delivered }
+    }
+  }
+
   // Only contractors in the repair's trade are offered it.
   // allow(slow-guard): these are one landlord's contractors, and a run loads each job once.
   claim every id, _ in @offers {
@@ -95,12 +106,18 @@ pub fn Job.is_stage_over(self, now: Moment) -> Bool {
 pub fn Job.advance(edit self, news: News, now: Moment, stage_length: Duration) {
   claim if news.approval == :withdrawn { @withdrawn_at == (old @withdrawn_at else now) }
 
-  // Every acceptance is noted, even after a withdrawal.
-  claim if news.events is some(events) {
-    every event in events {
-      if event.kind is :accepted and (old @offers).has(event.contractor) {
-        @offers.get(event.contractor) is some(offer) and offer.is_accepted
-      }
+  // An offer's replies are exactly those that the offers service has told of, even after a
+  // withdrawal. A new offer has none.
+  claim every contractor, offer in @offers {
+    if (old @offers).get(contractor) is some(was) {
+      offer.is_accepted == (was.is_accepted or news.tells(contractor, :accepted))
+        and offer.is_declined == (was.is_declined or news.tells(contractor, :declined))
+        and offer.is_acknowledged
+          == (was.is_acknowledged or news.tells(contractor, :cancel_acknowledged))
+        and offer.is_closed == (was.is_closed or news.tells(contractor, :closed))
+        and offer.delivered == was.delivered
+    } else {
+      offer == Offer {}
     }
   }
 
@@ -125,6 +142,7 @@ pub fn Job.is_award_delivered(self) -> Bool {
 
 fn Job.seek_contractor(edit self, events: [Event], now: Moment, stage_length: Duration) {
   require @withdrawn_at is none
+  claim every id, offer in @offers { offer == ((old @offers).get(id) else Offer {}) }
 
   // Nobody new is asked until the stage has timed out, or everyone asked has declined.
   claim every id, _ in @offers {
@@ -145,11 +163,13 @@ fn Job.seek_contractor(edit self, events: [Event], now: Moment, stage_length: Du
 }
 
 fn Job.hear(edit self, events: [Event]) {
-  // Only the offers service can say that a cancellation was acknowledged, or an offer closed.
   claim every contractor, offer in @offers {
     (old @offers).get(contractor) is some(was)
       and offer.is_accepted
         == (was.is_accepted or events.has(Event { contractor, kind: :accepted }))
+      and offer.is_declined
+        == (was.is_declined or events.has(Event { contractor, kind: :declined }))
+      and offer.delivered == was.delivered
       and offer.is_acknowledged
         == (was.is_acknowledged or events.has(Event { contractor, kind: :cancel_acknowledged }))
       and offer.is_closed == (was.is_closed or events.has(Event { contractor, kind: :closed }))
@@ -177,6 +197,7 @@ fn Job.first_to_accept(self, events: [Event]) -> Id? {
 // Adds offers for the most preferred tier that's left, if any. Earlier offers stay open.
 fn Job.open_stage(edit self, ends: Moment) {
   require @withdrawn_at is none
+  claim every id, offer in @offers { offer == ((old @offers).get(id) else Offer {}) }
 
   // Nobody is asked while a more preferred contractor in the trade has yet to have a stage.
   claim every id, _ in @offers {
@@ -240,6 +261,15 @@ pub fn Job.outbox(self, approval: Approval?) -> List<Message> {
 }
 
 pub fn Job.mark_delivered(edit self, message: Message) {
+  claim every contractor, offer in @offers {
+    offer.delivered
+      == if contractor == message.contractor {
+        message.notice
+      } else {
+        (old @offers)[contractor].delivered
+      }
+  }
+
   edit offer = @offers.get(message.contractor) else panic("messages come from the outbox")
   offer.delivered = message.notice
 }

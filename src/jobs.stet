@@ -73,6 +73,9 @@ pub type Job {
     }
   }
 
+  // The trade, the summary and the contractors are those that the job began with.
+  claim every method { @repair == old @repair }
+
   // Only news can decide anything, or change what a contractor is taken to have said.
   claim every pub method except [advance] {
     identical(self, Job { ..old self, offers: @offers }) and every id, offer in @offers {
@@ -89,7 +92,8 @@ pub type Job {
 pub Job is Json
 
 pub fn Job.new(take repair: Repair, now: Moment) -> Job {
-  claim result.offers.is_empty()
+  claim result.repair == repair and result.offers.is_empty()
+  claim result.stage_ends == now and result.withdrawn_at is none
 
   Job { repair, stage_ends: now }
 }
@@ -101,6 +105,30 @@ pub fn Job.waiting(self) -> List<Contractor> {
 
 pub fn Job.is_stage_over(self, now: Moment) -> Bool {
   now >= @stage_ends or @offers.all((_, offer) => offer.is_declined)
+}
+
+// The job has no winner, and both services were read just now and say that it's still wanted.
+spec fn Job.is_seeking(self, news: News) -> Bool {
+  @award is none
+    and @withdrawn_at is none
+    and news.approval == :approved
+    and news.events is not none
+}
+
+// Nobody asked has accepted, and the stage has timed out or they've all declined.
+spec fn Job.has_stage_failed(self, news: News, now: Moment) -> Bool {
+  (every id, _ in @offers { not news.tells(id, :accepted) })
+    and (now >= @stage_ends
+      or every id, offer in @offers { offer.is_declined or news.tells(id, :declined) })
+}
+
+// The contractor is in the trade, and everyone in it who is preferred to them has been asked.
+spec fn Job.is_in_line(self, id: Id) -> Bool {
+  any listed in @repair.contractors {
+    listed.id == id and listed.trades.has(@repair.trade) and every other in @repair.contractors {
+      if other.trades.has(@repair.trade) and other.tier < listed.tier { @offers.has(other.id) }
+    }
+  }
 }
 
 pub fn Job.advance(edit self, news: News, now: Moment, stage_length: Duration) {
@@ -120,6 +148,24 @@ pub fn Job.advance(edit self, news: News, now: Moment, stage_length: Duration) {
       offer == Offer {}
     }
   }
+
+  // Once a stage has failed, and not before, the next tier is asked: all of it, and nobody else.
+  claim every id: Id {
+    if not (old @offers).has(id) {
+      @offers.has(id)
+        == ((old self).is_seeking(news)
+          and (old self).has_stage_failed(news, now)
+          and (old self).is_in_line(id))
+    }
+  }
+
+  // Each stage gets its full time, and nothing else moves its end.
+  claim @stage_ends
+    == if any id, _ in @offers { not (old @offers).has(id) } {
+      now + stage_length
+    } else {
+      old @stage_ends
+    }
 
   if news.events is some(events) { @hear(events) }
   approval = news.approval else return
@@ -143,15 +189,6 @@ pub fn Job.is_award_delivered(self) -> Bool {
 fn Job.seek_contractor(edit self, events: [Event], now: Moment, stage_length: Duration) {
   require @withdrawn_at is none
   claim every id, offer in @offers { offer == ((old @offers).get(id) else Offer {}) }
-
-  // Nobody new is asked until the stage has timed out, or everyone asked has declined.
-  claim every id, _ in @offers {
-    if not (old @offers).has(id) {
-      @award is none
-        and @stage_ends == now + stage_length
-        and (now >= old @stage_ends or every _, offer in old @offers { offer.is_declined })
-    }
-  }
 
   if @award is not none { return }
 
@@ -198,21 +235,33 @@ fn Job.first_to_accept(self, events: [Event]) -> Id? {
 fn Job.open_stage(edit self, ends: Moment) {
   require @withdrawn_at is none
   claim every id, offer in @offers { offer == ((old @offers).get(id) else Offer {}) }
-
-  // Nobody is asked while a more preferred contractor in the trade has yet to have a stage.
-  claim every id, _ in @offers {
-    (old @offers).has(id) or any asked in @repair.contractors {
-      asked.id == id and every other in @repair.contractors {
-        if other.trades.has(@repair.trade) and other.tier < asked.tier {
-          (old @offers).has(other.id)
-        }
-      }
-    }
+  claim every id: Id {
+    @offers.has(id) == ((old @offers).has(id) or (old self).is_in_line(id))
   }
+
+  claim @stage_ends
+    == if any id, _ in @offers { not (old @offers).has(id) } { ends } else { old @stage_ends }
 
   waiting = @waiting()
   best = waiting.min_by(each => each.tier) else return
-  for contractor in waiting {
+  prove every each in waiting { best.tier <= each.tier }
+  prove every each in waiting {
+    if each.tier == best.tier { (old self).is_in_line(each.id) }
+  }
+
+  prove every id: Id {
+    if not @offers.has(id) and @is_in_line(id) {
+      any each in waiting { each.id == id and each.tier == best.tier }
+    }
+  }
+
+  for at, contractor in waiting {
+    invariant every id, _ in old @offers { @offers.has(id) }
+    invariant every id, _ in @offers { (old @offers).has(id) or (old self).is_in_line(id) }
+    invariant every each in waiting[..at] {
+      if each.tier == best.tier { @offers.has(each.id) }
+    }
+
     if contractor.tier == best.tier { @offers[contractor.id] = Offer {} }
   }
 

@@ -93,7 +93,7 @@ pub Job is Json
 
 pub fn Job.new(take repair: Repair, now: Moment) -> Job {
   claim result.repair == repair and result.offers.is_empty()
-  claim result.stage_ends == now and result.withdrawn_at is none
+  claim result.stage_ends == now and result.withdrawn_at is none and not result.is_completed
 
   Job { repair, stage_ends: now }
 }
@@ -132,7 +132,31 @@ spec fn Job.is_in_line(self, id: Id) -> Bool {
 }
 
 pub fn Job.advance(edit self, news: News, now: Moment, stage_length: Duration) {
-  claim if news.approval == :withdrawn { @withdrawn_at == (old @withdrawn_at else now) }
+  // A repair is called off if it's withdrawn, or completed before its winner was told, and only
+  // then.
+  spec is_told = old @award is some(award) and (old @offers)[award.contractor].delivered == :awarded
+  claim if old @withdrawn_at is none {
+    @withdrawn_at
+      == if news.approval == :withdrawn or (news.approval == :completed and not is_told) {
+        now
+      } else {
+        none
+      }
+  }
+
+  claim @is_completed
+    == (old @is_completed or (news.approval == :completed and @withdrawn_at is none))
+
+  // While the repair is still wanted, the first to accept of those who were asked gets it.
+  claim if (old self).is_seeking(news)
+      and news.events is some(events)
+      and events.first_where(
+        event => event.kind is :accepted and (old @offers).has(event.contractor)
+      ) is some(first) {
+    @award == Award { contractor: first.contractor, at: now }
+  } else {
+    @award == old @award
+  }
 
   // An offer's replies are exactly those that the offers service has told of, even after a
   // withdrawal. A new offer has none.

@@ -292,9 +292,27 @@ fn Job.open_stage(edit self, ends: Moment) {
   @stage_ends = ends
 }
 
+// The claims have these definitions of their own, so that a slip in the code can't change them too.
+pub spec fn Job.has_won(self, contractor: Str) -> Bool {
+  @award is some(award) and award.contractor == contractor
+}
+
+pub spec fn Job.is_called_off(self, contractor: Str) -> Bool {
+  @withdrawn_at is not none or (@award is not none and not @has_won(contractor))
+}
+
+// The message is for someone who was asked, and tells them the truth about their offer.
+pub spec fn Job.bears_out(self, message: Message) -> Bool {
+  @offers.has(message.contractor) and match message.notice {
+    :offered => @award is none and @withdrawn_at is none
+    :awarded => @has_won(message.contractor) and @withdrawn_at is none
+    :canceled => @is_called_off(message.contractor)
+  }
+}
+
 // Returns when this contractor's offer was called off, or none if it still stands.
 pub fn Job.canceled_at(self, contractor: Str) -> Moment? {
-  claim if @withdrawn_at is not none { result is not none }
+  claim (result is not none) == @is_called_off(contractor)
 
   if @award is some(award) and award.contractor != contractor { award.at } else { @withdrawn_at }
 }
@@ -307,6 +325,30 @@ pub fn Job.notice_for(self, contractor: Str) -> Notice {
 // Returns what contractors have yet to be told. Only cancellations go out without an approval that
 // was read just now, since it may have been withdrawn while a message waited for its retry.
 pub fn Job.outbox(self, approval: Approval?) -> List<Message> {
+  // It has no notice that's untrue or already confirmed.
+  claim every message in result {
+    @bears_out(message) and @offers[message.contractor].delivered != message.notice
+  }
+
+  // It has every other, except that an offer or an award waits for an approval.
+  claim every contractor, offer in @offers {
+    every notice: Notice {
+      if @bears_out(Message { contractor, notice })
+          and (notice is :canceled or approval == :approved) {
+        offer.delivered == notice or result.has(Message { contractor, notice })
+      }
+    }
+  }
+
+  // Once there's a winner, nobody else is left thinking that the job may be theirs.
+  claim if @award is some(award) {
+    every contractor, offer in @offers {
+      contractor == award.contractor
+        or offer.delivered == :canceled
+        or result.has(Message { contractor, notice: :canceled })
+    }
+  }
+
   claim every message in result {
     message.notice is :canceled or (approval == :approved and @withdrawn_at is none)
   }

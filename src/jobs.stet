@@ -57,6 +57,9 @@ pub type Job {
   }
   claim every method { old @award is none or @award == old @award }
 
+  // A job with no winner can't be completed, since its offers would be left open.
+  claim if @is_completed { @award is not none }
+
   // A withdrawal lasts, and nobody is offered or given the job after it.
   claim every method {
     if old @withdrawn_at is not none {

@@ -26,6 +26,11 @@ test "a damaged file isn't taken for a missing one" {
   store = Store.open("state")
   saved = json.encode(assigned())
   winner_never_accepted = saved.replace(`"is_accepted":true`, `"is_accepted":false`)
-  io.save("state/open/r1.json", each("", saved[..40], winner_never_accepted[..]))
+  completed_with_no_winner =
+    json.encode(Progress { job: started() }).replace(`"is_completed":false`, `"is_completed":true`)
+  io.save(
+    "state/open/r1.json",
+    each("", saved[..40], winner_never_accepted[..], completed_with_no_winner[..]),
+  )
   expect store.load("r1") fails error.Error(e) and e.operator_message().contains("is damaged")
 }

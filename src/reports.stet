@@ -1,5 +1,5 @@
 // What the property manager is told about a job.
-import ./jobs { Job }
+import ./jobs { Job, Offer }
 import ./repairs { Id }
 
 pub table Status | needs_manager: Bool | is_final: Bool {
@@ -12,6 +12,9 @@ pub table Status | needs_manager: Bool | is_final: Bool {
   completed      | false               | true
 }
 
+// The worker stops at a final report, so no other kind may be final.
+claim every status: Status { status.is_final == (status is :canceled | :completed) }
+
 pub data Report {
   status: Status,
   contractor: Id?,     // This is the winner, if one was chosen.
@@ -20,25 +23,41 @@ pub data Report {
   needs_manager: Bool,
 }
 
+// The offer is canceled, no acceptance of it is on its way, and one that came is acknowledged.
+spec fn is_cleared(offer: Offer) -> Bool {
+  offer.delivered == :canceled
+    and offer.is_closed
+    and (offer.is_acknowledged or not offer.is_accepted)
+}
+
 // `patience` is how long a contractor or a service may be silent before the manager is needed.
 pub fn report_on(job: Job, now: Moment, patience: Duration) -> Report {
   // A repair is called canceled exactly when nobody who was asked might still turn up.
   claim (result.status is :canceled)
-    == (job.withdrawn_at is not none and every _, offer in job.offers {
-      offer.delivered == :canceled
-        and offer.is_closed
-        and (offer.is_acknowledged or not offer.is_accepted)
-    })
+    == (job.withdrawn_at is not none and every _, offer in job.offers { is_cleared(offer) })
 
-  // The manager hears of everyone who accepted, and has been silent too long about a cancellation.
+  // It's called completed exactly when the landlord has said so, and only the winner might.
+  claim (result.status is :completed)
+    == (job.is_completed
+      and job.withdrawn_at is none
+      and every contractor, offer in job.offers { job.has_won(contractor) or is_cleared(offer) })
+
+  // A loser's silence is timed from the award, and anyone else's from the withdrawal.
   claim every contractor, offer in job.offers {
-    if offer.is_accepted
-        and not offer.is_acknowledged
-        and job.canceled_at(contractor) is some(since)
-        and now >= since + patience {
-      result.needs_manager and result.overdue.has(contractor)
+    since = if job.award is none or job.has_won(contractor) {
+      job.withdrawn_at
+    } else {
+      job.award?.at
     }
+
+    result.awaiting.has(contractor) == (job.is_called_off(contractor) and not is_cleared(offer))
+      and result.overdue.has(contractor)
+        == (not is_cleared(offer) and since is some(at) and now >= at + patience)
   }
+
+  claim every contractor in result.awaiting + result.overdue { job.offers.has(contractor) }
+  claim result.needs_manager
+    == (result.status is :unfilled | :stalled or not result.overdue.is_empty())
 
   status = status_of(job, now, patience)
   awaiting = job.unsettled()

@@ -42,6 +42,30 @@ pub fn report_on(job: Job, now: Moment, patience: Duration) -> Report {
       and job.withdrawn_at is none
       and every contractor, offer in job.offers { job.has_won(contractor) or is_cleared(offer) })
 
+  // It's assigned only once the offers service has confirmed the award, and it names the winner.
+  claim result.contractor == job.award?.contractor
+  spec is_assigned = job.award is some(award) and job.offers[award.contractor].delivered == :awarded
+  claim (result.status is :assigned)
+    == (is_assigned and job.withdrawn_at is none and result.status is not :completed)
+  claim (result.status is :canceling | :canceled) == (job.withdrawn_at is not none)
+
+  // It's unfilled exactly when everyone in the trade has had their chance.
+  claim (result.status is :unfilled)
+    == (job.award is none
+      and job.withdrawn_at is none
+      and (every listed in job.repair.contractors {
+        job.offers.has(listed.id) or not listed.trades.has(job.repair.trade)
+      })
+      and (now >= job.stage_ends or every _, offer in job.offers { offer.is_declined }))
+
+  // A tenant is never left waiting with nothing under way, and the manager none the wiser.
+  spec is_held_up = now >= (job.award?.at else job.stage_ends) + patience
+  claim if is_held_up and not is_assigned and job.withdrawn_at is none and not job.is_completed {
+    result.needs_manager
+  }
+
+  claim if result.status is :stalled { is_held_up }
+
   // A loser's silence is timed from the award, and anyone else's from the withdrawal.
   claim every contractor, offer in job.offers {
     since = if job.award is none or job.has_won(contractor) {

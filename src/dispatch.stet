@@ -43,6 +43,31 @@ pub fn Dispatcher.pick_up(self, id: Id) -> Active? {
 // Returns whether the job is finished. If a call fails, the turn does what it can without it before
 // it fails, so that trouble at one service doesn't hold up a cancellation or a report at the other.
 pub fn Dispatcher.take_turn(self, edit active: Active) -> Bool {
+  // The approval is read last, so an acceptance that came after a withdrawal can never win.
+  claim before Offers.events(_, _) { Approvals.approval never called }
+
+  // The job is told just what the services said of this repair, and none only if a call failed.
+  claim before Job.advance(_, news, _, _) {
+    if news.events is some(events) {
+      last Offers.events(_, old active.id) returned heard and heard == events
+    } else {
+      Offers.events failed _
+    }
+  }
+
+  claim before Job.advance(_, news, _, _) {
+    if news.approval is some(approval) {
+      last Approvals.approval(_, old active.id) returned answer and answer == approval
+    } else {
+      Approvals.approval failed _
+    }
+  }
+
+  // No offer or award goes out, even as a retry, unless this turn read that the repair is approved.
+  claim before Offers.send(_, id, _, message) {
+    message.notice is :canceled or last Approvals.approval(_, id) returned :approved
+  }
+
   // Whatever a contractor is told comes from a job that's on the disk.
   claim before Dispatcher.deliver(_, _, job, _) {
     (old active.saved is some(saved) and saved.job == job)
@@ -51,7 +76,6 @@ pub fn Dispatcher.take_turn(self, edit active: Active) -> Bool {
 
   var failures = List<error.Error>()
 
-  // The approval is read last, so an acceptance that came after a withdrawal can never win.
   events: List<jobs.Event>? = @offers.events(active.id) catch e {
     failures.push(e)
     none

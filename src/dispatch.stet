@@ -74,6 +74,11 @@ pub fn Dispatcher.take_turn(self, edit active: Active) -> Bool {
       or any Store.save(_, _, saved) returned _ { saved.job == job }
   }
 
+  // A notice only counts as delivered once the offers service has confirmed it.
+  claim before Job.mark_delivered(_, message) {
+    any Offers.send(_, _, _, sent) returned _ { sent == message }
+  }
+
   var failures = List<error.Error>()
 
   events: List<jobs.Event>? = @offers.events(active.id) catch e {
@@ -122,6 +127,17 @@ fn Dispatcher.save(self, edit active: Active) {
 type Delivery = delivered(jobs.Message) | failed(error.Error) | postponed
 
 fn Dispatcher.deliver(self, id: Id, job: Job, approval: Approval?) -> List<Delivery> {
+  // A contractor is only told what's true of this job.
+  claim before Offers.send(_, sent_id, repair, message) {
+    sent_id == id and repair == job.repair and job.bears_out(message)
+  }
+
+  claim every delivery in result {
+    if delivery is :delivered(message) {
+      any Offers.send(_, _, _, sent) returned _ { sent == message }
+    }
+  }
+
   // In a fixed order, the same few messages that hang could use up every turn.
   var messages = job.outbox(approval)
   var rng = random.new(Random.below(1 << 32))

@@ -25,6 +25,15 @@ data NoticeBody is Json { notice: Notice, trade: Text, summary: Text }
 
 // An offer's address is its repair and its contractor, so sending it again can't make a second one.
 pub fn Offers.send(self, id: Id, repair: Repair, message: Message) {
+  claim if succeeds { web.Client.request returned _ }
+  claim before web.Client.request(_, _, call) {
+    call.body is :json(body) and json.spells(body, NoticeBody {
+      notice: message.notice,
+      trade: repair.trade,
+      summary: repair.summary,
+    })
+  }
+
   body =
     json.encode(NoticeBody { notice: message.notice, trade: repair.trade, summary: repair.summary })
   call = web.Request { method: "PUT", body: :json(body) }

@@ -28,8 +28,27 @@ pub type Active {
   reported_revision: Int = 0,
 }
 
+// This is the job's latest save, whether that was made before the turn began or since.
+spec fn is_on_disk(at_start: Active, progress: Progress) -> Bool {
+  (Store.save never called and at_start.saved == progress)
+    or (last Store.save(_, at_start.id, saved) returned _ and saved == progress)
+}
+
 // Resumes the repair's job, or starts one. Returns none if it was finished earlier.
 pub fn Dispatcher.pick_up(self, id: Id) -> Active? {
+  // A job is only started if it's known never to have been saved, and is otherwise resumed as it
+  // was.
+  claim before Job.new(_, _) {
+    Store.load(_, id) returned none and Store.is_finished(_, id) returned false
+  }
+
+  claim if succeeds and result is some(active) {
+    active.id == id
+      and active.saved is none
+      and active.reported_revision == 0
+      and every Store.load(_, _) returned loaded { loaded is none or loaded == active.progress }
+  }
+
   if @store.load(id) is some(loaded) { return Active { id, progress: loaded } }
   if @store.is_finished(id) {
     Log.line("repair {id}: listed as open, but already finished")
@@ -68,16 +87,24 @@ pub fn Dispatcher.take_turn(self, edit active: Active) -> Bool {
     message.notice is :canceled or last Approvals.approval(_, id) returned :approved
   }
 
-  // Whatever a contractor is told comes from a job that's on the disk.
-  claim before Dispatcher.deliver(_, _, job, _) {
-    (old active.saved is some(saved) and saved.job == job)
-      or any Store.save(_, _, saved) returned _ { saved.job == job }
+  // Whatever a contractor is told comes from the job that's on the disk.
+  claim before Dispatcher.deliver(_, id, job, _) {
+    id == old active.id and is_on_disk(old active, Progress { ..old active.progress, job })
   }
+
+  claim if active.saved is some(saved) { is_on_disk(old active, saved) }
 
   // A notice only counts as delivered once the offers service has confirmed it.
   claim before Job.mark_delivered(_, message) {
     any Offers.send(_, _, _, sent) returned _ { sent == message }
   }
+
+  // Whether or not it fails, a turn goes back on no decision and forgets no offer.
+  spec was = old active.progress.job
+  claim active.id == old active.id and active.progress.job.repair == was.repair
+  claim was.award is none or active.progress.job.award == was.award
+  claim was.withdrawn_at is none or active.progress.job.withdrawn_at == was.withdrawn_at
+  claim every contractor, _ in was.offers { active.progress.job.offers.has(contractor) }
 
   var failures = List<error.Error>()
 

@@ -45,11 +45,18 @@ pub fn Store.load(self, id: Id) -> Progress? {
 }
 
 pub fn Store.save(self, id: Id, progress: Progress) {
+  claim if succeeds {
+    any io.save(_, contents, durable) returned _ { durable and json.spells(contents, progress) }
+  }
+
   io.save("{@folder}/open/{id}.json", json.encode(progress))
 }
 
 // This is safe to repeat after a failure at any point, which a rename wouldn't be.
 pub fn Store.finish(self, id: Id, progress: Progress) {
+  // Even after a power cut, the job is in one of the two folders.
+  claim before io.remove(_, _) { io.save(_, _, true) returned _ }
+
   io.save("{@folder}/done/{id}.json", json.encode(progress))
   io.remove("{@folder}/open/{id}.json")
 }

@@ -42,6 +42,11 @@ pub fn Approvals.approval(self, id: Id) -> Approval {
 data NumberedReport is Json { revision: Int, report: Report }
 
 pub fn Approvals.send_report(self, id: Id, revision: Int, report: Report) {
+  claim if succeeds { web.Client.request returned _ }
+  claim before web.Client.request(_, _, call) {
+    call.body is :json(body) and json.spells(body, NumberedReport { revision, report })
+  }
+
   body = json.encode(NumberedReport { revision, report })
   _ = @api.request("/repairs/{id}/report", web.Request {
     method: "PUT",

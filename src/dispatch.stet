@@ -28,7 +28,7 @@ pub type Active {
   reported_revision: Int = 0,
 }
 
-// This is the job's latest save, whether that was made before the turn began or since.
+// Says whether this is the job's latest save, made before the turn began or since.
 spec fn is_on_disk(at_start: Active, progress: Progress) -> Bool {
   (Store.save never called and at_start.saved == progress)
     or (last Store.save(_, at_start.id, saved) returned _ and saved == progress)
@@ -36,8 +36,7 @@ spec fn is_on_disk(at_start: Active, progress: Progress) -> Bool {
 
 // Resumes the repair's job, or starts one. Returns none if it was finished earlier.
 pub fn Dispatcher.pick_up(self, id: Id) -> Active? {
-  // A job is only started if it's known never to have been saved, and is otherwise resumed as it
-  // was.
+  // A job that was saved is resumed as it was, and never started over.
   claim before Job.new(_, _) {
     Store.load(_, id) returned none and Store.is_finished(_, id) returned false
   }
@@ -82,21 +81,49 @@ pub fn Dispatcher.take_turn(self, edit active: Active) -> Bool {
     }
   }
 
+  // A withdrawal that's read is acted on, whatever else fails.
+  claim Approvals.approval never returned :withdrawn or active.progress.job.withdrawn_at is not none
+
   // No offer or award goes out, even as a retry, unless this turn read that the repair is approved.
   claim before Offers.send(_, id, _, message) {
     message.notice is :canceled or last Approvals.approval(_, id) returned :approved
   }
 
   // Whatever a contractor is told comes from the job that's on the disk.
+  claim never uses Offers.send except [Dispatcher.deliver]
   claim before Dispatcher.deliver(_, id, job, _) {
     id == old active.id and is_on_disk(old active, Progress { ..old active.progress, job })
   }
 
+  // The next turn relies on this.
   claim if active.saved is some(saved) { is_on_disk(old active, saved) }
 
   // A notice only counts as delivered once the offers service has confirmed it.
   claim before Job.mark_delivered(_, message) {
     any Offers.send(_, _, _, sent) returned _ { sent == message }
+  }
+
+  // The manager gets the report on this job, once both are saved, so no revision is used twice.
+  claim before Approvals.send_report(_, id, revision, report) {
+    id == old active.id
+      and last reports.report_on(job, _, _) returned made
+      and made == report
+      and is_on_disk(old active, Progress { job, report, revision })
+  }
+
+  // A job only ends once the approvals service has confirmed its final report.
+  claim before Store.finish(_, id, progress) {
+    id == old active.id
+      and progress.report is some(report)
+      and report.status.is_final
+      and (old active.reported_revision == progress.revision
+        or Approvals.send_report(_, id, progress.revision, report) returned _)
+  }
+
+  claim active.reported_revision == old active.reported_revision
+    or Approvals.send_report(_, _, active.reported_revision, _) returned _
+  claim if succeeds {
+    active.reported_revision == active.progress.revision and result == (Store.finish returned _)
   }
 
   // Whether or not it fails, a turn goes back on no decision and forgets no offer.

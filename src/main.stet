@@ -5,9 +5,11 @@
 import cli
 import io
 import sockets
-import ./approvals
+import web
+import ./approvals { Approvals }
 import ./dispatch { Dispatcher, Timing }
-import ./offers
+import ./jobs { Job }
+import ./offers { Offers }
 import ./progress { Store }
 import ./worker
 
@@ -28,6 +30,17 @@ Options is cli.Cli {
 }
 
 type Period = Duration where it > 0s, "must be longer than 0s"
+
+// There's no way around the claims on a turn, and on picking up a job.
+claim never uses network except [web.Client.get_json, Offers.send, Approvals.send_report]
+claim never uses files except [files.read, Store.open, Store.save, Store.finish]
+claim never uses Offers.send except [Dispatcher.take_turn]
+claim never uses Approvals.send_report except [Dispatcher.take_turn]
+claim never uses Store.save except [Dispatcher.take_turn]
+claim never uses Store.finish except [Dispatcher.take_turn]
+claim never uses Job.advance except [Dispatcher.take_turn]
+claim never uses Job.mark_delivered except [Dispatcher.take_turn]
+claim never uses Job.new except [Dispatcher.pick_up]
 
 fn main() -> u8 {
   Options { state, stage, patience, poll } = cli.read<Options>("repair-dispatch") catch e {

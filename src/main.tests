@@ -123,7 +123,7 @@ test "after a clean stop, a stage carries on with the time that it had left" {
   with_services(() => {
     process = start_worker()
     wait(32s)
-    process.signal(each(:term, :int))
+    process.signal(each(:term, :int, :hup))
     expect process.wait_for_exit(1s) == 0
 
     since = checkpoint()
@@ -131,6 +131,40 @@ test "after a clean stop, a stage carries on with the time that it had left" {
     expect consistently(25s, () => Peers.told("r1") == "ann offered, bo offered")
     expect is_soon_told("ann offered, bo offered, cy offered")
     expect since.outgoing_calls("PUT /repairs/r1/offers").size == 1
+  })
+}
+
+test "by default it looks every 5 s, a stage lasts 10 minutes and a silence 15" {
+  with_services(() => {
+    since = checkpoint()
+    _ = start_command("--state state")
+    wait(58s)
+    expect since.outgoing_calls("GET /repairs/r1/approval").size == 12
+    wait(9m)
+    expect Peers.told("r1") == "ann offered, bo offered"
+    expect is_soon_told("ann offered, bo offered, cy offered")
+
+    Peers.accept("r1", "cy")
+    Peers.withdraw("r1")
+    wait(15m - 2s)
+    expect not Peers.is_flagged("r1") and becomes_true(15s, () => Peers.is_flagged("r1"))
+  })
+}
+
+test "a restart doesn't begin a silence again, or let a late acceptance take the job" {
+  with_services(() => {
+    process = start_worker()
+    expect is_soon_reported("offering")
+    Peers.send_acceptance("r1", "ann")
+    Peers.accept("r1", "bo")
+    expect is_soon_reported("assigned")
+    process.signal(each(:term, :kill))
+    Peers.receive_acceptance("r1", "ann")
+    wait(2m)
+
+    _ = start_worker()
+    expect becomes_true(1s, () => Peers.is_flagged("r1"))
+    expect Peers.told("r1") == "ann canceled, bo awarded"
   })
 }
 
@@ -305,6 +339,31 @@ test "while the offers service is down, the manager is told and a cancellation i
   })
 }
 
+test "a failed call is retried without end, after waits that grow from 1 s to 30 s at most" {
+  with_services(() => {
+    set_notices(:status(503))
+    since = checkpoint()
+    _ = start_worker()
+    wait(20m)
+
+    tries = since.outgoing_calls("PUT /repairs/r1/offers/ann")
+    waits = List.filled_by(tries.size - 1, n => Duration.from_ms(tries[n + 1].at - tries[n].at))
+    expect waits[0] <= 1s and waits.all(time => time <= 30s)
+    expect waits.sum(time => time.ms()) >= (20m - 30s).ms()
+    expect waits.size < 120  // So they average over 10 s, and a sick service isn't hammered.
+  })
+}
+
+test "a repair whose calls hang doesn't hold up another" {
+  with_services(() => {
+    set_notices(:stall)
+    _ = start_worker()
+    wait(1s)
+    Peers.approve("r2")
+    expect becomes_true(5s, () => Peers.told("r2") == "ann offered, bo offered")
+  })
+}
+
 test "a stop doesn't wait for a call that hangs, and the next run sends it again" {
   with_services(() => {
     set_notices(:stall)
@@ -411,6 +470,7 @@ test "whatever fails while offers go out, a withdrawal cancels them all" {
     expect Peers.status("r1") == "canceled"
     expect Peers.told("r1") is "" | "ann canceled, bo canceled"
     expect read_file("state/open/r1.json") is none
+    expect read_file("state/done/r1.json") is not none
   })
 }
 

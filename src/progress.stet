@@ -37,6 +37,9 @@ pub fn Store.unfinished(self) -> List<Id> {
 }
 
 pub fn Store.load(self, id: Id) -> Progress? {
+  // A file that can't be read isn't taken for a job that was never started.
+  claim if succeeds and result is none { io.read failed io.Error { reason: :missing, .. } }
+
   saved = io.read("{@folder}/open/{id}.json") catch io.Error { reason: :missing, .. } {
     return none
   }
@@ -61,4 +64,8 @@ pub fn Store.finish(self, id: Id, progress: Progress) {
   io.remove("{@folder}/open/{id}.json")
 }
 
-pub fn Store.is_finished(self, id: Id) -> Bool { io.exists("{@folder}/done/{id}.json") }
+pub fn Store.is_finished(self, id: Id) -> Bool {
+  claim if succeeds { last io.exists returned exists and exists == result }
+
+  io.exists("{@folder}/done/{id}.json")
+}

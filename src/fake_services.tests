@@ -152,6 +152,10 @@ pub fn Services.receive_acceptance(edit self, id: Str, contractor: Str) {
   repair.close_if_quiet(contractor)
 }
 
+pub fn Services.receive_acceptances(edit self, id: Str) {
+  for contractor in @repairs[id].on_the_way.keys() { @receive_acceptance(id, contractor) }
+}
+
 pub fn Services.accept(edit self, id: Str, contractor: Str) {
   @send_acceptance(id, contractor)
   @receive_acceptance(id, contractor)
@@ -173,6 +177,14 @@ pub fn Services.acknowledge(edit self, id: Str, contractor: Str) {
 // Returns what each contractor was last told, as "ann awarded, bo canceled".
 pub fn Services.told(self, id: Str) -> Text {
   @repairs[id].notices.map((contractor, notice) => "{contractor} {notice}").sorted().join(", ")
+}
+
+// A contractor answers once, and only while their offer is open.
+pub fn Services.may_answer(self, id: Str, contractor: Str) -> Bool {
+  repair = @repairs[id]
+  repair.notices.get(contractor) == "offered"
+    and not repair.on_the_way.has(contractor)
+    and not repair.events.any(event => event.0 == contractor)
 }
 
 pub fn Services.status(self, id: Str) -> Text { @repairs[id].status }

@@ -492,3 +492,121 @@ test "whatever fails, an accepted visit is canceled only once that's acknowledge
     expect Peers.status("r1") == "canceled"
   })
 }
+
+// ## Generated stories
+
+type Plumber = ann | bo | cy | di
+
+type Action =
+  | accept(Plumber)
+  | accept_slowly(Plumber)  // The acceptance stays on its way until `acceptances_arrive`.
+  | acceptances_arrive
+  | decline(Plumber)
+  | acknowledge(Plumber)
+  | withdraw
+  | complete
+  | stop
+  | kill
+  | cut_power
+  | set_approvals(Health)
+  | set_offers(Health)
+
+table Health | response: PeerResponse {
+  well       | :ok
+  flaky      | :flaky(50)
+  down       | :down
+}
+
+table Pause | time: Duration {
+  instant   | 0s
+  one_poll  | 6s
+  one_stage | 65s
+}
+
+type Story = List<(Action, Pause)> where it.size <= 12
+
+// An action does nothing if the person couldn't take it yet, or any longer.
+fn act(action: Action, edit process: HostProcess) {
+  is_approved = Peers.repairs["r1"].approval == "approved"
+  match action {
+    :accept(who) => if Peers.may_answer("r1", who.name) { Peers.accept("r1", who.name) }
+    :accept_slowly(who) => if Peers.may_answer("r1", who.name) {
+      Peers.send_acceptance("r1", who.name)
+    }
+    :acceptances_arrive => Peers.receive_acceptances("r1")
+    :decline(who) => if Peers.may_answer("r1", who.name) { Peers.decline("r1", who.name) }
+    :acknowledge(who) => if Peers.repairs["r1"].notices.get(who.name) == "canceled" {
+      Peers.acknowledge("r1", who.name)
+    }
+    :withdraw => if is_approved { Peers.withdraw("r1") }
+    :complete => if is_approved and Peers.status("r1") == "assigned" { Peers.complete("r1") }
+    :stop | :kill => {
+      process.signal(if action is :stop { :term } else { :kill })
+      expect process.wait_for_exit(15s) is not none
+      process = start_worker()
+    }
+    :cut_power => {
+      power_loss()
+      process = start_worker()
+    }
+    :set_approvals(health) => set_peer("approvals", health.response, optional: true)
+    :set_offers(health) => set_peer("offers", health.response, optional: true)
+  }
+}
+
+// Says how r1 has to stand once the failures are over and every wait has run out. It goes only by
+// what the people did.
+fn expect_fair_ending() {
+  repair = Peers.repairs["r1"]
+  first_to_accept = repair.events.first_where(event => event.1 == "accepted").map(event => event.0)
+  if repair.approval == "approved" and first_to_accept is none {
+    expect Peers.told("r1") == "ann offered, bo offered, cy offered, di offered"
+    expect repair.status == "unfilled" and Peers.is_flagged("r1")
+    return
+  }
+
+  is_withdrawn = repair.approval == "withdrawn"
+  wanted = if is_withdrawn { none } else { first_to_accept }
+  expect repair.winner == first_to_accept or (is_withdrawn and repair.winner is none)
+  for contractor, notice in repair.notices {
+    expect notice == if wanted == contractor { "awarded" } else { "canceled" }
+  }
+
+  is_anyone_silent = repair.may_turn_up.any(contractor => wanted != contractor)
+  expect Peers.is_flagged("r1") == is_anyone_silent
+  expect repair.status == match (repair.approval[..], is_anyone_silent) {
+    ("withdrawn", true) => "canceling"
+    ("withdrawn", false) => "canceled"
+    ("completed", false) => "completed"
+    else => "assigned"
+  }
+}
+
+fn play(story: [(Action, Pause)]) {
+  with_services(() => {
+    var process = start_worker()
+    expect is_soon_reported("offering")
+    for (action, pause) in story {
+      act(action, edit process)
+      wait(pause.time)
+    }
+
+    for service in ["approvals", "offers"] { set_peer(service, :ok, optional: true) }
+    Peers.receive_acceptances("r1")
+    wait(5m)
+    expect_fair_ending()
+
+    // Whatever came before, the repair can still be called off for good.
+    act(:withdraw, edit process)
+    wait(10s)
+    for who in Plumber.all { act(:acknowledge(who), edit process) }
+    wait(10s)
+    expect_fair_ending()
+    expect read_file("state/done/r1.json") is not none
+  })
+}
+
+test "whatever people do and whatever fails, a repair ends as it should" (story: Story) {
+  set_time_limit(120s)
+  play(story)
+}

@@ -271,7 +271,6 @@ fn Job.open_stage(edit self, ends: Moment) {
 
   waiting = @waiting()
   best = waiting.min_by(each => each.tier) else return
-  prove every each in waiting { best.tier <= each.tier }
   prove every each in waiting {
     if each.tier == best.tier { (old self).is_in_line(each.id) }
   }

@@ -103,13 +103,18 @@ pub fn Dispatcher.take_turn(self, edit active: Active) -> Bool {
     any Offers.send(_, _, _, sent) returned _ { sent == message }
   }
 
-  // The manager gets the report on this job, once both are saved, so no revision is used twice.
+  // The manager gets the report on this job, once both are saved.
   claim before Approvals.send_report(_, id, revision, report) {
     id == old active.id
       and last reports.report_on(job, _, _) returned made
       and made == report
       and is_on_disk(old active, Progress { job, report, revision })
   }
+
+  // A new report has a higher revision, so that the approvals service keeps it.
+  claim active.progress.revision > old active.progress.revision
+    or (active.progress.revision == old active.progress.revision
+      and active.progress.report == old active.progress.report)
 
   // A job only ends once the approvals service has confirmed its final report.
   claim before Store.finish(_, id, progress) {
@@ -120,6 +125,7 @@ pub fn Dispatcher.take_turn(self, edit active: Active) -> Bool {
         or Approvals.send_report(_, id, progress.revision, report) returned _)
   }
 
+  // A turn only succeeds if its report is confirmed, and says truly whether the job has ended.
   claim active.reported_revision == old active.reported_revision
     or Approvals.send_report(_, _, active.reported_revision, _) returned _
   claim if succeeds {

@@ -2,6 +2,8 @@
 //
 // Offers approved repairs to contractors until it's stopped. APPROVALS_URL and OFFERS_URL say where
 // the two services are, and APPROVALS_TOKEN and OFFERS_TOKEN are their tokens.
+must only panic explicitly
+
 import cli
 import io
 import sockets

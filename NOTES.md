@@ -4,7 +4,7 @@
 - **Should dispatch go on while the approvals service can't be read?** It doesn't: no offer or award goes out until the approval is read again. Cancellations still do. An outage delays an urgent repair, but doesn't spend money that the landlord may have withdrawn.
 - **Must a contractor who accepted, but lost to another, acknowledge too?** Yes, since they might turn up otherwise. Their silence is flagged in the same way.
 - **What if the winner backs out?** "Only one contractor ever gets the job" is taken literally, so the job is never passed on. The manager withdraws the approval and approves a new repair, with a new id.
-- **Should the manager hear of a repair that the worker can't read or save?** Today that shows only in the log, which is an exception to rule 5. One contractor with an invalid id is enough to make a repair unreadable. A report needs a saved revision, so flagging these would take a change to the approvals API.
+- **Should the manager hear of a repair that the worker can't read or save?** Today that shows only in the log, which is an exception to rule 5. One contractor with an invalid id is enough to make a repair unreadable. Flagging these would need a report with no saved revision, which the approvals API doesn't describe.
 
 ## Rules that must always hold
 1. Only one contractor ever gets the job, and it's one who accepted it.

@@ -378,6 +378,19 @@ test "a stop doesn't wait for a call that hangs, and the next run sends it again
   })
 }
 
+test "preferred contractors still come first if the worker stopped before their offers went out" {
+  with_services(() => {
+    set_notices(:status(503))
+    work_for(1s)
+    set_notices(:ok)
+    wait(5m)
+
+    _ = start_worker()
+    wait(3s)
+    expect Peers.told("r1") == "ann offered, bo offered"
+  })
+}
+
 test "a contractor who can't be reached doesn't hold up the stages" {
   with_services(() => {
     set_peer_behavior("offers", Behavior { path: "/repairs/r1/offers/ann", response: :status(422) })

@@ -391,6 +391,76 @@ test "preferred contractors still come first if the worker stopped before their 
   })
 }
 
+type Obstacle =
+  | stopped
+  | power_cut
+  | disk_full
+  | approvals_down
+  | offers_down
+  | notices_unavailable
+  | notices_throttled
+
+// Keeps the worker's offers from going out for a while, and then lets it work again.
+fn obstruct(obstacle: Obstacle, process: HostProcess, time: Duration) {
+  match obstacle {
+    :stopped => process.signal(:term)
+    :power_cut => power_loss()
+    :disk_full => set_disk_fault(:full)
+    :approvals_down => set_peer("approvals", :down)
+    :offers_down => set_peer("offers", :status(500))
+    :notices_unavailable => set_notices(:status(503))
+    :notices_throttled => set_notices(:status(429))
+  }
+
+  wait(time)
+  set_disk_fault(:ok)
+  for service in ["approvals", "offers"] { set_peer(service, :ok, optional: true) }
+  set_notices(:ok)
+  if obstacle is :stopped | :power_cut { _ = start_worker() }
+}
+
+test "whatever holds up a stage's offers, it has its full time before the next is asked" {
+  (opens_at, earlier, with_stage, next) = each(
+    (0s, "", "ann offered, bo offered", "cy"),
+    (1m, "ann offered, bo offered", "ann offered, bo offered, cy offered", "di"),
+  )
+  obstacle = each(Obstacle.all)
+  with_services(() => {
+    process = start_worker()
+    if opens_at > 0s { wait(opens_at - 2s) }
+
+    // The stage opens, and its first tries fail. A full disk stops it before that.
+    if obstacle is not :disk_full {
+      set_notices(:status(500))
+      wait(10s)
+    } else if opens_at == 0s {
+      Peers.repairs.clear()
+      wait(1s)
+      Peers.approve("r1")
+    }
+
+    expect Peers.told("r1") == earlier
+    obstruct(obstacle, process, each(30s, 4m))
+    expect becomes_true(35s, () => Peers.told("r1") != earlier)
+    wait(1s)
+    expect consistently(55s, () => Peers.told("r1") == with_stage)
+    expect becomes_true(15s, () => Peers.told("r1") == "{with_stage}, {next} offered")
+  })
+}
+
+test "a stage whose own offers always fail doesn't keep the repair from the next" {
+  with_services(() => {
+    response = each(PeerResponse.status(404), :status(422), :status(500), :stall)
+    for who in ["ann", "bo"] {
+      set_peer_behavior("offers", Behavior { path: "/repairs/r1/offers/{who}", response })
+    }
+
+    _ = start_worker()
+    expect consistently(55s, () => Peers.told("r1") == "")
+    expect becomes_true(90s, () => Peers.told("r1") == "cy offered")
+  })
+}
+
 test "a contractor who can't be reached doesn't hold up the stages" {
   with_services(() => {
     set_peer_behavior("offers", Behavior { path: "/repairs/r1/offers/ann", response: :status(422) })

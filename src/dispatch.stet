@@ -103,6 +103,9 @@ pub fn Dispatcher.take_turn(self, edit active: Active) -> Bool {
     any Offers.send(_, _, _, sent) returned _ { sent == message }
   }
 
+  // An outage that keeps the events from being read can't use up a stage.
+  claim before Job.time_stage(_, blamed, _, _) { blamed.is_empty() or Offers.events returned _ }
+
   // The manager gets the report on this job, once both are saved.
   claim before Approvals.send_report(_, id, revision, report) {
     id == old active.id
@@ -154,13 +157,19 @@ pub fn Dispatcher.take_turn(self, edit active: Active) -> Bool {
   active.progress.job.advance(News { events, approval }, Clock.now(), @timing.stage)
   @save(edit active)
 
+  var unreachable = List<Id>()
   for delivery in @deliver(active.id, active.progress.job, approval) {
     match delivery {
       :delivered(message) => active.progress.job.mark_delivered(message)
-      :failed(e) => failures.push(e)
+      :failed(contractor, e) => {
+        if events is not none and not offers.is_outage(e) { unreachable.push(contractor) }
+        failures.push(e)
+      }
       :postponed => {}
     }
   }
+
+  active.progress.job.time_stage(unreachable, Clock.now(), @timing.stage)
 
   report = reports.report_on(active.progress.job, Clock.now(), @timing.patience)
   if active.progress.report != report { log_report(active.id, report) }
@@ -184,7 +193,7 @@ fn Dispatcher.save(self, edit active: Active) {
   active.saved = active.progress
 }
 
-type Delivery = delivered(jobs.Message) | failed(error.Error) | postponed
+type Delivery = delivered(jobs.Message) | failed(contractor: Id, error.Error) | postponed
 
 fn Dispatcher.deliver(self, id: Id, job: Job, approval: Approval?) -> List<Delivery> {
   // A contractor is only told what's true of this job.
@@ -206,7 +215,7 @@ fn Dispatcher.deliver(self, id: Id, job: Job, approval: Approval?) -> List<Deliv
   deadline = Clock.monotonic() + send_window
   tasks.map(messages, max_tasks: max_sends_at_once, message => {
     if Clock.monotonic() >= deadline { return Delivery.postponed }
-    @offers.send(id, job.repair, message) catch e { return Delivery.failed(e) }
+    @offers.send(id, job.repair, message) catch e { return Delivery.failed(message.contractor, e) }
     Delivery.delivered(message)
   })
 }

@@ -47,6 +47,8 @@ pub type Job {
   // An offer is here from before it's sent, so none can be out that the job doesn't know of.
   pub readonly offers: Map<Id, Offer> = Map(),
   pub readonly stage_ends: Moment,
+  // These are the newest stage's contractors, while the next stage waits for one to be reached.
+  pub readonly unreached: Set<Id> = Set(),
   pub readonly award: Award? = none,
   pub readonly withdrawn_at: Moment? = none,
   pub readonly is_completed: Bool = false,
@@ -80,7 +82,7 @@ pub type Job {
   claim every method { @repair == old @repair }
 
   // Only news can decide anything, or change what a contractor is taken to have said.
-  claim every pub method except [advance] {
+  claim every pub method except [advance, time_stage] {
     identical(self, Job { ..old self, offers: @offers }) and every id, offer in @offers {
       (old @offers).get(id) is some(was) and offer == Offer { ..was, delivered: offer.delivered }
     }
@@ -96,7 +98,8 @@ pub Job is Json
 
 pub fn Job.new(take repair: Repair, now: Moment) -> Job {
   claim result.repair == repair and result.offers.is_empty()
-  claim result.stage_ends == now and result.withdrawn_at is none and not result.is_completed
+  claim result.stage_ends == now and result.unreached.is_empty()
+  claim result.withdrawn_at is none and not result.is_completed
 
   Job { repair, stage_ends: now }
 }
@@ -118,9 +121,10 @@ spec fn Job.is_seeking(self, news: News) -> Bool {
     and news.events is not none
 }
 
-// Nobody asked has accepted, and the stage has timed out or they've all declined.
+// The stage went out, nobody asked has accepted, and it has timed out or they've all declined.
 spec fn Job.has_stage_failed(self, news: News, now: Moment) -> Bool {
-  (every id, _ in @offers { not news.tells(id, :accepted) })
+  @unreached.is_empty()
+    and (every id, _ in @offers { not news.tells(id, :accepted) })
     and (now >= @stage_ends
       or every id, offer in @offers { offer.is_declined or news.tells(id, :declined) })
 }
@@ -186,13 +190,18 @@ pub fn Job.advance(edit self, news: News, now: Moment, stage_length: Duration) {
     }
   }
 
-  // Each stage gets its full time, and nothing else moves its end.
+  // A new stage has reached nobody yet, and no other news moves a stage's end.
   claim @stage_ends
     == if any id, _ in @offers { not (old @offers).has(id) } {
       now + stage_length
     } else {
       old @stage_ends
     }
+
+  claim every id: Id {
+    @unreached.has(id)
+      == ((old @unreached).has(id) or (@offers.has(id) and not (old @offers).has(id)))
+  }
 
   if news.events is some(events) { @hear(events) }
   approval = news.approval else return
@@ -221,7 +230,7 @@ fn Job.seek_contractor(edit self, events: [Event], now: Moment, stage_length: Du
 
   if @first_to_accept(events) is some(contractor) {
     @award = Award { contractor, at: now }
-  } else if @is_stage_over(now) {
+  } else if @unreached.is_empty() and @is_stage_over(now) {
     @open_stage(now + stage_length)
   }
 }
@@ -268,6 +277,10 @@ fn Job.open_stage(edit self, ends: Moment) {
 
   claim @stage_ends
     == if any id, _ in @offers { not (old @offers).has(id) } { ends } else { old @stage_ends }
+  claim every id: Id {
+    @unreached.has(id)
+      == ((old @unreached).has(id) or (@offers.has(id) and not (old @offers).has(id)))
+  }
 
   waiting = @waiting()
   best = waiting.min_by(each => each.tier) else return
@@ -288,10 +301,41 @@ fn Job.open_stage(edit self, ends: Moment) {
       if each.tier == best.tier { @offers.has(each.id) }
     }
 
-    if contractor.tier == best.tier { @offers[contractor.id] = Offer {} }
+    if contractor.tier == best.tier {
+      @offers[contractor.id] = Offer {}
+      @unreached.add(contractor.id)
+    }
   }
 
   @stage_ends = ends
+}
+
+// Gives a stage its full time from when its first offer is confirmed. `unreachable` has those whose
+// offers failed just now while the offers service was up.
+pub fn Job.time_stage(edit self, unreachable: [Id], now: Moment, stage_length: Duration) {
+  claim identical(self, Job { ..old self, stage_ends: @stage_ends, unreached: @unreached })
+
+  spec is_reached = any id, offer in old @offers {
+    (old @unreached).has(id) and offer.delivered == :offered
+  }
+
+  claim @stage_ends == if is_reached { now + stage_length } else { old @stage_ends }
+
+  // A stage that has reached nobody is only passed over if an offer still fails after its time.
+  spec is_passed_over = now >= old @stage_ends
+    and any id in unreachable { (old @unreached).has(id) }
+  claim if is_reached or is_passed_over {
+    @unreached.is_empty()
+  } else {
+    @unreached == old @unreached
+  }
+
+  if @offers.any((id, offer) => @unreached.has(id) and offer.delivered == :offered) {
+    @stage_ends = now + stage_length
+    @unreached.clear()
+  } else if now >= @stage_ends and unreachable.any(id => @unreached.has(id)) {
+    @unreached.clear()
+  }
 }
 
 // The claims have these definitions of their own, so that a slip in the code can't change them too.

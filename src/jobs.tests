@@ -1,25 +1,56 @@
-import ./samples { burst_pipe, event, flush, minute, plumber, started, step }
+import ./samples { burst_pipe, event, flush, minute, plumber, send_stage, started, step }
 
 test "each stage that times out adds the next tier in the trade" {
   var job = started()
+  send_stage(edit job, 0)
   step(edit job, 9)
   expect job.offers.keys() == ["ann", "bo"]
   step(edit job, 10)
   expect job.offers.keys() == ["ann", "bo", "cy"]
+  send_stage(edit job, 10)
   step(edit job, 20)
+  send_stage(edit job, 20)
   step(edit job, 30)
   expect job.offers.keys() == ["ann", "bo", "cy", "di"]
 }
 
 test "a long pause skips no stage" {
   var job = started()
+  send_stage(edit job, 0)
   step(edit job, 1_000_000)
+  send_stage(edit job, 1_000_000)
   step(edit job, 1_000_009)
+  expect job.offers.keys() == ["ann", "bo", "cy"]
+}
+
+test "a stage is timed from its first confirmed offer, and not from a later one" {
+  var job = started()
+  step(edit job, 60)
+  job.mark_delivered(Message { contractor: "bo", notice: :offered })
+  job.time_stage(["ann"], minute(60), 10m)
+  send_stage(edit job, 65)
+  step(edit job, 69)
+  expect job.offers.keys() == ["ann", "bo"]
+  step(edit job, 70)
+  expect job.offers.keys() == ["ann", "bo", "cy"]
+}
+
+test "a stage that reaches nobody is passed over once an offer of its own fails after its time" {
+  var job = started()
+  job.time_stage(["ann", "bo"], minute(9), 10m)
+  step(edit job, 10)
+  expect job.offers.keys() == ["ann", "bo"]
+
+  job.time_stage(["ann"], minute(10), 10m)
+  step(edit job, 10)
+  job.time_stage(["ann", "bo"], minute(20), 10m)
+  step(edit job, 20)
   expect job.offers.keys() == ["ann", "bo", "cy"]
 }
 
 test "a stage ends early only when everyone has declined" {
   var job = started()
+  send_stage(edit job, 0)
   step(edit job, 1, [event("ann", :declined)])
   expect job.offers.size == 2
   step(edit job, 2, [event("ann", :declined), event("bo", :declined)])
@@ -30,6 +61,7 @@ test "a contractor who is listed twice takes up one stage" {
   contractors: List<Contractor> = [plumber("ann", 2), plumber("ann", -1), plumber("bo", 3)]
   var job = Job.new(Repair { ..burst_pipe(), contractors }, minute(0))
   step(edit job, 0)
+  send_stage(edit job, 0)
   step(edit job, 10)
   expect job.offers.keys() == ["ann", "bo"]
 }
@@ -47,7 +79,9 @@ test "of two who accept together, the first to reach the service gets the job" {
 
 test "an earlier stage's offer can be accepted, even as a later stage times out" {
   var job = started()
+  send_stage(edit job, 0)
   step(edit job, 10)
+  send_stage(edit job, 10)
   step(edit job, 20, [event("ann", :accepted)])
   expect flush(edit job) == "ann awarded, bo canceled, cy canceled"
 }
@@ -61,6 +95,7 @@ test "a contractor who wasn't asked can't take the job" {
 test "a message stays in the outbox until it's delivered" {
   var job = started()
   job.mark_delivered(Message { contractor: "ann", notice: :offered })
+  job.time_stage([], minute(0), 10m)
   step(edit job, 10)
   expect flush(edit job) == "bo offered, cy offered"
 }
@@ -68,6 +103,7 @@ test "a message stays in the outbox until it's delivered" {
 test "a withdrawal cancels every offer, even an unconfirmed one, and ends the stages" {
   var job = started()
   job.mark_delivered(Message { contractor: "ann", notice: :offered })
+  job.time_stage([], minute(0), 10m)
   step(edit job, 10, [], :withdrawn)
   expect flush(edit job) == "ann canceled, bo canceled"
 
@@ -108,6 +144,7 @@ test "without a fresh approval, nothing is offered or awarded" {
 
 test "without the events no stage opens, but a withdrawal still cancels" {
   var job = started()
+  send_stage(edit job, 0)
   job.advance(News { events: none, approval: :approved }, minute(20), 10m)
   expect job.offers.size == 2
   job.advance(News { events: none, approval: :withdrawn }, minute(21), 10m)

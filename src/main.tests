@@ -391,6 +391,27 @@ test "preferred contractors still come first if the worker stopped before their 
   })
 }
 
+test "an overdue offer that a stop cuts short doesn't count as one that failed" {
+  with_services(() => {
+    set_notices(:stall)
+    work_for(1s)
+    wait(5m)
+    work_for(1s)
+
+    set_notices(:ok)
+    work_for(7s)
+    expect Peers.told("r1") == "ann offered, bo offered"
+  })
+}
+
+test "the manager is told of a stage that an outage keeps from going out" {
+  with_services(() => {
+    set_notices(:status(503))
+    _ = start_worker()
+    expect becomes_true(215s, () => Peers.status("r1") == "stalled" and Peers.is_flagged("r1"))
+  })
+}
+
 type Obstacle =
   | stopped
   | power_cut

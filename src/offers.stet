@@ -41,3 +41,6 @@ pub fn Offers.send(self, id: Id, repair: Repair, message: Message) {
     fail error.with_context(e, "sending a notice to {message.contractor}")
   }
 }
+
+// Says whether a call failed because the whole service is unavailable or wants fewer calls.
+pub fn is_outage(failure: error.Error) -> Bool { failure.code is "503" | "429" }

@@ -1,6 +1,6 @@
 import ./jobs { Event }
 import ./repairs { Repair }
-import ./samples { burst_pipe, event, flush, minute, started, step }
+import ./samples { burst_pipe, event, flush, minute, send_stage, started, step }
 
 fn report_at(job: Job, at: Int) -> Report { report_on(job, minute(at), 15m) }
 
@@ -53,8 +53,11 @@ test "a repair isn't over while a contractor who accepted and lost is silent" {
 
 test "a repair that nobody takes is flagged, and can still be accepted" {
   var job = started()
+  send_stage(edit job, 0)
   step(edit job, 10)
+  send_stage(edit job, 10)
   step(edit job, 20)
+  send_stage(edit job, 20)
   expect report_at(job, 29) is Report { status: :offering, needs_manager: false, .. }
   expect report_at(job, 30) is Report { status: :unfilled, needs_manager: true, .. }
 

@@ -35,6 +35,12 @@ pub fn flush(edit job: Job) -> Text {
   messages.map(message => "{message.contractor} {message.notice.name}").join(", ")
 }
 
+// Delivers the newest stage's offers, which starts its ten minutes.
+pub fn send_stage(edit job: Job, at: Int) {
+  _ = flush(edit job)
+  job.time_stage([], minute(at), 10m)
+}
+
 // Returns the burst pipe's job, with its first stage opened at minute 0.
 pub fn started() -> Job {
   var job = Job.new(burst_pipe(), minute(0))

@@ -529,6 +529,23 @@ test "nothing is sent that couldn't be saved" {
   })
 }
 
+test "a withdrawal calls off the visit even if the disk is full, and is final once it's saved" {
+  with_services(() => {
+    _ = start_worker()
+    expect is_soon_reported("offering")
+    Peers.accept("r1", "ann")
+    expect is_soon_reported("assigned")
+    set_disk_fault(:full)
+    Peers.withdraw("r1")
+    expect is_soon_told("ann canceled, bo canceled")
+
+    Peers.acknowledge("r1", "ann")
+    expect consistently(40s, () => Peers.status("r1") == "assigned")
+    set_disk_fault(:ok)
+    expect becomes_true(35s, () => Peers.status("r1") == "canceled")
+  })
+}
+
 test "a damaged file or a bad id is logged, and doesn't hold up other repairs" {
   with_services(() => {
     for id in ["broken", "../escape"] { Peers.approve(id) }

@@ -83,6 +83,9 @@ pub fn Dispatcher.take_turn(self, edit active: Active) -> Bool {
 
   // A withdrawal that's read is acted on, whatever else fails.
   claim Approvals.approval never returned :withdrawn or active.progress.job.withdrawn_at is not none
+  claim if active.progress.job.withdrawn_at is not none {
+    any Dispatcher.deliver(_, _, job, _) returned _ { job.withdrawn_at is not none }
+  }
 
   // No offer or award goes out, even as a retry, unless this turn read that the repair is approved.
   claim before Offers.send(_, id, _, message) {

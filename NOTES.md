@@ -24,5 +24,5 @@
 - An offer or an award can cross with a withdrawal that the worker hasn't read yet. It's then canceled like any other.
 - A repair that's marked completed before its award was confirmed is called off, as if it were withdrawn.
 - Any status but a 2xx, even a 404, is a failed call. A call has 10 s, and is retried without end, after waits that grow from at most 1 s to at most 30 s. Retry-After isn't read.
-- While a job can't be saved, nothing is sent for it, not even a cancellation. That, a damaged file, a repair that can't be read and an invalid id show only in the log, and other repairs go on.
+- While a job can't be saved, nothing is sent for it but the cancellations after a withdrawal. That, a damaged file, a repair that can't be read and an invalid id show only in the log, and other repairs go on.
 - A finished repair is never started again while its file is in done/. The worker doesn't remove those files.

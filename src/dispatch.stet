@@ -92,10 +92,14 @@ pub fn Dispatcher.take_turn(self, edit active: Active) -> Bool {
     message.notice is :canceled or last Approvals.approval(_, id) returned :approved
   }
 
-  // Whatever a contractor is told comes from the job that's on the disk.
+  // Until a withdrawal, whatever a contractor is told comes from the job that's on the disk.
   claim never uses Offers.send except [Dispatcher.deliver]
   claim before Dispatcher.deliver(_, id, job, _) {
-    id == old active.id and is_on_disk(old active, Progress { ..old active.progress, job })
+    id == old active.id
+      and (is_on_disk(old active, Progress { ..old active.progress, job })
+        or (job.withdrawn_at is not none
+          and job.repair == old active.progress.job.repair
+          and every contractor, _ in old active.progress.job.offers { job.offers.has(contractor) }))
   }
 
   // The next turn relies on this.
@@ -158,7 +162,12 @@ pub fn Dispatcher.take_turn(self, edit active: Active) -> Bool {
   }
 
   active.progress.job.advance(News { events, approval }, Clock.now(), @timing.stage)
-  @save(edit active)
+
+  // The approvals service remembers a withdrawal, so its cancellations needn't wait for the disk.
+  // The save is tried again before the report.
+  @save(edit active) catch e {
+    if active.progress.job.withdrawn_at is none { fail e }
+  }
 
   var unreachable = List<Id>()
   for delivery in @deliver(active.id, active.progress.job, approval) {

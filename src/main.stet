@@ -69,7 +69,7 @@ fn main() -> u8 {
     timing: Timing { stage, patience, poll },
   }
 
-  // Every decision is saved before it's acted on, so a stop has nothing left to save.
+  // A decision is saved before it's acted on, or can be read again, so a stop has nothing to save.
   _ = sockets.until_signal([:int, :term, :hup], 10s, () => worker.run(dispatcher)) catch e {
     return io.report(1, "repair-dispatch: {e}")
   }

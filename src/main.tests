@@ -516,7 +516,7 @@ test "offers that always hang don't keep the others from going out" {
   })
 }
 
-test "nothing is sent that couldn't be saved" {
+test "an award isn't sent until it's saved" {
   with_services(() => {
     _ = start_worker()
     expect is_soon_reported("offering")
@@ -531,7 +531,7 @@ test "nothing is sent that couldn't be saved" {
 
 test "a withdrawal calls off the visit even if the disk is full, and is final once it's saved" {
   with_services(() => {
-    _ = start_worker()
+    var process = start_worker()
     expect is_soon_reported("offering")
     Peers.accept("r1", "ann")
     expect is_soon_reported("assigned")
@@ -539,6 +539,8 @@ test "a withdrawal calls off the visit even if the disk is full, and is final on
     Peers.withdraw("r1")
     expect is_soon_told("ann canceled, bo canceled")
 
+    // That loses the withdrawal, until it's read again.
+    if each(false, true) { act(:kill, edit process) }
     Peers.acknowledge("r1", "ann")
     expect consistently(40s, () => Peers.status("r1") == "assigned")
     set_disk_fault(:ok)

@@ -561,6 +561,15 @@ test "a damaged file or a bad id is logged, and doesn't hold up other repairs" {
   })
 }
 
+test "an electrician with a bad id doesn't keep a burst pipe from the plumbers" {
+  with_services(() => {
+    Peers.repairs["r1"].contractors.push(`{"id": "Volt & Co", "trades": ["electrical"], "tier": 1}`)
+    process = start_worker()
+    expect is_soon_told("ann offered, bo offered")
+    expect process.stderr().contains("repair r1: skipped a contractor")
+  })
+}
+
 // Runs the worker for a while, as a supervisor would, and then stops it.
 fn work_for(time: Duration) {
   process = start_worker()

@@ -1,4 +1,5 @@
 import error
+import ./samples { plumber }
 
 fn service() -> Approvals {
   Approvals { api: web.Client { site: web.site("https://approvals.example") } }
@@ -13,6 +14,26 @@ test "an unclear answer is neither an approval nor a withdrawal" {
   reply = each(web.reply(404), web.reply(200, `{}`), web.reply(200, `{"approval":"maybe"}`))
   var http = web.FakeHttp { replies: [reply] }
   with Http = edit http { expect service().approval("r1") fails error.Error { .. } }
+}
+
+test "whatever else is listed, the contractors who can be read are" (odd: json.Sample, id: Text) {
+  entry = each(
+    json.encode(odd.tree()),
+    json.object().put("id", id).raw("trades", "[]").put("tier", 1).finish(),
+    json.object().put("id", "odd").raw("trades", json.encode(odd.tree())).put("tier", 1).finish(),
+  )
+  var listed: List<Text> = [
+    `{"id":"ann","trades":["plumbing"],"tier":1}`,
+    `{"id":"bo","trades":["plumbing"],"tier":2}`,
+  ]
+  listed.insert(each(0..=2), entry)
+  body =
+    json.object().put("trade", "plumbing").put("summary", "Leak").raw_list("contractors", listed)
+  var http = web.FakeHttp { replies: [web.reply(200, body.finish())] }
+  with Http = edit http {
+    plumbers = service().repair("r1").contractors.filter(each => each.trades.has("plumbing"))
+    expect plumbers.has(plumber("ann", 1)) and plumbers.has(plumber("bo", 2))
+  }
 }
 
 fn flagged() -> Report {

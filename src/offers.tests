@@ -13,6 +13,18 @@ test "events are read" {
   }
 }
 
+test "whoever else has an event, a contractor's acceptance is read" (stranger: Text) {
+  events: List<Text> = [
+    json.object().put("contractor", stranger).put("kind", "declined").finish(),
+    `{"contractor":"ann","kind":"accepted"}`,
+  ]
+  body = json.object().raw_list("events", events).finish()
+  var http = web.FakeHttp { replies: [web.reply(200, body)] }
+  with Http = edit http {
+    expect service().events("r1").last() == event("ann", :accepted)
+  }
+}
+
 test "a notice goes to its contractor's offer, with the repair's trade and summary" {
   notice = each(Notice.all)
   var http = web.FakeHttp { replies: [web.reply(204)] }

@@ -5,7 +5,7 @@
 - **Should a tier that can't be reached hold up the next?** It doesn't, beyond its own time, so that one bad address can't strand an urgent repair. The cost: if every offer fails with a 500 or a timeout for longer than a stage, while the events can be read, that looks the same, and several tiers get their offers together when it ends. The alternative is to wait and flag the repair as `stalled`, as in an outage.
 - **Must a contractor who accepted, but lost to another, acknowledge too?** Yes, since they might turn up otherwise. Their silence is flagged in the same way.
 - **What if the winner backs out?** "Only one contractor ever gets the job" is taken literally, so the job is never passed on. The manager withdraws the approval and approves a new repair, with a new id.
-- **Should the manager hear of a repair that the worker can't read or save?** Today that shows only in the log, which is an exception to rule 5. One contractor with an invalid id is enough to make a repair unreadable. Flagging these would need a report with no saved revision, which the approvals API doesn't describe.
+- **Should the manager hear of a repair that the worker can't read or save?** Today that shows only in the log, which is an exception to rule 5. Flagging these would need a report with no saved revision, which the approvals API doesn't describe.
 
 ## Rules that must always hold
 1. Only one contractor ever gets the job, and it's one who accepted it.
@@ -17,7 +17,7 @@
 
 ## Other rules
 - An earlier stage's offers stay open as the stages widen. Of acceptances that come together, the first in the offers service's list wins.
-- A repair's trade, summary and contractors are read once, when the worker first sees it. A contractor who is listed twice is asked once, at the lower tier.
+- A repair's trade, summary and contractors are read once, when the worker first sees it. A contractor who is listed twice is asked once, at the lower tier. One whose entry can't be read is logged and left out, and the others are asked.
 - A stage is timed from when the offers service first confirms one of its offers. Until then the next stage waits, unless one of those offers still fails a stage's length after it opened, and not for an outage. An outage is a 503, a 429, or events that can't be read.
 - A silence is timed from when the worker decides to cancel, whether or not the notice gets through. Stages and silences run on while the worker is stopped, but no stage is skipped.
 - Everyone who was asked gets a cancellation, even if they declined. One that the offers service doesn't confirm or close is flagged like a contractor's silence. A flag clears when its cause does.

@@ -2,7 +2,7 @@
 import error
 import json { Json }
 import web
-import ./repairs { Approval, Id, Repair }
+import ./repairs { Approval, Contractor, Id, Repair }
 import ./reports { Report }
 
 pub type Approvals { api: web.Client }
@@ -23,10 +23,23 @@ pub fn Approvals.open_repairs(self) -> List<Text> {
   reply.open
 }
 
+data Details is Json { trade: Text, summary: Text, contractors: List<json.RawJson> }
+
+// Leaves out any contractor who can't be read, so that the others are still asked.
 pub fn Approvals.repair(self, id: Id) -> Repair {
-  @api.get_json<Repair>("/repairs/{id}") catch e {
+  reply = @api.get_json<Details>("/repairs/{id}") catch e {
     fail error.with_context(e, "reading the repair")
   }
+
+  var contractors = List<Contractor>()
+  for at, entry in reply.contractors {
+    contractors.push(entry.decode<Contractor>() catch e {
+      Log.line("repair {id}: skipped a contractor, number {at + 1} in its list: {e}")
+      continue
+    })
+  }
+
+  Repair { trade: reply.trade, summary: reply.summary, contractors }
 }
 
 data Standing is Json { approval: Approval }

@@ -2,7 +2,7 @@
 import error
 import json { Json }
 import web
-import ./jobs { Event, Message, Notice }
+import ./jobs { Event, EventKind, Message, Notice }
 import ./repairs { Id, Repair }
 
 pub type Offers { api: web.Client }
@@ -11,14 +11,16 @@ pub fn from_env() -> Offers {
   Offers { api: web.from_env(url: "OFFERS_URL", bearer: "OFFERS_TOKEN") }
 }
 
-data History is Json { events: List<Event> }
+data History is Json { events: List<ListedEvent> }
+data ListedEvent { contractor: Text, kind: EventKind }
 
+// Leaves out the events of anyone whose id is invalid, since they can't have been asked.
 pub fn Offers.events(self, id: Id) -> List<Event> {
   reply = @api.get_json<History>("/repairs/{id}/events") catch e {
     fail error.with_context(e, "reading the offers' events")
   }
 
-  reply.events
+  reply.events.filter_map(each => Event { contractor: try Id.of(each.contractor), kind: each.kind })
 }
 
 data NoticeBody is Json { notice: Notice, trade: Text, summary: Text }

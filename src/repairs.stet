@@ -10,6 +10,7 @@ fn is_id(text: Str) -> Bool {
 
 // The lower the tier, the more the landlord prefers the contractor.
 pub data Contractor { id: Id, trades: List<Text>, tier: Int }
+pub Contractor is Json
 
 pub data Repair { trade: Text, summary: Text, contractors: List<Contractor> }
 pub Repair is Json

@@ -22,6 +22,7 @@ table rank(notice: Str) -> Int {
 pub data FakeRepair {
   summary: Text,
   contractors: List<Text> = usual_contractors,
+  is_readable: Bool = true,
   approval: Text = "approved",
   notices: Map<Text, Text> = Map(),
   events: List<(Text, Text)> = [],
@@ -102,7 +103,9 @@ pub Services is Peers {
 
     edit repair = @repairs.get(request.route[2]) else return FakeResponse { status: 404 }
     match (request.peer[..], request.route[..]) {
-      ("approvals", ["GET", "repairs", _]) => return FakeResponse { body: repair.details() }
+      ("approvals", ["GET", "repairs", _]) => {
+        return FakeResponse { body: if repair.is_readable { repair.details() } else { `{}` } }
+      }
       ("approvals", ["GET", "repairs", _, "approval"]) => {
         return FakeResponse { body: json.object().put("approval", repair.approval).finish() }
       }

@@ -570,6 +570,14 @@ test "an electrician with a bad id doesn't keep a burst pipe from the plumbers" 
   })
 }
 
+test "the manager is told of a repair that can't be read" {
+  with_services(() => {
+    Peers.repairs["r1"].is_readable = false
+    _ = start_worker()
+    expect becomes_true(155s, () => Peers.status("r1") == "stalled" and Peers.is_flagged("r1"))
+  })
+}
+
 // Runs the worker for a while, as a supervisor would, and then stops it.
 fn work_for(time: Duration) {
   process = start_worker()

@@ -1,8 +1,8 @@
 // These tests run the real main against the fake services, on a simulated network, disk and clock.
 import server/scenarios {
   Behavior, HostProcess, PeerResponse, Peers, becomes_true, checkpoint, consistently, peer_address,
-  power_loss, read_file, run_command, set_disk_fault, set_peer, set_peer_behavior, start_command,
-  wait, write_file,
+  power_loss, read_file, remove_file, run_command, set_disk_fault, set_peer, set_peer_behavior,
+  start_command, wait, write_file,
 }
 import ./fake_services { Services }
 
@@ -575,6 +575,44 @@ test "the manager is told of a repair that can't be read" {
     Peers.repairs["r1"].is_readable = false
     _ = start_worker()
     expect becomes_true(155s, () => Peers.status("r1") == "stalled" and Peers.is_flagged("r1"))
+  })
+}
+
+type Blocker = unreadable | disk_full | disk_failing | damaged_file | no_approval | offers_down
+
+fn set_blocker(blocker: Blocker, is_on: Bool) {
+  match blocker {
+    :unreadable => Peers.repairs["r1"].is_readable = not is_on
+    :disk_full => set_disk_fault(if is_on { :full } else { :ok })
+    :disk_failing => set_disk_fault(if is_on { :error } else { :ok })
+    :damaged_file => if is_on {
+      write_file("state/open/r1.json", "\{")
+    } else {
+      remove_file("state/open/r1.json")
+    }
+    :no_approval => set_peer_behavior("approvals", Behavior {
+      path: "/repairs/r1/approval",
+      response: if is_on { :status(500) } else { :ok },
+    })
+    :offers_down => set_peer("offers", if is_on { :down } else { :ok })
+  }
+}
+
+test "whatever keeps a new repair from everyone, it's flagged after a while, until that's over" {
+  blocker = each(Blocker.all)
+  with_services(() => {
+    Peers.repairs.clear()
+    _ = start_worker()
+    wait(1s)
+    Peers.approve("r1")
+    set_blocker(blocker, true)
+    expect consistently(2m, () => not Peers.is_flagged("r1"))
+    expect becomes_true(40s, () => Peers.is_flagged("r1"))
+    expect consistently(1m, () => Peers.status("r1") == "stalled" and Peers.told("r1") == "")
+
+    set_blocker(blocker, false)
+    expect becomes_true(35s, () => Peers.status("r1") == "offering" and not Peers.is_flagged("r1"))
+    expect Peers.told("r1") == "ann offered, bo offered"
   })
 }
 

@@ -5,7 +5,7 @@
 - **Should a tier that can't be reached hold up the next?** It doesn't, beyond its own time, so that one bad address can't strand an urgent repair. The cost: if every offer fails with a 500 or a timeout for longer than a stage, while the events can be read, that looks the same, and several tiers get their offers together when it ends. The alternative is to wait and flag the repair as `stalled`, as in an outage.
 - **Must a contractor who accepted, but lost to another, acknowledge too?** Yes, since they might turn up otherwise. Their silence is flagged in the same way.
 - **What if the winner backs out?** "Only one contractor ever gets the job" is taken literally, so the job is never passed on. The manager withdraws the approval and approves a new repair, with a new id.
-- **Should the manager hear of a repair that the worker can't read or save?** Today that shows only in the log, which is an exception to rule 5. Flagging these would need a report with no saved revision, which the approvals API doesn't describe.
+- **Should the manager hear of a job that can't be saved or loaded after it has been reported on?** That shows only in the log, and the last report stands, which is an exception to rule 5. Replacing it takes a higher revision, which has to be saved first. The alternative is an alert in the approvals API that needs no revision.
 
 ## Rules that must always hold
 1. Only one contractor ever gets the job, and it's one who accepted it.
@@ -24,5 +24,6 @@
 - An offer or an award can cross with a withdrawal that the worker hasn't read yet. It's then canceled like any other.
 - A repair that's marked completed before its award was confirmed is called off, as if it were withdrawn.
 - Any status but a 2xx, even a 404, is a failed call. A call has 10 s, and is retried without end, after waits that grow from at most 1 s to at most 30 s. Retry-After isn't read.
-- While a job can't be saved, nothing is sent for it but the cancellations after a withdrawal. That, a damaged file, a repair that can't be read and an invalid id show only in the log, and other repairs go on.
+- While a job can't be saved, nothing is sent for it but the cancellations after a withdrawal. Nothing is sent to the contractors of a job whose file is damaged. Other repairs go on.
+- A repair that can't be read, saved or loaded before its first report is flagged as `stalled`, `--patience` after this run of the worker found it. One whose own id is invalid shows only in the log.
 - A finished repair is never started again while its file is in done/. The worker doesn't remove those files.

@@ -28,6 +28,8 @@ pub type Active {
   reported_revision: Int = 0,
 }
 
+pub fn Active.has_reported(self) -> Bool { @reported_revision > 0 }
+
 // Says whether this is the job's latest save, made before the turn began or since.
 spec fn is_on_disk(at_start: Active, progress: Progress) -> Bool {
   (Store.save never called and at_start.saved == progress)
@@ -56,6 +58,27 @@ pub fn Dispatcher.pick_up(self, id: Id) -> Active? {
 
   repair = @approvals.repair(id)
   Active { id, progress: Progress { job: Job.new(repair, Clock.now()) } }
+}
+
+// Tells the manager of a repair that has gone too long with no job to report on.
+pub fn Dispatcher.flag_if_overdue(self, id: Id, found_at: MonotonicTime) {
+  // Saved reports count from 1, so this needs no save, and any of them replaces it.
+  claim before Approvals.send_report(_, sent_id, revision, report) {
+    sent_id == id and revision == 0 and report.status is :stalled and report.needs_manager
+  }
+
+  if Clock.monotonic() < found_at + @timing.patience { return }
+
+  report = reports.Report {
+    status: :stalled,
+    contractor: none,
+    awaiting: [],
+    overdue: [],
+    needs_manager: true,
+  }
+
+  log_report(id, report)
+  @approvals.send_report(id, 0, report) catch e { Log.line("repair {id}: will retry: {e}") }
 }
 
 // Returns whether the job is finished. If a call fails, the turn does what it can without it before

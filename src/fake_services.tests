@@ -30,7 +30,7 @@ pub data FakeRepair {
   on_the_way: Set<Text> = Set(),  // These contractors' acceptances haven't arrived yet.
   may_turn_up: Set<Text> = Set(),
   accepted_in_time: Set<Text> = Set(),
-  revision: Int = 0,
+  revision: Int = -1,
   status: Text = "",
   report: Text = "",
 }

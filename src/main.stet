@@ -37,7 +37,7 @@ type Period = Duration where it > 0s, "must be longer than 0s"
 claim never uses network except [web.Client.get_json, Offers.send, Approvals.send_report]
 claim never uses files except [files.read, Store.open, Store.save, Store.finish]
 claim never uses Offers.send except [Dispatcher.take_turn]
-claim never uses Approvals.send_report except [Dispatcher.take_turn]
+claim never uses Approvals.send_report except [Dispatcher.take_turn, Dispatcher.flag_if_overdue]
 claim never uses Store.save except [Dispatcher.take_turn]
 claim never uses Store.finish except [Dispatcher.take_turn]
 claim never uses Job.advance except [Dispatcher.take_turn]

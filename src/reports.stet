@@ -4,8 +4,8 @@ import ./repairs { Id }
 
 pub table Status | needs_manager: Bool | is_final: Bool {
   offering       | false               | false
-  unfilled       | true                | false  // Every stage is over. The offers stay open.
-  stalled        | true                | false  // Failing calls are holding up the next stage or the award.
+  unfilled       | true                | false  // The last stage is over. The offers stay open.
+  stalled        | true                | false  // Failures are holding up a stage or the award.
   assigned       | false               | false
   canceling      | false               | false
   canceled       | false               | true

@@ -50,15 +50,22 @@ fn find_repairs(dispatcher: Dispatcher, unfinished: [Id], found: fn(Id)) {
 
 fn follow(dispatcher: Dispatcher, id: Id) {
   _following = Following { id }
-  picked_up = with_retries(
-    "repair {id}",
-    () => semaphore.with_permit(Turns, () => dispatcher.pick_up(id)),
-  ) else return
+  found_at = Clock.monotonic()
+  picked_up = with_retries("repair {id}", () => semaphore.with_permit(Turns, () => {
+    dispatcher.pick_up(id) catch e {
+      dispatcher.flag_if_overdue(id, found_at)
+      fail e
+    }
+  })) else return
+
   var active = picked_up else return
   loop {
-    is_finished = with_retries("repair {id}", () => {
-      semaphore.with_permit(Turns, () => dispatcher.take_turn(edit active))
-    }) else return
+    is_finished = with_retries("repair {id}", () => semaphore.with_permit(Turns, () => {
+      dispatcher.take_turn(edit active) catch e {
+        if not active.has_reported() { dispatcher.flag_if_overdue(id, found_at) }
+        fail e
+      }
+    })) else return
 
     if is_finished or tasks.sleep(dispatcher.timing.poll) is not :woke { return }
   }

@@ -22,7 +22,7 @@ class Repair:
     def __init__(self, ending):
         self.ending, self.approval = ending, "approved"
         self.notices, self.events, self.winners = {}, [], set()
-        self.revision, self.status = 0, None
+        self.revision, self.status = -1, None
 
     def is_open(self):
         return self.status not in ("canceled", "completed")

@@ -364,6 +364,25 @@ test "a repair whose calls hang doesn't hold up another" {
   })
 }
 
+// Approves more repairs than there are turns, makes one of their calls hang, and starts the worker.
+fn start_with_hanging_repairs(service: Str, call: Str) {
+  for n in 0..100 {
+    Peers.approve_for_crowd("sick{n}", 1)
+    set_peer_behavior(service, Behavior { path: "/repairs/sick{n}/{call}", response: :stall })
+  }
+
+  _ = start_worker()
+  wait(45s)  // By now each has had its first turn.
+}
+
+test "many repairs whose offers hang don't hold up a new one" {
+  with_services(() => {
+    start_with_hanging_repairs("offers", "offers")
+    Peers.approve("r2")
+    expect becomes_true(6s, () => Peers.told("r2") == "ann offered, bo offered")
+  })
+}
+
 test "a stop doesn't wait for a call that hangs, and the next run sends it again" {
   with_services(() => {
     set_notices(:stall)

@@ -368,7 +368,7 @@ test "a repair whose calls hang doesn't hold up another" {
 fn start_with_hanging_repairs(service: Str, call: Str) {
   for n in 0..100 {
     Peers.approve_for_crowd("sick{n}", 1)
-    set_peer_behavior(service, Behavior { path: "/repairs/sick{n}/{call}", response: :stall })
+    set_peer_behavior(service, Behavior { path: "/repairs/sick{n}{call}", response: :stall })
   }
 
   _ = start_worker()
@@ -377,9 +377,26 @@ fn start_with_hanging_repairs(service: Str, call: Str) {
 
 test "many repairs whose offers hang don't hold up a new one" {
   with_services(() => {
-    start_with_hanging_repairs("offers", "offers")
+    start_with_hanging_repairs("offers", "/offers")
     Peers.approve("r2")
     expect becomes_true(6s, () => Peers.told("r2") == "ann offered, bo offered")
+  })
+}
+
+test "whichever call hangs for many repairs, a healthy one is awarded and canceled on time" {
+  (service, call) = each(
+    ("approvals", ""),
+    ("approvals", "/approval"),
+    ("approvals", "/report"),
+    ("offers", "/events"),
+    ("offers", "/offers"),
+  )
+  with_services(() => {
+    start_with_hanging_repairs(service, call)
+    Peers.accept("r1", "ann")
+    expect becomes_true(6s, () => Peers.told("r1") == "ann awarded, bo canceled")
+    Peers.withdraw("r1")
+    expect becomes_true(6s, () => Peers.told("r1") == "ann canceled, bo canceled")
   })
 }
 

@@ -24,6 +24,7 @@
 - An offer or an award can cross with a withdrawal that the worker hasn't read yet. It's then canceled like any other.
 - A repair that's marked completed before its award was confirmed is called off, as if it were withdrawn.
 - Any status but a 2xx, even a 404, is a failed call. A call has 10 s, and is retried without end, after waits that grow from at most 1 s to at most 30 s. Retry-After isn't read.
+- While any of a repair's calls keep failing, it's looked at as often as it's retried, and not at every `--poll`. 32 repairs are retried at once, apart from the others, so if hundreds have calls that hang, a retry can wait minutes.
 - While a job can't be saved, nothing is sent for it but the cancellations after a withdrawal. Nothing is sent to the contractors of a job whose file is damaged. Other repairs go on.
 - A repair that can't be read, saved or loaded before its first report is flagged as `stalled`, `--patience` after this run of the worker found it. One whose own id is invalid shows only in the log.
 - A finished repair is never started again while its file is in done/. The worker doesn't remove those files.

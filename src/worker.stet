@@ -6,13 +6,15 @@ import tasks
 import ./dispatch { Dispatcher }
 import ./repairs { Id }
 
-// This bounds the connections and files that are open, and not the number of repairs.
+// These bound the connections and files that are open, and not the number of repairs.
 const max_turns_at_once = 32
+const max_retries_at_once = 32
 
 const first_retry_delay = 1s
 const max_retry_delay = 30s
 
 shared port Turns = semaphore.Semaphore
+shared port Retries = semaphore.Semaphore
 shared port Followed = FollowedRepairs { add, remove }
 
 // The repairs that have a task. None ever has two, so a job needs no lock.
@@ -27,7 +29,9 @@ unique type Following { id: Id } cleanup Followed.remove(id)
 // Runs until it's canceled.
 pub fn run(dispatcher: Dispatcher) {
   unfinished = dispatcher.store.unfinished()
-  with Turns = semaphore.Semaphore.new(max_turns_at_once), Followed = FollowedRepairs {} {
+  with Turns = semaphore.Semaphore.new(max_turns_at_once),
+      Retries = semaphore.Semaphore.new(max_retries_at_once),
+      Followed = FollowedRepairs {} {
     queue.Queue<Id>.new(max_turns_at_once).feed_workers(
       max_tasks: tasks.unlimited,
       start => find_repairs(dispatcher, unfinished, id => if Followed.add(id) { _ = start(id) }),
@@ -39,7 +43,7 @@ pub fn run(dispatcher: Dispatcher) {
 fn find_repairs(dispatcher: Dispatcher, unfinished: [Id], found: fn(Id)) {
   for id in unfinished { found(id) }
 
-  while with_retries("all repairs", () => dispatcher.approvals.open_repairs()) is some(listed) {
+  while with_retries("all repairs", _ => dispatcher.approvals.open_repairs()) is some(listed) {
     for text in listed {
       if Id.of(text) is some(id) { found(id) } else { Log.line("repair {text}: invalid id") }
     }
@@ -51,7 +55,7 @@ fn find_repairs(dispatcher: Dispatcher, unfinished: [Id], found: fn(Id)) {
 fn follow(dispatcher: Dispatcher, id: Id) {
   _following = Following { id }
   found_at = Clock.monotonic()
-  picked_up = with_retries("repair {id}", () => semaphore.with_permit(Turns, () => {
+  picked_up = with_retries("repair {id}", is_retry => when_free(is_retry, () => {
     dispatcher.pick_up(id) catch e {
       dispatcher.flag_if_overdue(id, found_at)
       fail e
@@ -60,7 +64,7 @@ fn follow(dispatcher: Dispatcher, id: Id) {
 
   var active = picked_up else return
   loop {
-    is_finished = with_retries("repair {id}", () => semaphore.with_permit(Turns, () => {
+    is_finished = with_retries("repair {id}", is_retry => when_free(is_retry, () => {
       dispatcher.take_turn(edit active) catch e {
         if not active.has_reported() { dispatcher.flag_if_overdue(id, found_at) }
         fail e
@@ -71,14 +75,22 @@ fn follow(dispatcher: Dispatcher, id: Id) {
   }
 }
 
-// Repeats the attempt until it succeeds. Returns none only if the worker is stopping.
-fn with_retries<T, E: Shown>(subject: LogLine, attempt: fn() -> T fails E) -> T? {
+// Retries wait in a line of their own, so that repairs whose calls hang can't crowd out the others.
+fn when_free<T, E>(is_retry: Bool, work: fn() -> T fails E) -> T {
+  if is_retry { semaphore.with_permit(Retries, work) } else { semaphore.with_permit(Turns, work) }
+}
+
+// Repeats the attempt until it succeeds, and tells it whether it's a retry. Returns none only if
+// the worker is stopping.
+fn with_retries<T, E: Shown>(subject: LogLine, attempt: fn(Bool) -> T fails E) -> T? {
   var delays = backoff.Backoff.new(first_delay: first_retry_delay, max_delay: max_retry_delay)
+  var is_retry = false
   loop {
-    return some(attempt() catch e {
+    return some(attempt(is_retry) catch e {
       if tasks.is_canceled() { return none }
       Log.line("{subject}: will retry: {e}")
       if tasks.sleep(delays.next_delay()) is not :woke { return none }
+      is_retry = true
       continue
     })
   }

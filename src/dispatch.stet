@@ -88,6 +88,7 @@ pub fn Dispatcher.take_turn(self, edit active: Active) -> Bool {
   claim before Offers.events(_, _) { Approvals.approval never called }
 
   // The job is told just what the services said of this repair, and none only if a call failed.
+  claim Job.advance called
   claim before Job.advance(_, news, _, _) {
     if news.events is some(events) {
       last Offers.events(_, old active.id) returned heard and heard == events
@@ -133,8 +134,13 @@ pub fn Dispatcher.take_turn(self, edit active: Active) -> Bool {
     any Offers.send(_, _, _, sent) returned _ { sent == message }
   }
 
-  // An outage that keeps the events from being read can't use up a stage.
-  claim before Job.time_stage(_, blamed, _, _) { blamed.is_empty() or Offers.events returned _ }
+  // A contractor only counts as unreachable if their notice failed, and the events could be read.
+  claim before Job.time_stage(_, blamed, _, _) {
+    every contractor in blamed {
+      Offers.events returned _
+        and any Offers.send(_, _, _, sent) failed _ { sent.contractor == contractor }
+    }
+  }
 
   // The manager gets the report on this job, once both are saved.
   claim before Approvals.send_report(_, id, revision, report) {
@@ -239,6 +245,12 @@ fn Dispatcher.deliver(self, id: Id, job: Job, approval: Approval?) -> List<Deliv
   claim every delivery in result {
     if delivery is :delivered(message) {
       any Offers.send(_, _, _, sent) returned _ { sent == message }
+    }
+  }
+
+  claim every delivery in result {
+    if delivery is :failed(contractor, _) {
+      any Offers.send(_, _, _, sent) failed _ { sent.contractor == contractor }
     }
   }
 

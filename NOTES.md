@@ -5,6 +5,7 @@
 - **Should a tier that can't be reached hold up the next?** It doesn't, beyond its own time, so that one bad address can't strand an urgent repair. The cost: if every offer fails with a 500 or a timeout for longer than a stage, while the events can be read, that looks the same, and several tiers get their offers together when it ends. The alternative is to wait and flag the repair as `stalled`, as in an outage.
 - **Must a contractor who accepted, but lost to another, acknowledge too?** Yes, since they might turn up otherwise. Their silence is flagged in the same way.
 - **What if the winner backs out?** "Only one contractor ever gets the job" is taken literally, so the job is never passed on. The manager withdraws the approval and approves a new repair, with a new id.
+- **Should a completed repair count as the winner's, if their award was never confirmed?** It doesn't: it's called off, as if it were withdrawn. So if the award's reply is lost, and the worker is down until the work is done, the contractor who did it is sent a cancellation and the repair ends as `canceled`. The alternative is to report `completed`, and risk that a winner who never heard is left waiting.
 - **Should the manager hear of a job that can't be saved or loaded after it has been reported on?** That shows only in the log, and the last report stands, which is an exception to rule 5. Replacing it takes a higher revision, which has to be saved first. The alternative is an alert in the approvals API that needs no revision.
 
 ## Rules that must always hold
@@ -22,9 +23,8 @@
 - A silence is timed from when the worker decides to cancel, whether or not the notice gets through. Stages and silences run on while the worker is stopped, but no stage is skipped.
 - Everyone who was asked gets a cancellation, even if they declined. One that the offers service doesn't confirm or close is flagged like a contractor's silence. A flag clears when its cause does.
 - An offer or an award can cross with a withdrawal that the worker hasn't read yet. It's then canceled like any other.
-- A repair that's marked completed before its award was confirmed is called off, as if it were withdrawn.
 - Any status but a 2xx, even a 404, is a failed call. A call has 10 s, and is retried without end, after waits that grow from at most 1 s to at most 30 s. Retry-After isn't read.
-- While any of a repair's calls keep failing, it's looked at as often as it's retried, and not at every `--poll`. 32 repairs are retried at once, apart from the others, so if hundreds have calls that hang, a retry can wait minutes.
+- While any of a repair's calls keep failing, it's looked at as often as it's retried, and not at every `--poll`. 32 repairs are retried at once, apart from the others, so if hundreds have calls that hang, a retry can wait minutes. So can any repair while they're first failing.
 - While a job can't be saved, nothing is sent for it but the cancellations after a withdrawal. Nothing is sent to the contractors of a job whose file is damaged. Other repairs go on.
 - A repair that can't be read, saved or loaded before its first report is flagged as `stalled`, `--patience` after this run of the worker found it. One whose own id is invalid shows only in the log.
 - A finished repair is never started again while its file is in done/. The worker doesn't remove those files.

@@ -1,11 +1,6 @@
 # Notes
 
 ## Open questions
-- **Should dispatch go on while the approvals service can't be read?** It doesn't: no offer or award goes out until the approval is read again. Cancellations still do. An outage delays an urgent repair, but doesn't spend money that the landlord may have withdrawn.
-- **Should a tier that can't be reached hold up the next?** It doesn't, beyond its own time, so that one bad address can't strand an urgent repair. The cost: if every offer fails with a 500 or a timeout for longer than a stage, while the events can be read, that looks the same, and several tiers get their offers together when it ends. The alternative is to wait and flag the repair as `stalled`, as in an outage.
-- **Must a contractor who accepted, but lost to another, acknowledge too?** Yes, since they might turn up otherwise. Their silence is flagged in the same way.
-- **What if the winner backs out?** "Only one contractor ever gets the job" is taken literally, so the job is never passed on. The manager withdraws the approval and approves a new repair, with a new id.
-- **Should a completed repair count as the winner's, if their award was never confirmed?** It doesn't: it's called off, as if it were withdrawn. So if the award's reply is lost, and the worker is down until the work is done, the contractor who did it is sent a cancellation and the repair ends as `canceled`. The alternative is to report `completed`, and risk that a winner who never heard is left waiting.
 - **Should the manager hear of a job that can't be saved or loaded after it has been reported on?** That shows only in the log, and the last report stands, which is an exception to rule 5. Replacing it takes a higher revision, which has to be saved first. The alternative is an alert in the approvals API that needs no revision.
 
 ## Rules that must always hold
@@ -17,6 +12,12 @@
 6. No repair is lost or started over because a call failed or the worker stopped.
 
 ## Other rules
+- Nothing is offered or awarded while the approval can't be read. Cancellations still go out.
+- A tier that can't be reached holds up the next for its own time only. So if every offer fails with a 500 or a timeout for longer than a stage, while the events can be read, several tiers get their offers together when that ends.
+- A contractor who accepted and lost has to acknowledge the cancellation, and their silence is flagged like a winner's.
+- A job is never passed on from its winner. If they back out, the manager withdraws the approval and approves a new repair, with a new id.
+- A repair that's completed with its award unconfirmed is called off, as if it were withdrawn.
+- A withdrawal's cancellations don't wait for a save.
 - An earlier stage's offers stay open as the stages widen. Of acceptances that come together, the first in the offers service's list wins.
 - A repair's trade, summary and contractors are read once, when the worker first sees it. A contractor who is listed twice is asked once, at the lower tier. One whose entry can't be read is logged and left out, and the others are asked.
 - A stage is timed from when the offers service first confirms one of its offers. Until then the next stage waits, unless one of those offers still fails a stage's length after it opened, and not for an outage. An outage is a 503, a 429, or events that can't be read.

@@ -1,7 +1,8 @@
-// The service that holds the landlord's approvals, and shows our reports to the manager.
+// The service that holds the landlord's approvals, and shows our reports and alerts to the manager.
 import error
 import json { Json }
 import web
+import ./alerts { Problem }
 import ./repairs { Approval, Contractor, Id, Repair }
 import ./reports { Report }
 
@@ -66,5 +67,20 @@ pub fn Approvals.send_report(self, id: Id, revision: Int, report: Report) {
     body: :json(body),
   }) catch e {
     fail error.with_context(e, "sending the report")
+  }
+}
+
+data Alert is Json { problem: Problem }
+
+// The service shows an alert for five minutes, so there's no call to clear one.
+pub fn Approvals.send_alert(self, id: Id, problem: Problem) {
+  claim if succeeds { web.Client.request returned _ }
+  claim before web.Client.request(_, _, call) {
+    call.body is :json(body) and json.spells(body, Alert { problem })
+  }
+
+  call = web.Request { method: "PUT", body: :json(json.encode(Alert { problem })) }
+  _ = @api.request("/repairs/{id}/alert", call) catch e {
+    fail error.with_context(e, "sending the alert")
   }
 }

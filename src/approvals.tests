@@ -72,3 +72,24 @@ test "a report that's refused doesn't count as sent" {
     expect service().send_report("r1", 4, flagged()) fails error.Error { .. }
   }
 }
+
+test "an alert is sent as README.md shows it" {
+  (problem, body) = each(
+    (Problem.cannot_read, `{"problem":"cannot_read"}`),
+    (Problem.cannot_load, `{"problem":"cannot_load"}`),
+    (Problem.cannot_save, `{"problem":"cannot_save"}`),
+  )
+  var http = web.FakeHttp { replies: [web.reply(204)] }
+  with Http = edit http { service().send_alert("r1", problem) }
+
+  expect http.sent.map(call => "{call.method} {call.url}")
+    == ["PUT https://approvals.example/repairs/r1/alert"]
+  expect http.sent[0].body.utf8() == body
+}
+
+test "an alert that's refused doesn't count as sent" {
+  var http = web.FakeHttp { replies: [web.reply(each(302, 404, 500))] }
+  with Http = edit http {
+    expect service().send_alert("r1", :cannot_save) fails error.Error { .. }
+  }
+}

@@ -33,6 +33,7 @@ pub data FakeRepair {
   revision: Int = -1,
   status: Text = "",
   report: Text = "",
+  alerts: List<Text> = [],  // These are the problems that the manager was told of, oldest first.
 }
 
 fn FakeRepair.is_open(self) -> Bool { @status != "canceled" and @status != "completed" }
@@ -110,6 +111,8 @@ pub Services is Peers {
         return FakeResponse { body: json.object().put("approval", repair.approval).finish() }
       }
       ("approvals", ["PUT", "repairs", _, "report"]) => repair.take_report(request)
+      ("approvals", ["PUT", "repairs", _, "alert"]) =>
+        repair.alerts.push(request.text_at("problem"))
       ("offers", ["GET", "repairs", _, "events"]) => return FakeResponse { body: repair.history() }
       ("offers", ["PUT", "repairs", _, "offers", contractor]) => {
         expect request.text_at("trade") == "plumbing"
@@ -191,6 +194,8 @@ pub fn Services.may_answer(self, id: Str, contractor: Str) -> Bool {
 }
 
 pub fn Services.status(self, id: Str) -> Text { @repairs[id].status }
+
+pub fn Services.alert_count(self, id: Str) -> Size { @repairs[id].alerts.size }
 
 pub fn Services.is_flagged(self, id: Str) -> Bool {
   @repairs[id].report.contains(`"needs_manager":true`)

@@ -707,6 +707,100 @@ test "whatever fails, an accepted visit is canceled only once that's acknowledge
   })
 }
 
+// ## When the worker can't keep track of a repair
+
+fn start_quick_worker() -> HostProcess {
+  start_command("--state state --stage 1m --patience 2m --poll 1s")
+}
+
+// Starts the worker, and waits until r1 is assigned to ann and nothing more is due.
+fn start_and_assign() -> HostProcess {
+  process = start_quick_worker()
+  expect is_soon_reported("offering")
+  Peers.accept("r1", "ann")
+  expect is_soon_reported("assigned")
+  wait(3s)
+  process
+}
+
+fn stop(process: HostProcess) {
+  process.signal(:term)
+  expect process.wait_for_exit(1s) == 0
+}
+
+fn has_no_alert_for(time: Duration) -> Bool {
+  count = Peers.alert_count("r1")
+  wait(time)
+  Peers.alert_count("r1") == count
+}
+
+// Returns the problem in r1's next alert, or none if that doesn't come in time.
+fn next_alert(time: Duration) -> Text? {
+  count = Peers.alert_count("r1")
+  if not becomes_true(time, () => Peers.alert_count("r1") > count) { return none }
+  Peers.repairs["r1"].alerts[count]
+}
+
+test "the manager is alerted for as long as a full disk holds up an award" {
+  with_services(() => {
+    _ = start_quick_worker()
+    expect is_soon_reported("offering")
+    report = Peers.repairs["r1"].report
+    set_disk_fault(:full)
+    Peers.accept("r1", "ann")
+    expect has_no_alert_for(2m) and next_alert(40s) == "cannot_save"
+    for _ in 0..12 { expect next_alert(35s) == "cannot_save" }
+    expect Peers.told("r1") == "ann offered, bo offered" and Peers.repairs["r1"].report == report
+
+    set_disk_fault(:ok)
+    expect becomes_true(35s, () => Peers.status("r1") == "assigned")
+    expect Peers.told("r1") == "ann awarded, bo canceled" and has_no_alert_for(3m)
+  })
+}
+
+test "the manager is alerted when a full disk hides a winner's silence" {
+  with_services(() => {
+    _ = start_and_assign()
+    set_disk_fault(:full)
+    Peers.withdraw("r1")
+    wait(5s)
+    expect Peers.told("r1") == "ann canceled, bo canceled" and Peers.alert_count("r1") == 0
+    expect has_no_alert_for(2m - 5s) and next_alert(40s) == "cannot_save"
+
+    set_disk_fault(:ok)
+    expect becomes_true(35s, () => Peers.status("r1") == "canceling")
+    expect Peers.repairs["r1"].report.contains(`"overdue":["ann"]`)
+  })
+}
+
+test "the manager is alerted until an assigned repair's damaged file is put back" {
+  is_withdrawn = each(false, true)
+  with_services(() => {
+    stop(start_and_assign())
+    whole = read_file("state/open/r1.json") else panic("r1 was saved")
+    write_file("state/open/r1.json", whole[..40])
+    if is_withdrawn { Peers.withdraw("r1") }
+    Peers.approve("r2")
+
+    since = checkpoint()
+    _ = start_quick_worker()
+    expect becomes_true(1s, () => Peers.told("r2") == "ann offered, bo offered")
+    expect has_no_alert_for(2m - 1s) and next_alert(40s) == "cannot_load"
+    expect read_file("state/open/r1.json") == whole[..40]
+    expect since.outgoing_calls("PUT /repairs/r1/offers").is_empty()
+
+    write_file("state/open/r1.json", whole)
+    expect has_no_alert_for(3m) and Peers.alert_count("r2") == 0
+    expect Peers.repairs["r1"].report.contains(`"contractor":"ann"`)
+    expect (Peers.status("r1"), Peers.told("r1"))
+      == if is_withdrawn {
+        ("canceling", "ann canceled, bo canceled")
+      } else {
+        ("assigned", "ann awarded, bo canceled")
+      }
+  })
+}
+
 // ## Generated stories
 
 type Plumber = ann | bo | cy | di

@@ -1,8 +1,8 @@
 // These tests run the real main against the fake services, on a simulated network, disk and clock.
 import server/scenarios {
-  Behavior, HostProcess, PeerResponse, Peers, becomes_true, checkpoint, consistently, peer_address,
-  power_loss, read_file, remove_file, run_command, set_disk_fault, set_peer, set_peer_behavior,
-  start_command, wait, write_file,
+  Behavior, HostProcess, PeerResponse, Peers, becomes_true, checkpoint, consistently, main_host,
+  peer_address, power_loss, read_file, remove_file, run_command, set_disk_fault, set_peer,
+  set_peer_behavior, start_command, wait, write_file,
 }
 import ./fake_services { Services }
 
@@ -798,6 +798,120 @@ test "the manager is alerted until an assigned repair's damaged file is put back
       } else {
         ("assigned", "ann awarded, bo canceled")
       }
+  })
+}
+
+// How far r1 has got, and the news that the worker has to save next.
+type Step = first_seen | accepted | withdrawn | completed | acknowledged
+
+table Fault       | problem: Str  | needs_restart: Bool {
+  disk_full       | "cannot_save" | false
+  disk_failing    | "cannot_save" | false
+  full_at_restart | "cannot_save" | true
+  file_damaged    | "cannot_load" | true
+  file_denied     | "cannot_load" | true
+}
+
+fn work_up_to(step: Step) -> HostProcess {
+  if step is :withdrawn | :completed { return start_and_assign() }
+  if step is :acknowledged {
+    process = start_and_assign()
+    Peers.withdraw("r1")
+    wait(3s)
+    return process
+  }
+
+  if step is :first_seen { Peers.repairs.clear() }
+  process = start_quick_worker()
+  wait(3s)
+  process
+}
+
+// Returns the status that r1 gets once the worker can take the step.
+fn bring_news(step: Step) -> Str {
+  match step {
+    :first_seen => {
+      Peers.approve("r1")
+      "offering"
+    }
+    :accepted => {
+      Peers.accept("r1", "ann")
+      "assigned"
+    }
+    :withdrawn => {
+      Peers.withdraw("r1")
+      "canceling"
+    }
+    :completed => {
+      Peers.complete("r1")
+      "completed"
+    }
+    :acknowledged => {
+      Peers.acknowledge("r1", "ann")
+      "canceled"
+    }
+  }
+}
+
+fn deny(paths: List<Text>) {
+  main_host().edit_disk(disk => { disk.denied = paths })
+}
+
+test "however far a repair has got, trouble with its file is alerted until that's over" {
+  set_time_limit(120s)
+  (step, fault) = (each(Step.all), each(Fault.all))
+  with_services(() => {
+    process = work_up_to(step)
+    if fault.needs_restart { stop(process) }
+    whole = read_file("state/open/r1.json")
+    match fault {
+      :disk_full | :full_at_restart => set_disk_fault(:full)
+      :disk_failing => set_disk_fault(:error)
+      :file_damaged => write_file("state/open/r1.json", "\{")
+      :file_denied => deny(["state/open/r1.json"])
+    }
+
+    status = bring_news(step)
+    report = Peers.repairs["r1"].report
+    if fault.needs_restart { _ = start_quick_worker() }
+    expect has_no_alert_for(2m) and next_alert(40s) == fault.problem
+    expect next_alert(35s) == fault.problem and Peers.repairs["r1"].report == report
+
+    set_disk_fault(:ok)
+    deny([])
+    if fault is :file_damaged {
+      remove_file("state/open/r1.json")
+      if whole is some(text) { write_file("state/open/r1.json", text) }
+    }
+
+    expect has_no_alert_for(35s) and Peers.status("r1") == status and has_no_alert_for(35s)
+  })
+}
+
+test "a done/ folder that can't be used is alerted too, for a new repair or a finished one" {
+  (step, problem) = each((Step.first_seen, "cannot_load"), (Step.completed, "cannot_save"))
+  with_services(() => {
+    _ = work_up_to(step)
+    deny(["state/done/r1.json"])
+    status = bring_news(step)
+    expect has_no_alert_for(2m) and next_alert(40s) == problem
+
+    deny([])
+    expect has_no_alert_for(35s) and Peers.status("r1") == status
+    expect (read_file("state/done/r1.json") is not none) == (step is :completed)
+  })
+}
+
+test "no other call's failure hides a full disk" {
+  (service, call) = each(("approvals", "/approval"), ("offers", "/events"), ("offers", "/offers"))
+  with_services(() => {
+    _ = start_and_assign()
+    set_disk_fault(:full)
+    Peers.withdraw("r1")
+    set_peer_behavior("offers", Behavior { path: "/repairs/r1/offers", response: :status(500) })
+    wait(2s)
+    set_peer_behavior(service, Behavior { path: "/repairs/r1{call}", response: :status(503) })
+    expect has_no_alert_for(2m - 2s) and next_alert(40s) == "cannot_save"
   })
 }
 

@@ -1,7 +1,7 @@
 # Notes
 
 ## Open questions
-- **Should the manager hear of a job that can't be saved or loaded after it has been reported on?** That shows only in the log, and the last report stands, which is an exception to rule 5. Replacing it takes a higher revision, which has to be saved first. The alternative is an alert in the approvals API that needs no revision.
+None.
 
 ## Rules that must always hold
 1. Only one contractor ever gets the job, and it's one who accepted it.
@@ -10,6 +10,9 @@
 4. A visit that was accepted isn't called canceled until its contractor acknowledges that, even if the acceptance was still on its way at the withdrawal.
 5. The manager is told when a contractor stays silent about a cancellation, or when nobody takes a repair.
 6. No repair is lost or started over because a call failed or the worker stopped.
+7. However far a repair has got, the manager is alerted once the worker has been unable to read, load or save it for `--patience`, and until that's over.
+8. An alert, even one that fails, changes no offer, award, cancellation or report.
+9. Every report is saved before it's sent.
 
 ## Other rules
 - Nothing is offered or awarded while the approval can't be read. Cancellations still go out.
@@ -27,5 +30,6 @@
 - Any status but a 2xx, even a 404, is a failed call. A call has 10 s, and is retried without end, after waits that grow from at most 1 s to at most 30 s. Retry-After isn't read.
 - While any of a repair's calls keep failing, it's looked at as often as it's retried, and not at every `--poll`. 32 repairs are retried at once, apart from the others, so if hundreds have calls that hang, a retry can wait minutes. So can any repair while they're first failing.
 - While a job can't be saved, nothing is sent for it but the cancellations after a withdrawal. Nothing is sent to the contractors of a job whose file is damaged. Other repairs go on.
-- A repair that can't be read, saved or loaded before its first report is flagged as `stalled`, `--patience` after this run of the worker found it. One whose own id is invalid shows only in the log.
+- Alerts are timed from the first of an unbroken run of tries that meet a problem, in this run of the worker. A failure to look in done/ is `cannot_load`, and a failure to move a finished job there is `cannot_save`.
+- A repair whose own id is invalid shows only in the log.
 - A finished repair is never started again while its file is in done/. The worker doesn't remove those files.

@@ -2,6 +2,7 @@
 import error
 import random
 import tasks
+import ./alerts { Problem, Trouble }
 import ./approvals { Approvals }
 import ./jobs { Job, News }
 import ./offers { Offers }
@@ -28,8 +29,6 @@ pub type Active {
   reported_revision: Int = 0,
 }
 
-pub fn Active.has_reported(self) -> Bool { @reported_revision > 0 }
-
 // Says whether this is the job's latest save, made before the turn began or since.
 spec fn is_on_disk(at_start: Active, progress: Progress) -> Bool {
   (Store.save never called and at_start.saved == progress)
@@ -50,35 +49,26 @@ pub fn Dispatcher.pick_up(self, id: Id) -> Active? {
       and every Store.load(_, _) returned loaded { loaded is none or loaded == active.progress }
   }
 
-  if @store.load(id) is some(loaded) { return Active { id, progress: loaded } }
-  if @store.is_finished(id) {
+  saved = @store.load(id) catch e { fail Trouble { problem: :cannot_load, cause: "{e}" } }
+  if saved is some(loaded) { return Active { id, progress: loaded } }
+
+  is_finished = @store.is_finished(id) catch e {
+    fail Trouble { problem: :cannot_load, cause: "{e}" }
+  }
+
+  if is_finished {
     Log.line("repair {id}: listed as open, but already finished")
     return none
   }
 
-  repair = @approvals.repair(id)
+  repair = @approvals.repair(id) catch e { fail Trouble { problem: :cannot_read, cause: "{e}" } }
   Active { id, progress: Progress { job: Job.new(repair, Clock.now()) } }
 }
 
-// Tells the manager of a repair that has gone too long with no job to report on.
-pub fn Dispatcher.flag_if_overdue(self, id: Id, found_at: MonotonicTime) {
-  // Saved reports count from 1, so this needs no save, and any of them replaces it.
-  claim before Approvals.send_report(_, sent_id, revision, report) {
-    sent_id == id and revision == 0 and report.status is :stalled and report.needs_manager
-  }
-
-  if Clock.monotonic() < found_at + @timing.patience { return }
-
-  report = reports.Report {
-    status: :stalled,
-    contractor: none,
-    awaiting: [],
-    overdue: [],
-    needs_manager: true,
-  }
-
-  log_report(id, report)
-  @approvals.send_report(id, 0, report) catch e { Log.line("repair {id}: will retry: {e}") }
+// An alert that fails isn't retried here, since the next try raises another if the trouble lasts.
+pub fn Dispatcher.alert(self, id: Id, problem: Problem) {
+  Log.line("repair {id}: {problem.name}, NEEDS MANAGER")
+  @approvals.send_alert(id, problem) catch e { Log.line("repair {id}: {e}") }
 }
 
 // Returns whether the job is finished. If a call fails, the turn does what it can without it before
@@ -222,7 +212,12 @@ pub fn Dispatcher.take_turn(self, edit active: Active) -> Bool {
   }
 
   if failures.first() is some(e) { fail e }
-  if report.status.is_final { @store.finish(active.id, active.progress) }
+  if report.status.is_final {
+    @store.finish(active.id, active.progress) catch e {
+      fail Trouble { problem: :cannot_save, cause: "{e}" }
+    }
+  }
+
   report.status.is_final
 }
 
@@ -230,7 +225,10 @@ fn Dispatcher.save(self, edit active: Active) {
   if active.saved == active.progress { return }
 
   active.saved = none  // A save that fails may leave either version on the disk.
-  @store.save(active.id, active.progress)
+  @store.save(active.id, active.progress) catch e {
+    fail Trouble { problem: :cannot_save, cause: "{e}" }
+  }
+
   active.saved = active.progress
 }
 

@@ -30,7 +30,7 @@ pub data FakeRepair {
   on_the_way: Set<Text> = Set(),  // These contractors' acceptances haven't arrived yet.
   may_turn_up: Set<Text> = Set(),
   accepted_in_time: Set<Text> = Set(),
-  revision: Int = -1,
+  revision: Int = 0,
   status: Text = "",
   report: Text = "",
   alerts: List<Text> = [],  // These are the problems that the manager was told of, oldest first.
@@ -67,6 +67,7 @@ fn FakeRepair.take_notice(edit self, contractor: Str, notice: Str) {
 
 fn FakeRepair.take_report(edit self, request: PeerRequest) {
   revision = request.int_at("revision")
+  expect revision >= 1
   if revision == @revision { expect request.body == @report }
   if revision <= @revision { return }
 

@@ -34,10 +34,16 @@ Options is cli.Cli {
 type Period = Duration where it > 0s, "must be longer than 0s"
 
 // There's no way around the claims on a turn, and on picking up a job.
-claim never uses network except [web.Client.get_json, Offers.send, Approvals.send_report]
+claim never uses network except [
+  web.Client.get_json,
+  Offers.send,
+  Approvals.send_report,
+  Approvals.send_alert,
+]
+
 claim never uses files except [files.read, Store.open, Store.save, Store.finish]
 claim never uses Offers.send except [Dispatcher.take_turn]
-claim never uses Approvals.send_report except [Dispatcher.take_turn, Dispatcher.flag_if_overdue]
+claim never uses Approvals.send_report except [Dispatcher.take_turn]
 claim never uses Store.save except [Dispatcher.take_turn]
 claim never uses Store.finish except [Dispatcher.take_turn]
 claim never uses Job.advance except [Dispatcher.take_turn]

@@ -610,11 +610,19 @@ test "the manager is told of a repair that can't be read" {
   with_services(() => {
     Peers.repairs["r1"].is_readable = false
     _ = start_worker()
-    expect becomes_true(155s, () => Peers.status("r1") == "stalled" and Peers.is_flagged("r1"))
+    expect next_alert(155s) == "cannot_read" and Peers.status("r1") == ""
   })
 }
 
-type Blocker = unreadable | disk_full | disk_failing | damaged_file | no_approval | offers_down
+// The manager hears of each by an alert, or if it has none, by a stalled report.
+table Blocker  | alert: Str? {
+  unreadable   | "cannot_read"
+  disk_full    | "cannot_save"
+  disk_failing | "cannot_save"
+  damaged_file | "cannot_load"
+  no_approval  | none
+  offers_down  | none
+}
 
 fn set_blocker(blocker: Blocker, is_on: Bool) {
   match blocker {
@@ -642,13 +650,15 @@ test "whatever keeps a new repair from everyone, it's flagged after a while, unt
     wait(1s)
     Peers.approve("r1")
     set_blocker(blocker, true)
-    expect consistently(2m, () => not Peers.is_flagged("r1"))
-    expect becomes_true(40s, () => Peers.is_flagged("r1"))
-    expect consistently(1m, () => Peers.status("r1") == "stalled" and Peers.told("r1") == "")
+    expect consistently(2m, () => not Peers.is_flagged("r1") and Peers.alert_count("r1") == 0)
+    expect next_alert(40s) == blocker.alert and Peers.is_flagged("r1") == (blocker.alert is none)
+    status = if blocker.alert is none { "stalled" } else { "" }
+    expect consistently(1m, () => Peers.status("r1") == status and Peers.told("r1") == "")
+    expect next_alert(35s) == blocker.alert
 
     set_blocker(blocker, false)
     expect becomes_true(35s, () => Peers.status("r1") == "offering" and not Peers.is_flagged("r1"))
-    expect Peers.told("r1") == "ann offered, bo offered"
+    expect Peers.told("r1") == "ann offered, bo offered" and has_no_alert_for(35s)
   })
 }
 

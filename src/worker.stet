@@ -3,6 +3,7 @@ import backoff
 import queue
 import semaphore
 import tasks
+import ./alerts { Problem, Streak, Trouble }
 import ./dispatch { Dispatcher }
 import ./repairs { Id }
 
@@ -54,10 +55,19 @@ fn find_repairs(dispatcher: Dispatcher, unfinished: [Id], found: fn(Id)) {
 
 fn follow(dispatcher: Dispatcher, id: Id) {
   _following = Following { id }
-  found_at = Clock.monotonic()
+  var streak = Streak()
+  work_on(dispatcher, id, problem => {
+    due = streak.record(problem, Clock.monotonic(), dispatcher.timing.patience)
+    if due is some(latest) { dispatcher.alert(id, latest) }
+  })
+}
+
+// Takes turns until the job is finished, and tells `after_try` what problem each try met, if any.
+fn work_on(dispatcher: Dispatcher, id: Id, after_try: fn(Problem?)) {
+  // Picking a job up doesn't end a streak, since the try goes on to the job's first save.
   picked_up = with_retries("repair {id}", is_retry => when_free(is_retry, () => {
     dispatcher.pick_up(id) catch e {
-      dispatcher.flag_if_overdue(id, found_at)
+      after_try(e.problem)
       fail e
     }
   })) else return
@@ -66,11 +76,12 @@ fn follow(dispatcher: Dispatcher, id: Id) {
   loop {
     is_finished = with_retries("repair {id}", is_retry => when_free(is_retry, () => {
       dispatcher.take_turn(edit active) catch e {
-        if not active.has_reported() { dispatcher.flag_if_overdue(id, found_at) }
+        after_try(if e is Trouble(trouble) { trouble.problem } else { none })
         fail e
       }
     })) else return
 
+    after_try(none)
     if is_finished or tasks.sleep(dispatcher.timing.poll) is not :woke { return }
   }
 }

@@ -23,6 +23,7 @@ pub data FakeRepair {
   summary: Text,
   contractors: List<Text> = usual_contractors,
   is_readable: Bool = true,
+  details_status: Int = 200,
   approval: Text = "approved",
   notices: Map<Text, Text> = Map(),
   events: List<(Text, Text)> = [],
@@ -106,7 +107,8 @@ pub Services is Peers {
     edit repair = @repairs.get(request.route[2]) else return FakeResponse { status: 404 }
     match (request.peer[..], request.route[..]) {
       ("approvals", ["GET", "repairs", _]) => {
-        return FakeResponse { body: if repair.is_readable { repair.details() } else { `{}` } }
+        body = if repair.is_readable { repair.details() } else { `{}` }
+        return FakeResponse { status: repair.details_status, body }
       }
       ("approvals", ["GET", "repairs", _, "approval"]) => {
         return FakeResponse { body: json.object().put("approval", repair.approval).finish() }

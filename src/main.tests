@@ -811,6 +811,133 @@ test "the manager is alerted until an assigned repair's damaged file is put back
   })
 }
 
+fn set_alerts(response: PeerResponse) {
+  set_peer_behavior("approvals", Behavior { path: "/repairs/r1/alert", response })
+}
+
+test "a repair that can't be read gets alerts and no report, and its reports then count from 1" {
+  with_services(() => {
+    Peers.repairs["r1"].details_status = 500
+    since = checkpoint()
+    _ = start_quick_worker()
+    expect has_no_alert_for(2m) and next_alert(40s) == "cannot_read"
+    expect since.outgoing_calls("PUT /repairs/r1/report").is_empty()
+
+    Peers.repairs["r1"].details_status = 200
+    expect becomes_true(35s, () => Peers.status("r1") != "")
+    expect Peers.status("r1") == "offering" and Peers.repairs["r1"].revision == 1
+    expect Peers.told("r1") == "ann offered, bo offered"
+  })
+}
+
+test "problems in a mix count as one stretch, and each alert names the latest" {
+  (read_fails_for, first_problem) = each((80s, "cannot_save"), (3m, "cannot_read"))
+  with_services(() => {
+    Peers.repairs.clear()
+    _ = start_quick_worker()
+    wait(1s)
+    set_disk_fault(:full)
+    Peers.approve("r1")
+    Peers.repairs["r1"].details_status = 500
+    wait(read_fails_for)
+    Peers.repairs["r1"].details_status = 200
+    if read_fails_for < 2m {
+      expect has_no_alert_for(2m - read_fails_for) and next_alert(40s) == "cannot_save"
+    }
+
+    expect next_alert(35s) == "cannot_save" and Peers.repairs["r1"].alerts[0] == first_problem
+  })
+}
+
+test "two short spells of a full disk raise no alert" {
+  with_services(() => {
+    _ = start_quick_worker()
+    expect is_soon_reported("offering")
+    set_disk_fault(:full)
+    Peers.accept("r1", "ann")
+    wait(80s)
+    set_disk_fault(:ok)
+    expect becomes_true(35s, () => Peers.status("r1") == "assigned")
+
+    set_disk_fault(:full)
+    Peers.withdraw("r1")
+    wait(80s)
+    set_disk_fault(:ok)
+    wait(3m)
+    expect Peers.status("r1") == "canceling" and Peers.alert_count("r1") == 0
+  })
+}
+
+type Break = good_turn | failed_call | restart
+
+test "after a try that meets no problem, or a restart, trouble waits a whole patience again" {
+  interruption = each(Break.all)
+  with_services(() => {
+    process = start_quick_worker()
+    expect is_soon_reported("offering")
+    set_disk_fault(:full)
+    Peers.accept("r1", "ann")
+    expect next_alert(160s) == "cannot_save"
+
+    if interruption is :restart {
+      stop(process)
+      _ = start_quick_worker()
+    } else {
+      if interruption is :failed_call { set_notices(:status(500)) }
+      set_disk_fault(:ok)
+      expect has_no_alert_for(35s)
+      set_disk_fault(:full)
+      Peers.withdraw("r1")
+    }
+
+    expect has_no_alert_for(2m) and next_alert(65s) == "cannot_save"
+  })
+}
+
+test "an outage of the offers service is reported as stalled, and raises no alert" {
+  with_services(() => {
+    set_peer("offers", :status(503))
+    _ = start_quick_worker()
+    expect becomes_true(155s, () => Peers.status("r1") == "stalled")
+    wait(8m)
+    expect Peers.status("r1") == "stalled" and Peers.alert_count("r1") == 0
+  })
+}
+
+test "a failed call to the approvals service raises no alert, unless it's for the repair itself" {
+  call = each("approval", "report")
+  with_services(() => {
+    set_peer_behavior("approvals", Behavior { path: "/repairs/r1/{call}", response: :status(500) })
+    _ = start_quick_worker()
+    expect has_no_alert_for(4m)
+  })
+}
+
+test "an alert that fails is logged and sent again, and doesn't hold up a withdrawal" {
+  with_services(() => {
+    process = start_quick_worker()
+    expect is_soon_reported("offering")
+    set_disk_fault(:full)
+    set_alerts(:status(500))
+    Peers.accept("r1", "ann")
+    wait(3m)
+    expect process.stderr().contains("repair r1: cannot_save, NEEDS MANAGER")
+    expect process.stderr().contains("repair r1: sending the alert")
+
+    since = checkpoint()
+    Peers.withdraw("r1")
+    wait(35s)
+    expect Peers.told("r1") == "ann canceled, bo canceled"
+    sent = since.outgoing_calls("PUT")
+    expect sent[0].contains("canceled") and sent[1].contains("canceled")
+    expect sent[2].contains("cannot_save")
+
+    wait(25s)
+    set_alerts(:ok)
+    expect next_alert(35s) == "cannot_save" and Peers.status("r1") == "offering"
+  })
+}
+
 // How far r1 has got, and the news that the worker has to save next.
 type Step = first_seen | accepted | withdrawn | completed | acknowledged
 

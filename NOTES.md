@@ -31,5 +31,6 @@ None.
 - While any of a repair's calls keep failing, it's looked at as often as it's retried, and not at every `--poll`. 32 repairs are retried at once, apart from the others, so if hundreds have calls that hang, a retry can wait minutes. So can any repair while they're first failing.
 - While a job can't be saved, nothing is sent for it but the cancellations after a withdrawal. Nothing is sent to the contractors of a job whose file is damaged. Other repairs go on.
 - Alerts are timed from the first of an unbroken run of tries that meet a problem, in this run of the worker. A failure to look in done/ is `cannot_load`, and a failure to move a finished job there is `cannot_save`.
+- No turn waits for an alert. 32 alerts are sent at once, and a repair's go one at a time. One that has to wait is replaced by the next try's, or dropped if that try meets no problem.
 - A repair whose own id is invalid shows only in the log.
 - A finished repair is never started again while its file is in done/. The worker doesn't remove those files.

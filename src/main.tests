@@ -938,6 +938,42 @@ test "an alert that fails is logged and sent again, and doesn't hold up a withdr
   })
 }
 
+test "an alert that hangs delays neither a retry nor a stop" {
+  with_services(() => {
+    process = start_command("--state state --patience 1ms --poll 1s")
+    expect is_soon_reported("offering")
+    set_disk_fault(:full)
+    set_alerts(:stall)
+    Peers.accept("r1", "ann")
+    expect becomes_true(3s, () => process.stderr().contains("cannot_save"))
+
+    set_disk_fault(:ok)
+    expect becomes_true(4s, () => Peers.status("r1") == "assigned")
+    stop(process)
+  })
+}
+
+test "many alerts that hang hold up no repair's retries, and another's alert still gets through" {
+  set_time_limit(120s)
+  with_services(() => {
+    _ = start_and_assign()
+    set_disk_fault(:full)
+    Peers.complete("r1")
+    for n in 0..150 {
+      Peers.approve_for_crowd("sick{n}", 1)
+      set_peer_behavior("approvals", Behavior { path: "/repairs/sick{n}/alert", response: :stall })
+    }
+
+    wait(3m)
+    since = checkpoint()
+    expect next_alert(90s) == "cannot_save"
+    wait(2m)
+    tries = since.outgoing_calls("GET /repairs/r1/approval")
+    expect tries.size >= 4
+    for n in 1..tries.size { expect tries[n].at - tries[n - 1].at <= 30s.ms() }
+  })
+}
+
 // How far r1 has got, and the news that the worker has to save next.
 type Step = first_seen | accepted | withdrawn | completed | acknowledged
 

@@ -10,12 +10,14 @@ import ./repairs { Id }
 // These bound the connections and files that are open, and not the number of repairs.
 const max_turns_at_once = 32
 const max_retries_at_once = 32
+const max_alerts_at_once = 32
 
 const first_retry_delay = 1s
 const max_retry_delay = 30s
 
 shared port Turns = semaphore.Semaphore
 shared port Retries = semaphore.Semaphore
+shared port Alerts = semaphore.Semaphore
 shared port Followed = FollowedRepairs { add, remove }
 
 // The repairs that have a task. None ever has two, so a job needs no lock.
@@ -32,6 +34,7 @@ pub fn run(dispatcher: Dispatcher) {
   unfinished = dispatcher.store.unfinished()
   with Turns = semaphore.Semaphore.new(max_turns_at_once),
       Retries = semaphore.Semaphore.new(max_retries_at_once),
+      Alerts = semaphore.Semaphore.new(max_alerts_at_once),
       Followed = FollowedRepairs {} {
     queue.Queue<Id>.new(max_turns_at_once).feed_workers(
       max_tasks: tasks.unlimited,
@@ -56,10 +59,25 @@ fn find_repairs(dispatcher: Dispatcher, unfinished: [Id], found: fn(Id)) {
 fn follow(dispatcher: Dispatcher, id: Id) {
   _following = Following { id }
   var streak = Streak()
-  work_on(dispatcher, id, problem => {
-    due = streak.record(problem, Clock.monotonic(), dispatcher.timing.patience)
-    if due is some(latest) { dispatcher.alert(id, latest) }
-  })
+
+  // Alerts go out from a task of their own, so that no turn ever waits for one. `due` holds the
+  // latest try's alert until there's a place for it.
+  queue.Queue<Problem>.new(1).with_handle(
+    due => tasks.cancel_when(
+      () => work_on(dispatcher, id, problem => {
+        _ = queue.drain(due)
+        alert = streak.record(problem, Clock.monotonic(), dispatcher.timing.patience)
+        if alert is some(latest) { _ = queue.put(due, latest) }
+      }),
+      () => while queue.wait_for_item(due) {
+        semaphore.with_permit(Alerts, () => {
+          if queue.try_pop(due) is :ok(problem) { dispatcher.alert(id, problem) }
+        }) catch _ {
+          return
+        }  // The job is finished, or the worker is stopping.
+      },
+    )
+  )
 }
 
 // Takes turns until the job is finished, and tells `after_try` what problem each try met, if any.

@@ -16,7 +16,11 @@ pub Trouble is Shown {
 // A repair's latest tries that have all met a problem, in any mix.
 pub type Streak { began_at: MonotonicTime? = none }
 
-pub fn Streak.new() -> Streak { Streak {} }
+pub fn Streak.new() -> Streak {
+  claim result.began_at is none
+
+  Streak {}
+}
 
 // Takes the problem that a try met, if any, and returns the one to alert the manager to, if any.
 pub fn Streak.record(
@@ -25,6 +29,12 @@ pub fn Streak.record(
   now: MonotonicTime,
   patience: Duration,
 ) -> Problem? {
+  // Any problem carries a streak on, and a try that meets none ends it.
+  claim @began_at == if problem is none { none } else { old @began_at else now }
+
+  // The alert names this try's problem, and comes exactly when the streak has lasted the patience.
+  claim result == if @began_at is some(at) and now - at >= patience { problem } else { none }
+
   if problem is none {
     @began_at = none
     return none

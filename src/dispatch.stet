@@ -35,6 +35,11 @@ spec fn is_on_disk(at_start: Active, progress: Progress) -> Bool {
     or (last Store.save(_, at_start.id, saved) returned _ and saved == progress)
 }
 
+// Says whether the turn's latest save failed, or its move to done/ did.
+spec fn has_save_failed() -> Bool {
+  (Store.save called and not (last Store.save returned _)) or Store.finish failed _
+}
+
 // Resumes the repair's job, or starts one. Returns none if it was finished earlier.
 pub fn Dispatcher.pick_up(self, id: Id) -> Active? {
   // A job that was saved is resumed as it was, and never started over.
@@ -48,6 +53,12 @@ pub fn Dispatcher.pick_up(self, id: Id) -> Active? {
       and active.reported_revision == 0
       and every Store.load(_, _) returned loaded { loaded is none or loaded == active.progress }
   }
+
+  // Every failure is named for the manager, and named rightly.
+  claim (fails Trouble { problem: :cannot_load, .. })
+    == (Store.load failed _ or Store.is_finished failed _)
+  claim (fails Trouble { problem: :cannot_read, .. }) == (Approvals.repair failed _)
+  claim never fails Trouble { problem: :cannot_save, .. }
 
   saved = @store.load(id) catch e { fail Trouble { problem: :cannot_load, cause: "{e}" } }
   if saved is some(loaded) { return Active { id, progress: loaded } }
@@ -67,6 +78,12 @@ pub fn Dispatcher.pick_up(self, id: Id) -> Active? {
 
 // An alert that fails isn't retried here, since the next try raises another if the trouble lasts.
 pub fn Dispatcher.alert(self, id: Id, problem: Problem) {
+  claim Approvals.send_alert(_, id, problem) called
+
+  // An alert can change no offer, award, cancellation or report.
+  claim never uses network except [Approvals.send_alert]
+  claim never uses files
+
   Log.line("repair {id}: {problem.name}, NEEDS MANAGER")
   @approvals.send_alert(id, problem) catch e { Log.line("repair {id}: {e}") }
 }
@@ -160,6 +177,13 @@ pub fn Dispatcher.take_turn(self, edit active: Active) -> Bool {
   claim if succeeds {
     active.reported_revision == active.progress.revision and result == (Store.finish returned _)
   }
+
+  // A turn that leaves its job unsaved says so, whatever else failed, and no other turn does.
+  claim (fails Trouble { problem: :cannot_save, .. }) == has_save_failed()
+  claim (fails Trouble { .. }) == has_save_failed()
+
+  // Nor can a turn skip a save and pass for a healthy one.
+  claim fails Trouble { .. } or is_on_disk(old active, active.progress)
 
   // Whether or not it fails, a turn goes back on no decision and forgets no offer.
   spec was = old active.progress.job

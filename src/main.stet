@@ -44,6 +44,7 @@ claim never uses network except [
 claim never uses files except [files.read, Store.open, Store.save, Store.finish]
 claim never uses Offers.send except [Dispatcher.take_turn]
 claim never uses Approvals.send_report except [Dispatcher.take_turn]
+claim never uses Approvals.send_alert except [Dispatcher.alert]
 claim never uses Store.save except [Dispatcher.take_turn]
 claim never uses Store.finish except [Dispatcher.take_turn]
 claim never uses Job.advance except [Dispatcher.take_turn]

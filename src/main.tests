@@ -811,6 +811,21 @@ test "the manager is alerted until an assigned repair's damaged file is put back
   })
 }
 
+test "moving a damaged file to done/, as README.md advises, ends the alerts and sends nothing" {
+  with_services(() => {
+    stop(start_and_assign())
+    write_file("state/open/r1.json", "\{")
+    _ = start_quick_worker()
+    expect next_alert(160s) == "cannot_load"
+
+    since = checkpoint()
+    write_file("state/done/r1.json", "\{")
+    remove_file("state/open/r1.json")
+    wait(3m)
+    expect since.outgoing_calls("PUT").is_empty()
+  })
+}
+
 fn set_alerts(response: PeerResponse) {
   set_peer_behavior("approvals", Behavior { path: "/repairs/r1/alert", response })
 }

@@ -1,10 +1,12 @@
 #!/usr/bin/env python3
 # Runs the built worker on many repairs, over real sockets and a real disk. One server stands in for
-# both services, and loses some replies. The worker is stopped once and killed once along the way.
+# both services, and loses some replies. Along the way, the worker is stopped, killed, and started
+# on damaged files.
 import collections
 import http.server
 import json
 import os
+import pathlib
 import random
 import subprocess
 import threading
@@ -22,7 +24,7 @@ class Repair:
     def __init__(self, ending):
         self.ending, self.approval = ending, "approved"
         self.notices, self.events, self.winners = {}, [], set()
-        self.revision, self.status = -1, None
+        self.revision, self.status, self.alerts = 0, None, set()
 
     def is_open(self):
         return self.status not in ("canceled", "completed")
@@ -62,6 +64,8 @@ def answer(route, body):
             repairs[id].take_notice(contractor, body["notice"])
         case ["PUT", "repairs", id, "report"]:
             repairs[id].take_report(body)
+        case ["PUT", "repairs", id, "alert"]:
+            repairs[id].alerts.add(body["problem"])
         case _:
             raise ValueError(route)
 
@@ -102,9 +106,9 @@ url = f"http://127.0.0.1:{server.server_port}"
 settings = {"APPROVALS_URL": url, "OFFERS_URL": url, "APPROVALS_TOKEN": "fake", "OFFERS_TOKEN": "fake"}
 
 
-def work_until(is_done, stop):
+def work_until(is_done, stop, *options):
     """Runs the worker until is_done(), stops it, and returns its exit code."""
-    command = [os.environ["PROGRAM"], "--state", "state", "--poll", "200ms"]
+    command = [os.environ["PROGRAM"], "--state", "state", "--poll", "200ms", *options]
     worker = subprocess.Popen(command, env={**os.environ, **settings})
     try:
         deadline = time.monotonic() + 120
@@ -124,9 +128,20 @@ def is_all_over():
 
 assert work_until(lambda: any(r.notices for r in repairs.values()), subprocess.Popen.terminate) == 0
 work_until(lambda: any(r.winners for r in repairs.values()), subprocess.Popen.kill)
+
+whole = {path: path.read_bytes() for path in pathlib.Path("state/open").glob("*.json")}
+for path, contents in whole.items():
+    path.write_bytes(contents[:40])
+damaged = {path.stem for path in whole}
+assert damaged
+assert work_until(lambda: all(repairs[id].alerts for id in damaged), subprocess.Popen.terminate, "--patience", "1s") == 0
+for path, contents in whole.items():
+    path.write_bytes(contents)
+
 assert work_until(is_all_over, subprocess.Popen.terminate) == 0
 
 for id, repair in repairs.items():
     standing = {contractor for contractor, notice in repair.notices.items() if notice != "canceled"}
     expected = ("completed", repair.winners) if repair.ending == "completed" else ("canceled", set())
+    assert repair.alerts == ({"cannot_load"} if id in damaged else set()), (id, repair.alerts)
     assert len(repair.winners) == 1 and (repair.status, standing) == expected, (id, vars(repair))

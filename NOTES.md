@@ -1,7 +1,7 @@
 # Notes
 
 ## Open questions
-None.
+- **Should a disk that hangs, instead of failing, raise an alert?** It doesn't, which falls short of rule 7: a call on a dead network mount never returns, so no try ends and the whole worker waits. The alternative is to give up on a file call after some time limit. But a save that was given up on can still land later, over a newer one, which would put rules 1 and 6 at risk.
 
 ## Rules that must always hold
 1. Only one contractor ever gets the job, and it's one who accepted it.
@@ -28,9 +28,9 @@ None.
 - Everyone who was asked gets a cancellation, even if they declined. One that the offers service doesn't confirm or close is flagged like a contractor's silence. A flag clears when its cause does.
 - An offer or an award can cross with a withdrawal that the worker hasn't read yet. It's then canceled like any other.
 - Any status but a 2xx, even a 404, is a failed call. A call has 10 s, and is retried without end, after waits that grow from at most 1 s to at most 30 s. Retry-After isn't read.
-- While any of a repair's calls keep failing, it's looked at as often as it's retried, and not at every `--poll`. 32 repairs are retried at once, apart from the others, so if hundreds have calls that hang, a retry can wait minutes. So can any repair while they're first failing.
+- While any of a repair's calls keep failing, it's looked at as often as it's retried, and not at every `--poll`. 32 repairs are retried at once, apart from the others, so if hundreds have calls that hang, a retry can wait minutes. So can any repair while they're first failing. Alerts follow retries, so they come further apart then too.
 - While a job can't be saved, nothing is sent for it but the cancellations after a withdrawal. Nothing is sent to the contractors of a job whose file is damaged. Other repairs go on.
-- Alerts are timed from the first of an unbroken run of tries that meet a problem, in this run of the worker. A failure to look in done/ is `cannot_load`, and a failure to move a finished job there is `cannot_save`.
+- A try counts as meeting a problem if it ends with one, so not if a withdrawn job's first save fails and its second works. A failure to look in done/ is `cannot_load`, and a failure to move a finished job there is `cannot_save`.
 - No turn waits for an alert. 32 alerts are sent at once, and a repair's go one at a time. One that has to wait is replaced by the next try's, or dropped if that try meets no problem.
 - A repair whose own id is invalid shows only in the log.
 - A finished repair is never started again while its file is in done/. The worker doesn't remove those files.

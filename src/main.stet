@@ -20,7 +20,7 @@ import ./worker
 data Options {
   state: cli.File,         // where progress is saved
   stage: Period = 10m,     // how long a stage lasts
-  patience: Period = 15m,  // how long a silence lasts before it's flagged
+  patience: Period = 15m,  // how long a silence or a problem lasts before it's flagged
   poll: Period = 5s,       // how often to look for news
 }
 

@@ -62,22 +62,31 @@ fn follow(dispatcher: Dispatcher, id: Id) {
 
   // Alerts go out from a task of their own, so that no turn ever waits for one. `due` holds the
   // latest try's alert until there's a place for it.
-  queue.Queue<Problem>.new(1).with_handle(
-    due => tasks.cancel_when(
+  queue.Queue<Problem>.new(1).with_handle(due => {
+    tasks.cancel_when(
       () => work_on(dispatcher, id, problem => {
         _ = queue.drain(due)
         alert = streak.record(problem, Clock.monotonic(), dispatcher.timing.patience)
         if alert is some(latest) { _ = queue.put(due, latest) }
       }),
-      () => while queue.wait_for_item(due) {
-        semaphore.with_permit(Alerts, () => {
-          if queue.try_pop(due) is :ok(problem) { dispatcher.alert(id, problem) }
-        }) catch _ {
-          return
-        }  // The job is finished, or the worker is stopping.
-      },
+      () => send_alerts(dispatcher, id, due),
     )
-  )
+  })
+}
+
+// Runs until it's canceled.
+fn send_alerts(
+  dispatcher: Dispatcher,
+  id: Id,
+  due: fn(take queue.Request<Problem>) -> queue.Response<Problem>,
+) {
+  while queue.wait_for_item(due) {
+    semaphore.with_permit(Alerts, () => {
+      if queue.try_pop(due) is :ok(problem) { dispatcher.alert(id, problem) }
+    }) catch tasks.CancelReason(_) {
+      return
+    }
+  }
 }
 
 // Takes turns until the job is finished, and tells `after_try` what problem each try met, if any.

@@ -1,28 +1,34 @@
 # Notes
 
 ## Open questions
-- **Should a disk that hangs, instead of failing, raise an alert?** It doesn't, which falls short of rule 7: a call on a dead network mount never returns, so no try ends and the whole worker waits. The alternative is to give up on a file call after some time limit. But a save that was given up on can still land later, over a newer one, which would put rules 1 and 6 at risk.
+- **Should a repair that's completed with its award confirmed wait for the events too?** It doesn't: as before, it's reported `completed` at once, even if the events can't be read. An arrival that's read afterwards is sent in a second `completed` report, at a higher revision, so that the call-out fee isn't lost. A backing out that's read afterwards doesn't call the repair off. Waiting would avoid both, but an outage of the offers service would then hold up every completion.
 
 ## Rules that must always hold
 1. Only one contractor ever gets the job, and it's one who accepted it.
-2. A repair is only offered to contractors in its trade. Preferred ones come first, and a wider group only once the stage has timed out or everyone asked has declined.
+2. A repair is only offered to contractors in its trade. Preferred ones come first, and a wider group only once the stage has timed out or everyone asked has declined or backed out.
 3. Once the worker sees that approval is withdrawn, nobody else is offered or given the job, and every offer is canceled.
 4. A visit that was accepted isn't called canceled until its contractor acknowledges that, even if the acceptance was still on its way at the withdrawal.
 5. The manager is told when a contractor stays silent about a cancellation, or when nobody takes a repair.
 6. No repair is lost or started over because a call failed or the worker stopped.
-7. However far a repair has got, the manager is alerted once the worker has been unable to read, load or save it for `--patience`, and until that's over.
+7. However far a repair has got, the manager is alerted once the worker has been unable to read, load or save it for `--patience`, and until that's over. The exception is a disk that hangs instead of failing, which raises no alert.
 8. An alert, even one that fails, changes no offer, award, cancellation or report.
 9. Every report is saved before it's sent.
+10. If the winner of a repair that's still approved backs out, or hasn't arrived by the due time, the manager is told. No delays or restarts put that time more than two allowances after the award was confirmed.
+11. Lateness and backing out never give a job to a second contractor, or call off a visit that's still approved.
+12. A report says that the winner arrived only if the offers service said so, and no later report takes that back.
 
 ## Other rules
 - Nothing is offered or awarded while the approval can't be read. Cancellations still go out.
 - A tier that can't be reached holds up the next for its own time only. So if every offer fails with a 500 or a timeout for longer than a stage, while the events can be read, several tiers get their offers together when that ends.
 - A contractor who accepted and lost has to acknowledge the cancellation, and their silence is flagged like a winner's.
-- A job is never passed on from its winner. If they back out, the manager withdraws the approval and approves a new repair, with a new id.
-- A repair that's completed with its award unconfirmed is called off, as if it were withdrawn.
+- A job is never passed on from its winner. Once their backing out is read, no award is sent, and a withdrawal or a completion calls the repair off.
+- Someone whose backing out is read before a winner is chosen can't win, and counts as having declined. Backing out isn't an acknowledgment.
+- An arrival confirms the award. A repair that's completed with its award unconfirmed is called off, unless its winner arrived and didn't back out. If it has a winner who isn't known to have backed out, that's decided by events read after the completion.
+- The winner is due an allowance after the award is confirmed, or after they were chosen if an older worker assigned the repair. Their delays add one more allowance at most, and changing `--arrival` moves no due time that's been set.
+- A withdrawn repair whose winner has arrived needs the manager at once, until they acknowledge or back out.
 - A withdrawal's cancellations don't wait for a save.
 - An earlier stage's offers stay open as the stages widen. Of acceptances that come together, the first in the offers service's list wins.
-- A repair's trade, summary and contractors are read once, when the worker first sees it. A contractor who is listed twice is asked once, at the lower tier. One whose entry can't be read is logged and left out, and the others are asked.
+- A repair's trade, summary, contractors and `arrival_minutes` are read once, when the worker first sees it. So one that an older worker started goes by `--arrival`. A contractor who is listed twice is asked once, at the lower tier. One whose entry can't be read is logged and left out, and the others are asked.
 - A stage is timed from when the offers service first confirms one of its offers. Until then the next stage waits, unless one of those offers still fails a stage's length after it opened, and not for an outage. An outage is a 503, a 429, or events that can't be read.
 - A silence is timed from when the worker decides to cancel, whether or not the notice gets through. Stages and silences run on while the worker is stopped, but no stage is skipped.
 - Everyone who was asked gets a cancellation, even if they declined. One that the offers service doesn't confirm or close is flagged like a contractor's silence. A flag clears when its cause does.

@@ -174,6 +174,12 @@ pub fn Services.decline(edit self, id: Str, contractor: Str) {
   @repairs[id].events.push((contractor, "declined"))
 }
 
+pub fn Services.back_out(edit self, id: Str, contractor: Str) {
+  edit repair = @repairs[id]
+  expect repair.events.has((contractor, "accepted"))
+  repair.events.push((contractor, "backed_out"))
+}
+
 pub fn Services.acknowledge(edit self, id: Str, contractor: Str) {
   edit repair = @repairs[id]
   expect repair.notices.get(contractor) == "canceled"
@@ -197,6 +203,8 @@ pub fn Services.may_answer(self, id: Str, contractor: Str) -> Bool {
 }
 
 pub fn Services.status(self, id: Str) -> Text { @repairs[id].status }
+
+pub fn Services.report_has(self, id: Str, part: Str) -> Bool { @repairs[id].report.contains(part) }
 
 pub fn Services.alert_count(self, id: Str) -> Size { @repairs[id].alerts.size }
 

@@ -10,6 +10,7 @@ pub type EventKind =
   | declined
   | cancel_acknowledged
   | closed  // The offer is canceled, and no acceptance of it is still on its way.
+  | backed_out
 
 // What the two services said just now. A field is none if its service couldn't be read.
 pub data News {
@@ -33,6 +34,7 @@ pub data Offer {
   is_declined: Bool = false,
   is_acknowledged: Bool = false,
   is_closed: Bool = false,
+  has_backed_out: Bool = false,
 }
 
 // Says whether the offer's cancellation is final, so that its contractor won't turn up.
@@ -110,7 +112,14 @@ pub fn Job.waiting(self) -> List<Contractor> {
 }
 
 pub fn Job.is_stage_over(self, now: Moment) -> Bool {
-  now >= @stage_ends or @offers.all((_, offer) => offer.is_declined)
+  now >= @stage_ends or @offers.all((_, offer) => offer.is_declined or offer.has_backed_out)
+}
+
+// The contractor was asked, and neither earlier news nor this says that they've backed out.
+spec fn Job.may_win(self, contractor: Id, news: News) -> Bool {
+  @offers.get(contractor) is some(offer)
+    and not offer.has_backed_out
+    and not news.tells(contractor, :backed_out)
 }
 
 // The job has no winner, and both services were read just now and say that it's still wanted.
@@ -121,12 +130,14 @@ spec fn Job.is_seeking(self, news: News) -> Bool {
     and news.events is not none
 }
 
-// The stage went out, nobody asked has accepted, and it has timed out or they've all declined.
+// The stage went out, nobody who may win has accepted, and it has timed out or everyone asked has
+// declined or backed out.
 spec fn Job.has_stage_failed(self, news: News, now: Moment) -> Bool {
   @unreached.is_empty()
-    and (every id, _ in @offers { not news.tells(id, :accepted) })
-    and (now >= @stage_ends
-      or every id, offer in @offers { offer.is_declined or news.tells(id, :declined) })
+    and (every id, _ in @offers { not (news.tells(id, :accepted) and @may_win(id, news)) })
+    and (now >= @stage_ends or every id, offer in @offers {
+      offer.is_declined or news.tells(id, :declined) or not @may_win(id, news)
+    })
 }
 
 // The contractor is in the trade, and everyone in it who is preferred to them has been asked.
@@ -139,26 +150,24 @@ spec fn Job.is_in_line(self, id: Id) -> Bool {
 }
 
 pub fn Job.advance(edit self, news: News, now: Moment, stage_length: Duration) {
-  // A repair is called off if it's withdrawn, or completed before its winner was told, and only
-  // then.
+  // A repair is called off if it's withdrawn, or completed before its winner was told or after they
+  // backed out, and only then.
   spec is_told = old @award is some(award) and (old @offers)[award.contractor].delivered == :awarded
+  spec has_left = old @award is some(award) and not (old self).may_win(award.contractor, news)
+  spec is_done_without_winner =
+    news.approval == :completed and not old @is_completed and (has_left or not is_told)
   claim if old @withdrawn_at is none {
-    @withdrawn_at
-      == if news.approval == :withdrawn or (news.approval == :completed and not is_told) {
-        now
-      } else {
-        none
-      }
+    @withdrawn_at == if news.approval == :withdrawn or is_done_without_winner { now } else { none }
   }
 
   claim @is_completed
     == (old @is_completed or (news.approval == :completed and @withdrawn_at is none))
 
-  // While the repair is still wanted, the first to accept of those who were asked gets it.
+  // While the repair is still wanted, the first to accept of those who may win gets it.
   claim if (old self).is_seeking(news)
       and news.events is some(events)
       and events.first_where(
-        event => event.kind is :accepted and (old @offers).has(event.contractor)
+        event => event.kind is :accepted and (old self).may_win(event.contractor, news)
       ) is some(first) {
     @award == Award { contractor: first.contractor, at: now }
   } else {
@@ -174,6 +183,7 @@ pub fn Job.advance(edit self, news: News, now: Moment, stage_length: Duration) {
         and offer.is_acknowledged
           == (was.is_acknowledged or news.tells(contractor, :cancel_acknowledged))
         and offer.is_closed == (was.is_closed or news.tells(contractor, :closed))
+        and offer.has_backed_out == (was.has_backed_out or news.tells(contractor, :backed_out))
         and offer.delivered == was.delivered
     } else {
       offer == Offer {}
@@ -210,17 +220,23 @@ pub fn Job.advance(edit self, news: News, now: Moment, stage_length: Duration) {
   match approval {
     // Without the events, someone may have accepted already, so no stage is opened.
     :approved => if news.events is some(events) { @seek_contractor(events, now, stage_length) }
-    :completed if @is_award_delivered() => @is_completed = true
+    :completed if @is_completed => {}
+    :completed if @is_award_delivered() and not @is_abandoned() => @is_completed = true
     // A repair that was completed some other way needs no visit either.
     :completed | :withdrawn => @withdrawn_at = now
   }
 }
 
-pub fn Job.is_award_delivered(self) -> Bool {
-  @award is some(award)
-    and @offers.get(award.contractor) is some(offer)
-    and offer.delivered == :awarded
+pub fn Job.winning_offer(self) -> Offer? {
+  award = try @award
+  @offers.get(award.contractor)
 }
+
+pub fn Job.is_award_delivered(self) -> Bool {
+  @winning_offer() is some(offer) and offer.delivered == :awarded
+}
+
+pub fn Job.is_abandoned(self) -> Bool { @winning_offer() is some(offer) and offer.has_backed_out }
 
 fn Job.seek_contractor(edit self, events: [Event], now: Moment, stage_length: Duration) {
   require @withdrawn_at is none
@@ -246,6 +262,8 @@ fn Job.hear(edit self, events: [Event]) {
       and offer.is_acknowledged
         == (was.is_acknowledged or events.has(Event { contractor, kind: :cancel_acknowledged }))
       and offer.is_closed == (was.is_closed or events.has(Event { contractor, kind: :closed }))
+      and offer.has_backed_out
+        == (was.has_backed_out or events.has(Event { contractor, kind: :backed_out }))
   }
 
   for event in events {
@@ -255,13 +273,17 @@ fn Job.hear(edit self, events: [Event]) {
       :declined => offer.is_declined = true
       :cancel_acknowledged => offer.is_acknowledged = true
       :closed => offer.is_closed = true
+      :backed_out => offer.has_backed_out = true
     }
   }
 }
 
 fn Job.first_to_accept(self, events: [Event]) -> Id? {
   first = try events.first_where(event => {
-    event.kind is :accepted and @offers.get(event.contractor) is some(offer) and offer.is_accepted
+    event.kind is :accepted
+      and @offers.get(event.contractor) is some(offer)
+      and offer.is_accepted
+      and not offer.has_backed_out
   })
 
   first.contractor
@@ -351,7 +373,9 @@ pub spec fn Job.is_called_off(self, contractor: Str) -> Bool {
 pub spec fn Job.bears_out(self, message: Message) -> Bool {
   @offers.has(message.contractor) and match message.notice {
     :offered => @award is none and @withdrawn_at is none
-    :awarded => @has_won(message.contractor) and @withdrawn_at is none
+    :awarded => @has_won(message.contractor)
+      and @withdrawn_at is none
+      and not @offers[message.contractor].has_backed_out
     :canceled => @is_called_off(message.contractor)
   }
 }
@@ -414,6 +438,8 @@ pub fn Job.outbox(self, approval: Approval?) -> List<Message> {
   var messages = List<Message>()
   for contractor, offer in @offers {
     notice = @notice_for(contractor)
+    if notice is :awarded and offer.has_backed_out { continue }
+
     may_send = notice is :canceled or approval == :approved
     if may_send and offer.delivered != notice { messages.push(Message { contractor, notice }) }
   }

@@ -157,3 +157,40 @@ test "a repair that's completed before the winner is told is called off" {
   step(edit job, 2, [event("ann", :accepted)], :completed)
   expect flush(edit job) == "ann canceled, bo canceled"
 }
+
+test "someone who has backed out can't win, even if a later read leaves that out" {
+  var job = started()
+  send_stage(edit job, 0)
+  step(edit job, 1, [event("ann", :accepted), event("ann", :backed_out)])
+  step(edit job, 2, [event("ann", :accepted)])
+  expect job.award is none and job.offers.size == 2
+
+  step(edit job, 3, [event("ann", :accepted), event("bo", :accepted)])
+  expect flush(edit job) == "ann canceled, bo awarded"
+}
+
+test "a winner who backs out isn't sent the award, and nobody else gets it" {
+  var job = started()
+  var events: List<Event> = [event("ann", :accepted), event("bo", :accepted)]
+  step(edit job, 1, events)
+  events.push(event("ann", :backed_out))
+  step(edit job, 60, events)
+  expect flush(edit job) == "bo canceled" and job.withdrawn_at is none
+}
+
+test "a repair that's completed after its winner backed out is called off" {
+  var job = started()
+  step(edit job, 1, [event("ann", :accepted)])
+  _ = flush(edit job)
+  step(edit job, 2, [event("ann", :accepted), event("ann", :backed_out)], :completed)
+  expect flush(edit job) == "ann canceled" and not job.is_completed
+}
+
+test "backing out doesn't undo a completion that was read before it" {
+  var job = started()
+  step(edit job, 1, [event("ann", :accepted)])
+  _ = flush(edit job)
+  step(edit job, 2, [event("ann", :accepted)], :completed)
+  step(edit job, 3, [event("ann", :accepted), event("ann", :backed_out)], :completed)
+  expect flush(edit job) == "" and job.is_completed
+}

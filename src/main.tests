@@ -1103,6 +1103,57 @@ test "no other call's failure hides a full disk" {
   })
 }
 
+// ## Watching the winner
+
+fn is_reported_in(time: Duration, status: Str) -> Bool {
+  becomes_true(time, () => Peers.status("r1") == status)
+}
+
+test "a winner who backs out is flagged, isn't replaced, and has to acknowledge a withdrawal" {
+  with_services(() => {
+    _ = start_quick_worker()
+    expect is_soon_reported("offering")
+    for who in ["ann", "bo"] { Peers.accept("r1", who) }
+    expect is_soon_reported("assigned")
+    Peers.acknowledge("r1", "bo")
+    wait(5m)
+    Peers.back_out("r1", "ann")
+    expect is_reported_in(2s, "abandoned") and Peers.is_flagged("r1")
+    expect Peers.report_has("r1", `"contractor":"ann"`)
+    wait(5m)
+    expect Peers.told("r1") == "ann awarded, bo canceled" and Peers.status("r1") == "abandoned"
+
+    Peers.withdraw("r1")
+    expect is_reported_in(2s, "canceling") and Peers.told("r1") == "ann canceled, bo canceled"
+    expect consistently(2m - 2s, () => not Peers.is_flagged("r1"))
+    expect becomes_true(4s, () => Peers.report_has("r1", `"overdue":["ann"]`))
+    Peers.acknowledge("r1", "ann")
+    expect is_reported_in(2s, "canceled")
+  })
+}
+
+test "someone who backs out before a winner is chosen counts as having declined" {
+  does_bo_accept = each(true, false)
+  with_services(() => {
+    work_for(5s)
+    Peers.accept("r1", "ann")
+    if does_bo_accept { Peers.accept("r1", "bo") } else { Peers.decline("r1", "bo") }
+    Peers.back_out("r1", "ann")
+    wait(10s)
+    _ = start_quick_worker()
+    wait(2s)
+    if not does_bo_accept {
+      expect Peers.told("r1") == "ann offered, bo offered, cy offered"
+      return
+    }
+
+    expect Peers.told("r1") == "ann canceled, bo awarded"
+    expect consistently(30s, () => Peers.report_has("r1", `"awaiting":["ann"]`))
+    Peers.acknowledge("r1", "ann")
+    expect becomes_true(2s, () => Peers.report_has("r1", `"awaiting":[]`))
+  })
+}
+
 // ## Generated stories
 
 type Plumber = ann | bo | cy | di

@@ -7,6 +7,7 @@ pub table Status | needs_manager: Bool | is_final: Bool {
   unfilled       | true                | false  // The last stage is over. The offers stay open.
   stalled        | true                | false  // Failures are holding up a stage or the award.
   assigned       | false               | false
+  abandoned      | true                | false  // The winner has backed out.
   canceling      | false               | false
   canceled       | false               | true
   completed      | false               | true
@@ -45,8 +46,10 @@ pub fn report_on(job: Job, now: Moment, patience: Duration) -> Report {
   // It's assigned only once the offers service has confirmed the award, and it names the winner.
   claim result.contractor == job.award?.contractor
   spec is_assigned = job.award is some(award) and job.offers[award.contractor].delivered == :awarded
-  claim (result.status is :assigned)
-    == (is_assigned and job.withdrawn_at is none and result.status is not :completed)
+  spec has_left = job.award is some(award) and job.offers[award.contractor].has_backed_out
+  spec is_under_way = job.withdrawn_at is none and result.status is not :completed
+  claim (result.status is :assigned) == (is_under_way and is_assigned and not has_left)
+  claim (result.status is :abandoned) == (is_under_way and has_left)
   claim (result.status is :canceling | :canceled) == (job.withdrawn_at is not none)
 
   // It's unfilled exactly when everyone in the trade has had their chance.
@@ -56,7 +59,8 @@ pub fn report_on(job: Job, now: Moment, patience: Duration) -> Report {
       and (every listed in job.repair.contractors {
         job.offers.has(listed.id) or not listed.trades.has(job.repair.trade)
       })
-      and (now >= job.stage_ends or every _, offer in job.offers { offer.is_declined }))
+      and (now >= job.stage_ends
+        or every _, offer in job.offers { offer.is_declined or offer.has_backed_out }))
 
   // A tenant is never left waiting with nothing under way, and the manager none the wiser.
   spec is_held_up = now >= (job.award?.at else job.stage_ends) + patience
@@ -81,7 +85,7 @@ pub fn report_on(job: Job, now: Moment, patience: Duration) -> Report {
 
   claim every contractor in result.awaiting + result.overdue { job.offers.has(contractor) }
   claim result.needs_manager
-    == (result.status is :unfilled | :stalled or not result.overdue.is_empty())
+    == (result.status is :unfilled | :stalled | :abandoned or not result.overdue.is_empty())
 
   status = status_of(job, now, patience)
   awaiting = job.unsettled()
@@ -102,6 +106,7 @@ fn status_of(job: Job, now: Moment, patience: Duration) -> Status {
   }
 
   if job.is_completed and is_settled { return :completed }
+  if job.is_abandoned() { return :abandoned }
   if job.is_award_delivered() { return :assigned }
   if job.award is none and job.waiting().is_empty() and job.is_stage_over(now) { return :unfilled }
 

@@ -72,7 +72,19 @@ fn FakeRepair.take_report(edit self, request: PeerRequest) {
   if revision == @revision { expect request.body == @report }
   if revision <= @revision { return }
 
+  // A final report only changes to add an arrival that couldn't be read in time.
+  has_arrived = request.body.contains(`"arrived":true`)
+  had_arrived = @report.contains(`"arrived":true`)
   expect @is_open()
+    or (@status == "completed"
+      and request.text_at("report.status") == @status
+      and has_arrived
+      and not had_arrived)
+  expect has_arrived or not had_arrived
+  if has_arrived {
+    expect @winner is some(winner) and @events.has((winner, "arrived"))
+  }
+
   @revision = revision
   @report = request.body
   @status = request.text_at("report.status")
@@ -172,6 +184,12 @@ pub fn Services.accept(edit self, id: Str, contractor: Str) {
 
 pub fn Services.decline(edit self, id: Str, contractor: Str) {
   @repairs[id].events.push((contractor, "declined"))
+}
+
+pub fn Services.arrive(edit self, id: Str, contractor: Str) {
+  edit repair = @repairs[id]
+  expect repair.winner == contractor
+  repair.events.push((contractor, "arrived"))
 }
 
 pub fn Services.back_out(edit self, id: Str, contractor: Str) {

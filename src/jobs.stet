@@ -10,6 +10,7 @@ pub type EventKind =
   | declined
   | cancel_acknowledged
   | closed  // The offer is canceled, and no acceptance of it is still on its way.
+  | arrived
   | backed_out
 
 // What the two services said just now. A field is none if its service couldn't be read.
@@ -34,6 +35,7 @@ pub data Offer {
   is_declined: Bool = false,
   is_acknowledged: Bool = false,
   is_closed: Bool = false,
+  has_arrived: Bool = false,
   has_backed_out: Bool = false,
 }
 
@@ -183,6 +185,7 @@ pub fn Job.advance(edit self, news: News, now: Moment, stage_length: Duration) {
         and offer.is_acknowledged
           == (was.is_acknowledged or news.tells(contractor, :cancel_acknowledged))
         and offer.is_closed == (was.is_closed or news.tells(contractor, :closed))
+        and offer.has_arrived == (was.has_arrived or news.tells(contractor, :arrived))
         and offer.has_backed_out == (was.has_backed_out or news.tells(contractor, :backed_out))
         and offer.delivered == was.delivered
     } else {
@@ -236,6 +239,10 @@ pub fn Job.is_award_delivered(self) -> Bool {
   @winning_offer() is some(offer) and offer.delivered == :awarded
 }
 
+pub fn Job.has_winner_arrived(self) -> Bool {
+  @winning_offer() is some(offer) and offer.has_arrived
+}
+
 pub fn Job.is_abandoned(self) -> Bool { @winning_offer() is some(offer) and offer.has_backed_out }
 
 fn Job.seek_contractor(edit self, events: [Event], now: Moment, stage_length: Duration) {
@@ -262,6 +269,7 @@ fn Job.hear(edit self, events: [Event]) {
       and offer.is_acknowledged
         == (was.is_acknowledged or events.has(Event { contractor, kind: :cancel_acknowledged }))
       and offer.is_closed == (was.is_closed or events.has(Event { contractor, kind: :closed }))
+      and offer.has_arrived == (was.has_arrived or events.has(Event { contractor, kind: :arrived }))
       and offer.has_backed_out
         == (was.has_backed_out or events.has(Event { contractor, kind: :backed_out }))
   }
@@ -273,6 +281,7 @@ fn Job.hear(edit self, events: [Event]) {
       :declined => offer.is_declined = true
       :cancel_acknowledged => offer.is_acknowledged = true
       :closed => offer.is_closed = true
+      :arrived => offer.has_arrived = true
       :backed_out => offer.has_backed_out = true
     }
   }

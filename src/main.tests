@@ -1154,6 +1154,42 @@ test "someone who backs out before a winner is chosen counts as having declined"
   })
 }
 
+test "a withdrawal after the winner has arrived needs the manager at once, until they acknowledge" {
+  with_services(() => {
+    _ = start_and_assign()
+    wait(10m)
+    Peers.arrive("r1", "ann")
+    expect is_reported_in(2s, "on_site")
+    wait(5m)
+    Peers.withdraw("r1")
+    expect is_reported_in(5s, "canceling") and Peers.told("r1") == "ann canceled, bo canceled"
+    expect Peers.report_has("r1", `"overdue":[],"needs_manager":true,"arrived":true`)
+
+    wait(1m)
+    Peers.acknowledge("r1", "ann")
+    expect is_reported_in(2s, "canceled")
+    expect Peers.report_has("r1", `"needs_manager":false,"arrived":true`)
+  })
+}
+
+fn set_events(response: PeerResponse) {
+  set_peer_behavior("offers", Behavior { path: "/repairs/r1/events", response })
+}
+
+test "an arrival that can't be read until after the completion is still reported" {
+  with_services(() => {
+    _ = start_and_assign()
+    set_events(:status(503))
+    Peers.arrive("r1", "ann")
+    Peers.complete("r1")
+    expect is_reported_in(2s, "completed") and not Peers.report_has("r1", "arrived")
+
+    set_events(:ok)
+    expect becomes_true(35s, () => Peers.report_has("r1", `"arrived":true`))
+    expect Peers.status("r1") == "completed"
+  })
+}
+
 // ## Generated stories
 
 type Plumber = ann | bo | cy | di

@@ -7,6 +7,7 @@ pub table Status | needs_manager: Bool | is_final: Bool {
   unfilled       | true                | false  // The last stage is over. The offers stay open.
   stalled        | true                | false  // Failures are holding up a stage or the award.
   assigned       | false               | false
+  on_site        | false               | false
   abandoned      | true                | false  // The winner has backed out.
   canceling      | false               | false
   canceled       | false               | true
@@ -22,6 +23,7 @@ pub data Report {
   awaiting: List<Id>,  // These contractors' cancellations aren't final.
   overdue: List<Id>,   // Of those, these have been silent for too long.
   needs_manager: Bool,
+  arrived: Bool? = none,  // This is true or none, so that it's left out until the winner arrives.
 }
 
 // The offer is canceled, no acceptance of it is on its way, and one that came is acknowledged.
@@ -48,9 +50,15 @@ pub fn report_on(job: Job, now: Moment, patience: Duration) -> Report {
   spec is_assigned = job.award is some(award) and job.offers[award.contractor].delivered == :awarded
   spec has_left = job.award is some(award) and job.offers[award.contractor].has_backed_out
   spec is_under_way = job.withdrawn_at is none and result.status is not :completed
-  claim (result.status is :assigned) == (is_under_way and is_assigned and not has_left)
+  spec has_come = job.award is some(award) and job.offers[award.contractor].has_arrived
+  claim (result.status is :assigned)
+    == (is_under_way and is_assigned and not has_left and not has_come)
+  claim (result.status is :on_site) == (is_under_way and has_come and not has_left)
   claim (result.status is :abandoned) == (is_under_way and has_left)
   claim (result.status is :canceling | :canceled) == (job.withdrawn_at is not none)
+
+  // Whatever the status, it says so once the winner has arrived, and not before.
+  claim result.arrived == if has_come { some(true) } else { none }
 
   // It's unfilled exactly when everyone in the trade has had their chance.
   claim (result.status is :unfilled)
@@ -64,7 +72,11 @@ pub fn report_on(job: Job, now: Moment, patience: Duration) -> Report {
 
   // A tenant is never left waiting with nothing under way, and the manager none the wiser.
   spec is_held_up = now >= (job.award?.at else job.stage_ends) + patience
-  claim if is_held_up and not is_assigned and job.withdrawn_at is none and not job.is_completed {
+  claim if is_held_up
+      and not is_assigned
+      and not has_come
+      and job.withdrawn_at is none
+      and not job.is_completed {
     result.needs_manager
   }
 
@@ -84,8 +96,15 @@ pub fn report_on(job: Job, now: Moment, patience: Duration) -> Report {
   }
 
   claim every contractor in result.awaiting + result.overdue { job.offers.has(contractor) }
+  spec is_unpaid = job.withdrawn_at is not none
+    and has_come
+    and not has_left
+    and job.award is some(award)
+    and not job.offers[award.contractor].is_acknowledged
   claim result.needs_manager
-    == (result.status is :unfilled | :stalled | :abandoned or not result.overdue.is_empty())
+    == (result.status is :unfilled | :stalled | :abandoned
+      or not result.overdue.is_empty()
+      or is_unpaid)
 
   status = status_of(job, now, patience)
   awaiting = job.unsettled()
@@ -93,10 +112,19 @@ pub fn report_on(job: Job, now: Moment, patience: Duration) -> Report {
   Report {
     status,
     contractor: job.award?.contractor,
-    needs_manager: status.needs_manager or not overdue.is_empty(),
+    needs_manager: status.needs_manager or not overdue.is_empty() or may_be_working_unpaid(job),
+    arrived: if job.has_winner_arrived() { true } else { none },
     awaiting,
     overdue,
   }
+}
+
+fn may_be_working_unpaid(job: Job) -> Bool {
+  job.withdrawn_at is not none
+    and job.winning_offer() is some(offer)
+    and offer.has_arrived
+    and not offer.is_acknowledged
+    and not offer.has_backed_out
 }
 
 fn status_of(job: Job, now: Moment, patience: Duration) -> Status {
@@ -107,6 +135,7 @@ fn status_of(job: Job, now: Moment, patience: Duration) -> Status {
 
   if job.is_completed and is_settled { return :completed }
   if job.is_abandoned() { return :abandoned }
+  if job.has_winner_arrived() { return :on_site }
   if job.is_award_delivered() { return :assigned }
   if job.award is none and job.waiting().is_empty() and job.is_stage_over(now) { return :unfilled }
 

@@ -79,3 +79,39 @@ test "a stage or an award that's held up is flagged" {
   step(edit job, 30, [event("ann", :accepted)])
   expect report_at(job, 44).status == :offering and report_at(job, 45).status == :stalled
 }
+
+// Returns a job whose award to ann was confirmed at minute 1.
+fn assigned() -> Job {
+  var job = started()
+  step(edit job, 1, [event("ann", :accepted)])
+  _ = flush(edit job)
+  job
+}
+
+test "only the winner's arrival counts, and backing out comes before it without taking it back" {
+  var job = assigned()
+  step(edit job, 2, [event("bo", :closed), event("bo", :arrived), event("bo", :backed_out)])
+  expect report_at(job, 2) is Report { status: :assigned, arrived: none, .. }
+  step(edit job, 3, [event("ann", :arrived)])
+  expect report_at(job, 3)
+    is Report { status: :on_site, arrived: some(true), needs_manager: false, .. }
+  step(edit job, 4, [event("ann", :backed_out)])
+  expect report_at(job, 4)
+    is Report { status: :abandoned, arrived: some(true), needs_manager: true, .. }
+}
+
+test "a withdrawal and an arrival, in either order, are flagged until the winner answers" {
+  var job = assigned()
+  if each(true, false) {
+    step(edit job, 2, [event("ann", :arrived)])
+  } else {
+    step(edit job, 2, [], :withdrawn)
+  }
+
+  expect not report_at(job, 2).needs_manager
+
+  step(edit job, 3, [event("ann", :arrived)], :withdrawn)
+  expect report_at(job, 3) is Report { status: :canceling, overdue: [], needs_manager: true, .. }
+  step(edit job, 4, [event("ann", each(:cancel_acknowledged, :backed_out))], :withdrawn)
+  expect report_at(job, 4) is Report { status: :canceling, needs_manager: false, .. }
+}

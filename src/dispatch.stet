@@ -91,8 +91,11 @@ pub fn Dispatcher.alert(self, id: Id, problem: Problem) {
 // Returns whether the job is finished. If a call fails, the turn does what it can without it before
 // it fails, so that trouble at one service doesn't hold up a cancellation or a report at the other.
 pub fn Dispatcher.take_turn(self, edit active: Active) -> Bool {
-  // The approval is read last, so an acceptance that came after a withdrawal can never win.
-  claim before Offers.events(_, _) { Approvals.approval never called }
+  // The approval is read last, so an acceptance that came after a withdrawal can never win. Only a
+  // completion, after which nobody wins, can have the events read again.
+  claim before Offers.events(_, _) {
+    Approvals.approval never called or last Approvals.approval returned :completed
+  }
 
   // The job is told just what the services said of this repair, and none only if a call failed.
   claim Job.advance called
@@ -194,14 +197,16 @@ pub fn Dispatcher.take_turn(self, edit active: Active) -> Bool {
 
   var failures = List<error.Error>()
 
-  events: List<jobs.Event>? = @offers.events(active.id) catch e {
+  var events = @read_events(active.id, edit failures)
+  approval: Approval? = @approvals.approval(active.id) catch e {
     failures.push(e)
     none
   }
 
-  approval: Approval? = @approvals.approval(active.id) catch e {
-    failures.push(e)
-    none
+  // An arrival just before the completion may have been missed, and here it decides how the job
+  // ends.
+  if approval == :completed and events is not none and active.progress.job.is_award_pending() {
+    events = @read_events(active.id, edit failures)
   }
 
   active.progress.job.advance(News { events, approval }, Clock.now(), @timing.stage)
@@ -243,6 +248,13 @@ pub fn Dispatcher.take_turn(self, edit active: Active) -> Bool {
   }
 
   report.status.is_final
+}
+
+fn Dispatcher.read_events(self, id: Id, edit failures: List<error.Error>) -> List<jobs.Event>? {
+  @offers.events(id) catch e {
+    failures.push(e)
+    none
+  }
 }
 
 fn Dispatcher.save(self, edit active: Active) {

@@ -44,6 +44,12 @@ pub fn Offer.is_settled(self) -> Bool {
   @delivered == :canceled and @is_closed and (@is_acknowledged or not @is_accepted)
 }
 
+// Says whether the contractor is known to have had this notice. Only one who was awarded can
+// arrive.
+pub spec fn Offer.is_confirmed(self, notice: Notice) -> Bool {
+  @delivered == notice or (notice is :awarded and @has_arrived)
+}
+
 pub data Award { contractor: Id, at: Moment }
 
 pub type Job {
@@ -152,18 +158,32 @@ spec fn Job.is_in_line(self, id: Id) -> Bool {
 }
 
 pub fn Job.advance(edit self, news: News, now: Moment, stage_length: Duration) {
-  // A repair is called off if it's withdrawn, or completed before its winner was told or after they
-  // backed out, and only then.
-  spec is_told = old @award is some(award) and (old @offers)[award.contractor].delivered == :awarded
-  spec has_left = old @award is some(award) and not (old self).may_win(award.contractor, news)
-  spec is_done_without_winner =
-    news.approval == :completed and not old @is_completed and (has_left or not is_told)
-  claim if old @withdrawn_at is none {
-    @withdrawn_at == if news.approval == :withdrawn or is_done_without_winner { now } else { none }
-  }
+  spec is_confirmed = old @award is some(award)
+    and ((old @offers)[award.contractor].is_confirmed(:awarded)
+      or news.tells(award.contractor, :arrived))
+  spec has_winner_left =
+    old @award is some(award) and not (old self).may_win(award.contractor, news)
+  spec may_have_come = old @award is not none and not has_winner_left and news.events is none
 
+  // A completion stands if the award was confirmed and the winner hasn't backed out.
   claim @is_completed
-    == (old @is_completed or (news.approval == :completed and @withdrawn_at is none))
+    == (old @is_completed
+      or (news.approval == :completed
+        and old @withdrawn_at is none
+        and is_confirmed
+        and not has_winner_left))
+
+  // Any other calls the repair off, unless unread events may hold its winner's arrival. So does a
+  // withdrawal, and nothing else.
+  claim if old @withdrawn_at is none {
+    @withdrawn_at
+      == if news.approval == :withdrawn
+          or (news.approval == :completed and not @is_completed and not may_have_come) {
+            now
+          } else {
+            none
+          }
+  }
 
   // While the repair is still wanted, the first to accept of those who may win gets it.
   claim if (old self).is_seeking(news)
@@ -224,7 +244,9 @@ pub fn Job.advance(edit self, news: News, now: Moment, stage_length: Duration) {
     // Without the events, someone may have accepted already, so no stage is opened.
     :approved => if news.events is some(events) { @seek_contractor(events, now, stage_length) }
     :completed if @is_completed => {}
-    :completed if @is_award_delivered() and not @is_abandoned() => @is_completed = true
+    // The winner may have had the award, and done the work. Only the events can tell.
+    :completed if @is_award_pending() => if news.events is not none { @withdrawn_at = now }
+    :completed if @award is not none and not @is_abandoned() => @is_completed = true
     // A repair that was completed some other way needs no visit either.
     :completed | :withdrawn => @withdrawn_at = now
   }
@@ -237,6 +259,14 @@ pub fn Job.winning_offer(self) -> Offer? {
 
 pub fn Job.is_award_delivered(self) -> Bool {
   @winning_offer() is some(offer) and offer.delivered == :awarded
+}
+
+// Says whether the award still stands, and neither the offers service nor an arrival has confirmed
+// it.
+pub fn Job.is_award_pending(self) -> Bool {
+  @award is not none
+    and @withdrawn_at is none
+    and not (@is_award_delivered() or @has_winner_arrived() or @is_abandoned())
 }
 
 pub fn Job.has_winner_arrived(self) -> Bool {
@@ -406,7 +436,7 @@ pub fn Job.notice_for(self, contractor: Str) -> Notice {
 pub fn Job.outbox(self, approval: Approval?) -> List<Message> {
   // It has no notice that's untrue or already confirmed.
   claim every message in result {
-    @bears_out(message) and @offers[message.contractor].delivered != message.notice
+    @bears_out(message) and not @offers[message.contractor].is_confirmed(message.notice)
   }
 
   // It has every other, except that an offer or an award waits for an approval.
@@ -414,7 +444,7 @@ pub fn Job.outbox(self, approval: Approval?) -> List<Message> {
     every notice: Notice {
       if @bears_out(Message { contractor, notice })
           and (notice is :canceled or approval == :approved) {
-        offer.delivered == notice or result.has(Message { contractor, notice })
+        offer.is_confirmed(notice) or result.has(Message { contractor, notice })
       }
     }
   }
@@ -447,7 +477,7 @@ pub fn Job.outbox(self, approval: Approval?) -> List<Message> {
   var messages = List<Message>()
   for contractor, offer in @offers {
     notice = @notice_for(contractor)
-    if notice is :awarded and offer.has_backed_out { continue }
+    if notice is :awarded and not @is_award_pending() { continue }
 
     may_send = notice is :canceled or approval == :approved
     if may_send and offer.delivered != notice { messages.push(Message { contractor, notice }) }

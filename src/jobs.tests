@@ -194,3 +194,37 @@ test "backing out doesn't undo a completion that was read before it" {
   step(edit job, 3, [event("ann", :accepted), event("ann", :backed_out)], :completed)
   expect flush(edit job) == "" and job.is_completed
 }
+
+test "an arrival confirms the award, so it isn't sent again" {
+  var job = started()
+  step(edit job, 1, [event("ann", :accepted)])
+  step(edit job, 2, [event("ann", :accepted), event("ann", :arrived)])
+  expect flush(edit job) == "bo canceled"
+}
+
+test "a completion with the award unconfirmed waits for the events, and goes by them" {
+  (events, is_completed): (List<Event>, Bool) = each(
+    ([], false),
+    ([event("bo", :arrived)], false),
+    ([event("ann", :arrived)], true),
+    ([event("ann", :arrived), event("ann", :backed_out)], false),
+  )
+  var job = started()
+  step(edit job, 1, [event("ann", :accepted)])
+  job.advance(News { events: none, approval: :completed }, minute(2), 10m)
+  expect job.withdrawn_at is none and not job.is_completed
+
+  step(edit job, 3, events, :completed)
+  expect job.is_completed == is_completed and (job.withdrawn_at is none) == is_completed
+}
+
+test "a completion doesn't wait for the events if there's no winner, or they've backed out" {
+  var job = started()
+  if each(false, true) {
+    step(edit job, 1, [event("ann", :accepted)])
+    step(edit job, 2, [event("ann", :backed_out)])
+  }
+
+  job.advance(News { events: none, approval: :completed }, minute(3), 10m)
+  expect job.withdrawn_at == minute(3)
+}

@@ -1190,6 +1190,44 @@ test "an arrival that can't be read until after the completion is still reported
   })
 }
 
+// Lets the award reach ann, and kills the worker before the reply.
+fn kill_during_award() {
+  process = start_quick_worker()
+  expect is_soon_reported("offering")
+  set_peer_behavior("offers", Behavior { path: "/repairs/r1/offers/ann", response: :slow(3s) })
+  Peers.accept("r1", "ann")
+  wait(2s)
+  process.signal(:kill)
+  expect is_soon_told("ann awarded, bo canceled") and Peers.status("r1") == "offering"
+  set_peer_behavior("offers", Behavior { path: "/repairs/r1/offers/ann" })
+}
+
+test "a winner who did the work isn't sent a cancellation because the award's reply was lost" {
+  with_services(() => {
+    kill_during_award()
+    Peers.arrive("r1", "ann")
+    Peers.complete("r1")
+    set_events(:status(503))
+    _ = start_quick_worker()
+    wait(1m)
+    set_events(:ok)
+    expect is_reported_in(35s, "completed") and Peers.told("r1") == "ann awarded, bo canceled"
+    expect Peers.report_has("r1", `"contractor":"ann"`) and Peers.report_has("r1", `"arrived":true`)
+  })
+}
+
+test "an arrival confirms the award even if it and the completion come between a turn's two reads" {
+  with_services(() => {
+    kill_during_award()
+    set_peer_behavior("approvals", Behavior { path: "/repairs/r1/approval", response: :slow(2s) })
+    _ = start_quick_worker()
+    wait(1s)
+    Peers.arrive("r1", "ann")
+    Peers.complete("r1")
+    expect is_soon_reported("completed") and Peers.told("r1") == "ann awarded, bo canceled"
+  })
+}
+
 // ## Generated stories
 
 type Plumber = ann | bo | cy | di

@@ -3,7 +3,7 @@ import error
 import json { Json }
 import web
 import ./alerts { Problem }
-import ./repairs { Approval, Contractor, Id, Repair }
+import ./repairs { Approval, ArrivalMinutes, Contractor, Id, Repair }
 import ./reports { Report }
 
 pub type Approvals { api: web.Client }
@@ -24,7 +24,12 @@ pub fn Approvals.open_repairs(self) -> List<Text> {
   reply.open
 }
 
-data Details is Json { trade: Text, summary: Text, contractors: List<json.RawJson> }
+data Details is Json {
+  trade: Text,
+  summary: Text,
+  contractors: List<json.RawJson>,
+  arrival_minutes: json.RawJson?,
+}
 
 // Leaves out any contractor who can't be read, so that the others are still asked.
 pub fn Approvals.repair(self, id: Id) -> Repair {
@@ -40,7 +45,24 @@ pub fn Approvals.repair(self, id: Id) -> Repair {
     })
   }
 
-  Repair { trade: reply.trade, summary: reply.summary, contractors }
+  arrival_minutes = if reply.arrival_minutes is some(value) {
+    read_allowance(id, value)
+  } else {
+    none
+  }
+
+  Repair { trade: reply.trade, summary: reply.summary, contractors, arrival_minutes }
+}
+
+fn read_allowance(id: Id, value: json.RawJson) -> ArrivalMinutes? {
+  if repairs.read_minutes(value) is some(number) and ArrivalMinutes.of(number) is some(minutes) {
+    return minutes
+  }
+
+  Log.line(
+    "repair {id}: ignored arrival_minutes, which isn't a whole number from 1 to 10080: {value.text()}"
+  )
+  none
 }
 
 data Standing is Json { approval: Approval }

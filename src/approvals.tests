@@ -36,6 +36,30 @@ test "whatever else is listed, the contractors who can be read are" (odd: json.S
   }
 }
 
+test "a repair's own allowance is a whole number from 1 to 10080, and any other is left out" {
+  (written, expected): (Str, ArrivalMinutes?) = each(
+    ("1", 1),
+    ("10080", 10_080),
+    ("20.0", 20),
+    ("2e1", 20),
+    ("0", none),
+    ("-5", none),
+    ("10081", none),
+    ("1e30", none),
+    ("1.5", none),
+    (`"20"`, none),
+    (`"Infinity"`, none),
+    ("null", none),
+    ("[20]", none),
+  )
+  body = `{"trade":"plumbing","summary":"Leak","contractors":[],"arrival_minutes":N}`.replace(
+    "N",
+    written,
+  )
+  var http = web.FakeHttp { replies: [web.reply(200, body)] }
+  with Http = edit http { expect service().repair("r1").arrival_minutes == expected }
+}
+
 fn flagged() -> Report {
   Report {
     status: :canceling,

@@ -16,7 +16,7 @@ const max_sends_at_once = 8
 // approval.
 const send_window = 5s
 
-pub data Timing { stage: Duration, patience: Duration, poll: Duration }
+pub data Timing { stage: Duration, patience: Duration, arrival: Duration, poll: Duration }
 
 pub data Dispatcher { approvals: Approvals, offers: Offers, store: Store, timing: Timing }
 
@@ -218,9 +218,13 @@ pub fn Dispatcher.take_turn(self, edit active: Active) -> Bool {
   }
 
   var unreachable = List<Id>()
+  var confirmed_at: Moment? = none
   for delivery in @deliver(active.id, active.progress.job, approval) {
     match delivery {
-      :delivered(message) => active.progress.job.mark_delivered(message)
+      :delivered(message, at) => {
+        active.progress.job.mark_delivered(message)
+        if message.notice is :awarded { confirmed_at = at }
+      }
       :failed(contractor, e) => {
         if events is not none and not offers.is_outage(e) { unreachable.push(contractor) }
         failures.push(e)
@@ -230,6 +234,7 @@ pub fn Dispatcher.take_turn(self, edit active: Active) -> Bool {
   }
 
   active.progress.job.time_stage(unreachable, Clock.now(), @timing.stage)
+  active.progress.job.time_arrival(confirmed_at, @timing.arrival)
 
   report = reports.report_on(active.progress.job, Clock.now(), @timing.patience)
   if active.progress.report != report { log_report(active.id, report) }
@@ -268,7 +273,10 @@ fn Dispatcher.save(self, edit active: Active) {
   active.saved = active.progress
 }
 
-type Delivery = delivered(jobs.Message) | failed(contractor: Id, error.Error) | postponed
+type Delivery =
+  | delivered(jobs.Message, at: Moment)
+  | failed(contractor: Id, error.Error)
+  | postponed
 
 fn Dispatcher.deliver(self, id: Id, job: Job, approval: Approval?) -> List<Delivery> {
   // A contractor is only told what's true of this job.
@@ -277,7 +285,7 @@ fn Dispatcher.deliver(self, id: Id, job: Job, approval: Approval?) -> List<Deliv
   }
 
   claim every delivery in result {
-    if delivery is :delivered(message) {
+    if delivery is :delivered(message, _) {
       any Offers.send(_, _, _, sent) returned _ { sent == message }
     }
   }
@@ -297,7 +305,7 @@ fn Dispatcher.deliver(self, id: Id, job: Job, approval: Approval?) -> List<Deliv
   tasks.map(messages, max_tasks: max_sends_at_once, message => {
     if Clock.monotonic() >= deadline { return Delivery.postponed }
     @offers.send(id, job.repair, message) catch e { return Delivery.failed(message.contractor, e) }
-    Delivery.delivered(message)
+    Delivery.delivered(message, Clock.now())
   })
 }
 

@@ -22,6 +22,7 @@ table rank(notice: Str) -> Int {
 pub data FakeRepair {
   summary: Text,
   contractors: List<Text> = usual_contractors,
+  arrival_minutes: Text? = none,  // This is JSON, so that it can be of any type.
   is_readable: Bool = true,
   details_status: Int = 200,
   approval: Text = "approved",
@@ -40,11 +41,12 @@ pub data FakeRepair {
 fn FakeRepair.is_open(self) -> Bool { @status != "canceled" and @status != "completed" }
 
 fn FakeRepair.details(self) -> Text {
-  json.object()
+  details = json.object()
     .put("trade", "plumbing")
     .put("summary", @summary)
     .raw_list("contractors", @contractors)
-    .finish()
+  minutes = @arrival_minutes else return details.finish()
+  details.raw("arrival_minutes", minutes).finish()
 }
 
 fn FakeRepair.close_if_quiet(edit self, contractor: Str) {

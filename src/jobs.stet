@@ -60,6 +60,7 @@ pub type Job {
   // These are the newest stage's contractors, while the next stage waits for one to be reached.
   pub readonly unreached: Set<Id> = Set(),
   pub readonly award: Award? = none,
+  pub readonly due: Moment? = none,  // This is set once the offers service confirms the award.
   pub readonly withdrawn_at: Moment? = none,
   pub readonly is_completed: Bool = false,
 }
@@ -68,6 +69,9 @@ pub type Job {
     @offers.get(award.contractor) is some(offer) and offer.is_accepted
   }
   claim every method { old @award is none or @award == old @award }
+
+  // A due time that's been set stays.
+  claim every method { old @due is none or @due == old @due }
 
   // A job with no winner can't be completed, since its offers would be left open.
   claim if @is_completed { @award is not none }
@@ -92,7 +96,7 @@ pub type Job {
   claim every method { @repair == old @repair }
 
   // Only news can decide anything, or change what a contractor is taken to have said.
-  claim every pub method except [advance, time_stage] {
+  claim every pub method except [advance, time_stage, time_arrival] {
     identical(self, Job { ..old self, offers: @offers }) and every id, offer in @offers {
       (old @offers).get(id) is some(was) and offer == Offer { ..was, delivered: offer.delivered }
     }
@@ -397,6 +401,17 @@ pub fn Job.time_stage(edit self, unreachable: [Id], now: Moment, stage_length: D
   } else if now >= @stage_ends and unreachable.any(id => @unreached.has(id)) {
     @unreached.clear()
   }
+}
+
+// Sets the due time, once the award is delivered. `confirmed_at` is when that happened, if it was
+// in this turn. An older worker didn't save that time, so its winners are timed from their choice.
+pub fn Job.time_arrival(edit self, confirmed_at: Moment?, usual_allowance: Duration) {
+  claim identical(self, Job { ..old self, due: @due })
+
+  award = @award else return
+  if @due is not none or not @is_award_delivered() { return }
+
+  @due = (confirmed_at else award.at) + @repair.allowance(usual_allowance)
 }
 
 // The claims have these definitions of their own, so that a slip in the code can't change them too.

@@ -1,4 +1,5 @@
-// repair-dispatch --state FOLDER [--stage DURATION] [--patience DURATION] [--poll DURATION]
+// repair-dispatch --state FOLDER [--stage DURATION] [--patience DURATION] [--arrival DURATION]
+//   [--poll DURATION]
 //
 // Offers approved repairs to contractors until it's stopped. APPROVALS_URL and OFFERS_URL say where
 // the two services are, and APPROVALS_TOKEN and OFFERS_TOKEN are their tokens.
@@ -21,6 +22,7 @@ data Options {
   state: cli.File,         // where progress is saved
   stage: Period = 10m,     // how long a stage lasts
   patience: Period = 15m,  // how long a silence or a problem lasts before it's flagged
+  arrival: Period = 2h,    // how long a winner has to arrive, unless the repair says
   poll: Period = 5s,       // how often to look for news
 }
 
@@ -28,6 +30,7 @@ Options is cli.Cli {
   state as "--state FOLDER"
   stage as "--stage DURATION"
   patience as "--patience DURATION"
+  arrival as "--arrival DURATION"
   poll as "--poll DURATION"
 }
 
@@ -50,10 +53,11 @@ claim never uses Store.finish except [Dispatcher.take_turn]
 claim never uses Job.advance except [Dispatcher.take_turn]
 claim never uses Job.mark_delivered except [Dispatcher.take_turn]
 claim never uses Job.time_stage except [Dispatcher.take_turn]
+claim never uses Job.time_arrival except [Dispatcher.take_turn]
 claim never uses Job.new except [Dispatcher.pick_up]
 
 fn main() -> u8 {
-  Options { state, stage, patience, poll } = cli.read<Options>("repair-dispatch") catch e {
+  Options { state, stage, patience, arrival, poll } = cli.read<Options>("repair-dispatch") catch e {
     return cli.report(e)
   }
 
@@ -73,7 +77,7 @@ fn main() -> u8 {
     approvals: approval_service,
     offers: offer_service,
     store,
-    timing: Timing { stage, patience, poll },
+    timing: Timing { stage, patience, arrival, poll },
   }
 
   // A decision is saved before it's acted on, or can be read again, so a stop has nothing to save.

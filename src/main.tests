@@ -1,8 +1,9 @@
 // These tests run the real main against the fake services, on a simulated network, disk and clock.
+import time
 import server/scenarios {
   Behavior, HostProcess, PeerResponse, Peers, becomes_true, checkpoint, consistently, main_host,
-  peer_address, power_loss, read_file, remove_file, run_command, set_disk_fault, set_peer,
-  set_peer_behavior, start_command, wait, write_file,
+  move_clock, peer_address, power_loss, read_file, remove_file, run_command, set_disk_fault,
+  set_peer, set_peer_behavior, start_command, wait, write_file,
 }
 import ./fake_services { Services }
 
@@ -1225,6 +1226,156 @@ test "an arrival confirms the award even if it and the completion come between a
     Peers.arrive("r1", "ann")
     Peers.complete("r1")
     expect is_soon_reported("completed") and Peers.told("r1") == "ann awarded, bo canceled"
+  })
+}
+
+fn today_at(time_of_day: Str) -> Moment {
+  time.parse("2027-01-06T{time_of_day}Z") else panic("not a time of day")
+}
+
+fn set_clock(time_of_day: Str) { move_clock(today_at(time_of_day) - Clock.now()) }
+fn wait_until(time_of_day: Str) { wait(today_at(time_of_day) - Clock.now()) }
+
+fn start_watching(arrival: Str = "30m") -> HostProcess {
+  start_command("--state state --stage 1m --patience 2m --poll 1s --arrival {arrival}")
+}
+
+// Starts the worker, and has ann accept so that her award goes out at 12:00:00.
+fn accept_at_noon() -> HostProcess {
+  set_clock("11:59:55")
+  process = start_watching()
+  wait_until("11:59:59.5")
+  Peers.accept("r1", "ann")
+  wait_until("12:00:01.5")
+  process
+}
+
+fn is_due(status: Str, time_of_day: Str) -> Bool {
+  Peers.status("r1") == status
+    and Peers.report_has("r1", `"due":"2027-01-06T` + time_of_day + `Z"`)
+    and Peers.is_flagged("r1") == (status == "late")
+}
+
+fn expect_late_from(time_of_day: Str) {
+  wait(today_at(time_of_day) - 1ms - Clock.now())
+  expect is_due("assigned", time_of_day)
+  wait(2s)
+  expect is_due("late", time_of_day)
+}
+
+test "a winner who arrives in time is on site until the repair is completed" {
+  with_services(() => {
+    _ = accept_at_noon()
+    expect is_due("assigned", "12:30:00") and not Peers.report_has("r1", "arrived")
+    wait_until("12:20:00")
+    Peers.arrive("r1", "ann")
+    expect is_reported_in(2s, "on_site")
+    wait_until("13:00:00")
+    expect Peers.status("r1") == "on_site"
+    expect Peers.report_has("r1", `"needs_manager":false,"arrived":true}`)
+
+    Peers.complete("r1")
+    expect is_reported_in(2s, "completed") and Peers.report_has("r1", `"arrived":true`)
+  })
+}
+
+test "a silent winner is late at the due time, which a stop and a new option don't move" {
+  with_services(() => {
+    process = accept_at_noon()
+    since = checkpoint()
+    wait_until("12:10:00")
+    stop(process)
+    wait_until("12:25:00")
+    _ = start_watching("2h")
+    expect_late_from("12:30:00")
+
+    wait_until("12:40:00")
+    Peers.arrive("r1", "ann")
+    expect is_reported_in(2s, "on_site") and not Peers.is_flagged("r1")
+    expect since.outgoing_calls("PUT /repairs/r1/offers").is_empty()
+  })
+}
+
+test "a winner is late even while the events or the approval can't be read" {
+  (service, call) = each(("offers", "events"), ("approvals", "approval"))
+  with_services(() => {
+    _ = accept_at_noon()
+    set_peer_behavior(service, Behavior { path: "/repairs/r1/{call}", response: :status(503) })
+    wait_until("12:29:00")
+    expect is_reported_in(91s, "late") and is_due("late", "12:30:00")
+  })
+}
+
+test "a winner is timed from the award's own reply, and not from their choice or another's reply" {
+  with_services(() => {
+    process = start_watching()
+    expect is_soon_reported("offering")
+    set_notices(:status(503))
+    Peers.accept("r1", "ann")
+    expect is_reported_in(3m, "stalled") and not Peers.report_has("r1", `"due"`)
+    stop(process)
+
+    set_notices(:ok)
+    set_peer_behavior("offers", Behavior { path: "/repairs/r1/offers/bo", response: :stall })
+    set_clock("12:00:00")
+    _ = start_watching()
+    expect is_reported_in(15s, "assigned") and Peers.report_has("r1", "T12:30:00Z")
+  })
+}
+
+test "by default a winner has 2 hours, and one who is due far in the future can be resumed" {
+  (option, due) =
+    each(("", "2027-01-06T14:00:00Z"), ("--arrival 300000000h", "9999-12-31T23:59:59"))
+  with_services(() => {
+    work_for(1s)
+    Peers.accept("r1", "ann")
+    set_clock("12:00:00")
+    process = start_command("--state state {option}")
+    expect is_soon_reported("assigned") and Peers.report_has("r1", due)
+    stop(process)
+
+    Peers.arrive("r1", "ann")
+    _ = start_worker()
+    expect is_soon_reported("on_site")
+  })
+}
+
+// This is a file as the worker wrote it before it watched winners.
+const assigned_by_older_worker =
+  `{"job":{"repair":{"trade":"plumbing","summary":"Burst pipe at r1",`
+    + `"contractors":[{"id":"ann","trades":["plumbing"],"tier":1},`
+    + `{"id":"bo","trades":["plumbing"],"tier":1},{"id":"cy","trades":["plumbing"],"tier":2}]},`
+    + `"offers":{"ann":{"delivered":"awarded","is_accepted":true,"is_declined":false,`
+    + `"is_acknowledged":false,"is_closed":false},"bo":{"delivered":"canceled","is_accepted":false,`
+    + `"is_declined":false,"is_acknowledged":false,"is_closed":true}},`
+    + `"stage_ends":"2027-01-06T12:00:55.000Z","unreached":[],`
+    + `"award":{"contractor":"ann","at":"2027-01-06T12:00:00.000Z"},"is_completed":false},`
+    + `"report":{"status":"assigned","contractor":"ann","awaiting":[],"overdue":[],`
+    + `"needs_manager":false},"revision":3}`
+
+test "a repair that an older worker assigned is timed from when its winner was chosen" {
+  with_services(() => {
+    write_file("state/open/r1.json", assigned_by_older_worker)
+    set_clock("12:10:00")
+    process = start_watching()
+    expect is_reported_in(2s, "assigned") and is_due("assigned", "12:30:00")
+    Peers.repairs["r1"].events.push(("bo", "arrived"))
+    wait(3s)
+    stop(process)
+
+    _ = start_watching("2h")
+    wait(3s)
+    expect Peers.repairs["r1"].revision == 4 and is_due("assigned", "12:30:00")
+  })
+}
+
+test "a repair's own allowance is used if it's valid, and otherwise logged" {
+  (minutes, due) = each(("10", "12:10:00"), (`"soon"`, "12:30:00"))
+  with_services(() => {
+    Peers.repairs["r1"].arrival_minutes = minutes
+    process = accept_at_noon()
+    expect is_due("assigned", due)
+    expect process.stderr().contains("repair r1: ignored arrival_minutes") == (minutes != "10")
   })
 }
 

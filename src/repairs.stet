@@ -12,8 +12,29 @@ fn is_id(text: Str) -> Bool {
 pub data Contractor { id: Id, trades: List<Text>, tier: Int }
 pub Contractor is Json
 
-pub data Repair { trade: Text, summary: Text, contractors: List<Contractor> }
+pub type ArrivalMinutes = Int where 1 <= it <= 10_080
+
+pub data Repair {
+  trade: Text,
+  summary: Text,
+  contractors: List<Contractor>,
+  arrival_minutes: ArrivalMinutes? = none,
+}
+
 pub Repair is Json
+
+// Returns how long the winner has to arrive.
+pub fn Repair.allowance(self, usual: Duration) -> Duration {
+  if @arrival_minutes is some(minutes) { 1m * minutes } else { usual }
+}
+
+// Reads a whole number above 0, however it's written. One that's too large for an Int is as good as
+// forever, so it's read as the largest.
+pub fn read_minutes(value: json.RawJson) -> Int? {
+  number = value.decode<F64>() catch _ { return none }
+  if not number.is_finite() or number < 1.0 or number != number.floor() { return none }
+  number.to_int_clamped(1, Int.max_value())
+}
 
 // A repair begins as approved. The landlord ends it by withdrawing it or marking it completed.
 pub type Approval = approved | withdrawn | completed

@@ -1,4 +1,5 @@
 // What the property manager is told about a job.
+import time
 import ./jobs { Job, Offer }
 import ./repairs { Id }
 
@@ -7,6 +8,7 @@ pub table Status | needs_manager: Bool | is_final: Bool {
   unfilled       | true                | false  // The last stage is over. The offers stay open.
   stalled        | true                | false  // Failures are holding up a stage or the award.
   assigned       | false               | false
+  late           | true                | false
   on_site        | false               | false
   abandoned      | true                | false  // The winner has backed out.
   canceling      | false               | false
@@ -23,6 +25,7 @@ pub data Report {
   awaiting: List<Id>,  // These contractors' cancellations aren't final.
   overdue: List<Id>,   // Of those, these have been silent for too long.
   needs_manager: Bool,
+  due: time.Timestamp? = none,
   arrived: Bool? = none,  // This is true or none, so that it's left out until the winner arrives.
 }
 
@@ -102,7 +105,7 @@ pub fn report_on(job: Job, now: Moment, patience: Duration) -> Report {
     and job.award is some(award)
     and not job.offers[award.contractor].is_acknowledged
   claim result.needs_manager
-    == (result.status is :unfilled | :stalled | :abandoned
+    == (result.status is :unfilled | :stalled | :late | :abandoned
       or not result.overdue.is_empty()
       or is_unpaid)
 
@@ -113,6 +116,11 @@ pub fn report_on(job: Job, now: Moment, patience: Duration) -> Report {
     status,
     contractor: job.award?.contractor,
     needs_manager: status.needs_manager or not overdue.is_empty() or may_be_working_unpaid(job),
+    due: if status is :assigned | :late and job.due is some(due) {
+      time.Timestamp.of(due.round_down(1s))
+    } else {
+      none
+    },
     arrived: if job.has_winner_arrived() { true } else { none },
     awaiting,
     overdue,
@@ -136,6 +144,7 @@ fn status_of(job: Job, now: Moment, patience: Duration) -> Status {
   if job.is_completed and is_settled { return :completed }
   if job.is_abandoned() { return :abandoned }
   if job.has_winner_arrived() { return :on_site }
+  if job.due is some(due) and now >= due and not job.is_completed { return :late }
   if job.is_award_delivered() { return :assigned }
   if job.award is none and job.waiting().is_empty() and job.is_stage_over(now) { return :unfilled }
 

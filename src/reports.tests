@@ -80,11 +80,12 @@ test "a stage or an award that's held up is flagged" {
   expect report_at(job, 44).status == :offering and report_at(job, 45).status == :stalled
 }
 
-// Returns a job whose award to ann was confirmed at minute 1.
+// Returns a job whose award to ann was confirmed at minute 1, so that she's due at minute 31.
 fn assigned() -> Job {
   var job = started()
   step(edit job, 1, [event("ann", :accepted)])
   _ = flush(edit job)
+  job.time_arrival(minute(1), 30m)
   job
 }
 
@@ -114,4 +115,13 @@ test "a withdrawal and an arrival, in either order, are flagged until the winner
   expect report_at(job, 3) is Report { status: :canceling, overdue: [], needs_manager: true, .. }
   step(edit job, 4, [event("ann", each(:cancel_acknowledged, :backed_out))], :withdrawn)
   expect report_at(job, 4) is Report { status: :canceling, needs_manager: false, .. }
+}
+
+test "a winner is late from the due time, unless the repair is completed" {
+  var job = assigned()
+  expect report_at(job, 30).status == :assigned and report_at(job, 31).status == :late
+
+  // It isn't over, since bo's offer hasn't been closed.
+  step(edit job, 32, [], :completed)
+  expect report_at(job, 32).status == :assigned
 }

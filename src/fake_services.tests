@@ -28,6 +28,7 @@ pub data FakeRepair {
   approval: Text = "approved",
   notices: Map<Text, Text> = Map(),
   events: List<(Text, Text)> = [],
+  delays: List<(Text, Int)> = [],  // These are listed after the other events.
   winner: Text? = none,
   on_the_way: Set<Text> = Set(),  // These contractors' acceptances haven't arrived yet.
   may_turn_up: Set<Text> = Set(),
@@ -105,7 +106,15 @@ fn FakeRepair.history(self) -> Text {
     json.object().put("contractor", contractor).put("kind", kind).finish()
   })
 
-  json.object().raw_list("events", events).finish()
+  delays = @delays.map(((contractor, minutes)) => {
+    json.object()
+      .put("contractor", contractor)
+      .put("kind", "delayed")
+      .put("minutes", minutes)
+      .finish()
+  })
+
+  json.object().raw_list("events", events + delays).finish()
 }
 
 pub shared type Services { pub repairs: Map<Text, FakeRepair> = Map() }
@@ -192,6 +201,10 @@ pub fn Services.arrive(edit self, id: Str, contractor: Str) {
   edit repair = @repairs[id]
   expect repair.winner == contractor
   repair.events.push((contractor, "arrived"))
+}
+
+pub fn Services.delay(edit self, id: Str, contractor: Str, minutes: Int) {
+  @repairs[id].delays.push((contractor, minutes))
 }
 
 pub fn Services.back_out(edit self, id: Str, contractor: Str) {

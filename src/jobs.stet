@@ -1,6 +1,7 @@
 // The rules for dispatching one repair. Nothing here calls a service or reads the clock.
 import json { Json }
-import ./repairs { Approval, Contractor, Id, Repair }
+import time
+import ./repairs { Approval, Contractor, Id, Minutes, Repair }
 
 // What has happened to an offer, according to the offers service.
 pub data Event { contractor: Id, kind: EventKind }
@@ -11,6 +12,7 @@ pub type EventKind =
   | cancel_acknowledged
   | closed  // The offer is canceled, and no acceptance of it is still on its way.
   | arrived
+  | delayed(Minutes)
   | backed_out
 
 // What the two services said just now. A field is none if its service couldn't be read.
@@ -52,6 +54,9 @@ pub spec fn Offer.is_confirmed(self, notice: Notice) -> Bool {
 
 pub data Award { contractor: Id, at: Moment }
 
+// The winner is due at `earliest`, and their delays can put that off until `latest`.
+pub data Deadline { earliest: Moment, latest: Moment }
+
 pub type Job {
   pub readonly repair: Repair,
   // An offer is here from before it's sent, so none can be out that the job doesn't know of.
@@ -60,7 +65,8 @@ pub type Job {
   // These are the newest stage's contractors, while the next stage waits for one to be reached.
   pub readonly unreached: Set<Id> = Set(),
   pub readonly award: Award? = none,
-  pub readonly due: Moment? = none,  // This is set once the offers service confirms the award.
+  pub readonly deadline: Deadline? = none,  // This is set once the award is delivered.
+  pub readonly delay: time.Seconds = 0s,    // This is the sum of the winner's delays.
   pub readonly withdrawn_at: Moment? = none,
   pub readonly is_completed: Bool = false,
 }
@@ -70,8 +76,8 @@ pub type Job {
   }
   claim every method { old @award is none or @award == old @award }
 
-  // A due time that's been set stays.
-  claim every method { old @due is none or @due == old @due }
+  // A deadline that's been set stays.
+  claim every method { old @deadline is none or @deadline == old @deadline }
 
   // A job with no winner can't be completed, since its offers would be left open.
   claim if @is_completed { @award is not none }
@@ -241,6 +247,11 @@ pub fn Job.advance(edit self, news: News, now: Moment, stage_length: Duration) {
   }
 
   if news.events is some(events) { @hear(events) }
+  @decide(news, now, stage_length)
+  if news.events is some(events) { @add_up_delays(events) }
+}
+
+fn Job.decide(edit self, news: News, now: Moment, stage_length: Duration) {
   approval = news.approval else return
   if @withdrawn_at is not none { return }
 
@@ -316,9 +327,24 @@ fn Job.hear(edit self, events: [Event]) {
       :cancel_acknowledged => offer.is_acknowledged = true
       :closed => offer.is_closed = true
       :arrived => offer.has_arrived = true
+      :delayed(_) => {}  // These are added up once the winner is known.
       :backed_out => offer.has_backed_out = true
     }
   }
+}
+
+// Every read has all of the delays so far, so they're added up afresh. An old reply takes none
+// back.
+fn Job.add_up_delays(edit self, events: [Event]) {
+  award = @award else return
+  var total = 0s
+  for event in events {
+    if event.contractor == award.contractor and event.kind is :delayed(minutes) {
+      total += 1m * minutes
+    }
+  }
+
+  @delay = max(@delay, total)
 }
 
 fn Job.first_to_accept(self, events: [Event]) -> Id? {
@@ -403,15 +429,22 @@ pub fn Job.time_stage(edit self, unreachable: [Id], now: Moment, stage_length: D
   }
 }
 
-// Sets the due time, once the award is delivered. `confirmed_at` is when that happened, if it was
+// Sets the deadline, once the award is delivered. `confirmed_at` is when that happened, if it was
 // in this turn. An older worker didn't save that time, so its winners are timed from their choice.
 pub fn Job.time_arrival(edit self, confirmed_at: Moment?, usual_allowance: Duration) {
-  claim identical(self, Job { ..old self, due: @due })
+  claim identical(self, Job { ..old self, deadline: @deadline })
 
   award = @award else return
-  if @due is not none or not @is_award_delivered() { return }
+  if @deadline is not none or not @is_award_delivered() { return }
 
-  @due = (confirmed_at else award.at) + @repair.allowance(usual_allowance)
+  allowance = @repair.allowance(usual_allowance)
+  start = confirmed_at else award.at
+  @deadline = Deadline { earliest: start + allowance, latest: start + allowance * 2 }
+}
+
+pub fn Job.due(self) -> Moment? {
+  deadline = try @deadline
+  min(deadline.earliest + @delay, deadline.latest)
 }
 
 // The claims have these definitions of their own, so that a slip in the code can't change them too.

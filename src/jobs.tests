@@ -228,3 +228,25 @@ test "a completion doesn't wait for the events if there's no winner, or they've 
   job.advance(News { events: none, approval: :completed }, minute(3), 10m)
   expect job.withdrawn_at == minute(3)
 }
+
+test "each of the winner's delays counts once, even equal ones, up to one allowance" {
+  var job = started()
+  var events: List<Event> = [
+    event("ann", :accepted),
+    event("ann", :delayed(5)),
+    event("bo", :delayed(7)),
+  ]
+  step(edit job, 1, events)
+  _ = flush(edit job)
+  job.time_arrival(minute(1), 30m)
+  expect job.due() == minute(36)
+
+  events.push(event("ann", :delayed(5)))
+  for _ in 0..2 { step(edit job, 2, events) }
+  step(edit job, 3, [event("ann", :accepted)])
+  expect job.due() == minute(41)
+
+  for _ in 0..2 { events.push(event("ann", :delayed(Int.max_value()))) }
+  step(edit job, 4, events)
+  expect job.due() == minute(61) and json.decode<Job>(json.encode(job)) == job
+}

@@ -1296,6 +1296,28 @@ test "a silent winner is late at the due time, which a stop and a new option don
   })
 }
 
+test "delays put off the due time once each, and by one allowance at most" {
+  with_services(() => {
+    Peers.repairs["r1"].arrival_minutes = "10"
+    process = accept_at_noon()
+    expect is_due("assigned", "12:10:00")
+    wait_until("12:05:00")
+    Peers.delay("r1", "ann", 4)
+    expect becomes_true(2s, () => is_due("assigned", "12:14:00"))
+    stop(process)
+    _ = start_watching()
+    expect_late_from("12:14:00")
+
+    wait_until("12:15:00")
+    Peers.delay("r1", "ann", 45)
+    expect becomes_true(2s, () => is_due("assigned", "12:20:00"))
+    expect_late_from("12:20:00")
+    report = Peers.repairs["r1"].report
+    Peers.delay("r1", "ann", 5)
+    expect consistently(10s, () => Peers.repairs["r1"].report == report)
+  })
+}
+
 test "a winner is late even while the events or the approval can't be read" {
   (service, call) = each(("offers", "events"), ("approvals", "approval"))
   with_services(() => {
@@ -1360,6 +1382,7 @@ test "a repair that an older worker assigned is timed from when its winner was c
     process = start_watching()
     expect is_reported_in(2s, "assigned") and is_due("assigned", "12:30:00")
     Peers.repairs["r1"].events.push(("bo", "arrived"))
+    Peers.delay("r1", "ann", -5)
     wait(3s)
     stop(process)
 

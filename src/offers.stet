@@ -12,7 +12,29 @@ pub fn from_env() -> Offers {
 }
 
 data History is Json { events: List<ListedEvent> }
-data ListedEvent { contractor: Text, kind: EventKind }
+data ListedEvent { contractor: Text, kind: ListedKind, minutes: json.RawJson? }
+
+type ListedKind =
+  | accepted
+  | declined
+  | cancel_acknowledged
+  | closed
+  | arrived
+  | delayed
+  | backed_out
+
+// Returns none for a delay whose minutes aren't a whole number above 0.
+fn ListedEvent.read_kind(self) -> EventKind? {
+  match @kind {
+    :accepted => :accepted
+    :declined => :declined
+    :cancel_acknowledged => :cancel_acknowledged
+    :closed => :closed
+    :arrived => :arrived
+    :delayed => :delayed(try repairs.read_minutes(try @minutes))
+    :backed_out => :backed_out
+  }
+}
 
 // Leaves out the events of anyone whose id is invalid, since they can't have been asked.
 pub fn Offers.events(self, id: Id) -> List<Event> {
@@ -20,7 +42,10 @@ pub fn Offers.events(self, id: Id) -> List<Event> {
     fail error.with_context(e, "reading the offers' events")
   }
 
-  reply.events.filter_map(each => Event { contractor: try Id.of(each.contractor), kind: each.kind })
+  reply.events.filter_map(each => Event {
+    contractor: try Id.of(each.contractor),
+    kind: try each.read_kind(),
+  })
 }
 
 data NoticeBody is Json { notice: Notice, trade: Text, summary: Text }

@@ -13,6 +13,34 @@ test "events are read" {
   }
 }
 
+fn events_in(listed: List<Text>) -> List<Event> {
+  var http = web.FakeHttp {
+    replies: [web.reply(200, json.object().raw_list("events", listed).finish())],
+  }
+
+  with Http = edit http { service().events("r1") }
+}
+
+fn with_minutes(kind: Str, minutes: Str) -> Text {
+  json.object().put("contractor", "ann").put("kind", kind).raw("minutes", minutes).finish()
+}
+
+test "a delay is read if its minutes are a whole number above 0, however large" {
+  (written, minutes): (Str, Int) =
+    each(("1", 1), ("20.0", 20), ("99999999999999999999", Int.max_value()))
+  expect events_in([with_minutes("delayed", written)]) == [event("ann", :delayed(minutes))]
+}
+
+test "any other delay is ignored, and hides no other event" {
+  minutes = each("0", "-5", "0.5", "20.5", `"20"`, `"NaN"`, "null", "true", "[20]")
+  listed: List<Text> = [
+    with_minutes("delayed", minutes),
+    `{"contractor":"ann","kind":"delayed"}`,
+    with_minutes("arrived", minutes),
+  ]
+  expect events_in(listed) == [event("ann", :arrived)]
+}
+
 test "whoever else has an event, a contractor's acceptance is read" (stranger: Text) {
   events: List<Text> = [
     json.object().put("contractor", stranger).put("kind", "declined").finish(),

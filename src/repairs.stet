@@ -12,6 +12,7 @@ fn is_id(text: Str) -> Bool {
 pub data Contractor { id: Id, trades: List<Text>, tier: Int }
 pub Contractor is Json
 
+pub type Minutes = Int where it > 0
 pub type ArrivalMinutes = Int where 1 <= it <= 10_080
 
 pub data Repair {
@@ -30,7 +31,7 @@ pub fn Repair.allowance(self, usual: Duration) -> Duration {
 
 // Reads a whole number above 0, however it's written. One that's too large for an Int is as good as
 // forever, so it's read as the largest.
-pub fn read_minutes(value: json.RawJson) -> Int? {
+pub fn read_minutes(value: json.RawJson) -> Minutes? {
   number = value.decode<F64>() catch _ { return none }
   if not number.is_finite() or number < 1.0 or number != number.floor() { return none }
   number.to_int_clamped(1, Int.max_value())

@@ -116,7 +116,7 @@ pub fn report_on(job: Job, now: Moment, patience: Duration) -> Report {
     status,
     contractor: job.award?.contractor,
     needs_manager: status.needs_manager or not overdue.is_empty() or may_be_working_unpaid(job),
-    due: if status is :assigned | :late and job.due is some(due) {
+    due: if status is :assigned | :late and job.due() is some(due) {
       time.Timestamp.of(due.round_down(1s))
     } else {
       none
@@ -144,7 +144,7 @@ fn status_of(job: Job, now: Moment, patience: Duration) -> Status {
   if job.is_completed and is_settled { return :completed }
   if job.is_abandoned() { return :abandoned }
   if job.has_winner_arrived() { return :on_site }
-  if job.due is some(due) and now >= due and not job.is_completed { return :late }
+  if job.due() is some(due) and now >= due and not job.is_completed { return :late }
   if job.is_award_delivered() { return :assigned }
   if job.award is none and job.waiting().is_empty() and job.is_stage_over(now) { return :unfilled }
 

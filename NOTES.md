@@ -25,6 +25,7 @@
 - Someone whose backing out is read before a winner is chosen can't win, and counts as having declined. Backing out isn't an acknowledgment.
 - An arrival confirms the award. A repair that's completed with its award unconfirmed is called off, unless its winner arrived and didn't back out. If it has a winner who isn't known to have backed out, that's decided by events read after the completion.
 - The winner is due an allowance after the award is confirmed, or after they were chosen if an older worker assigned the repair. Their delays add one more allowance at most, and changing `--arrival` moves no due time that's been set.
+- If the worker stops after sending an award and before saving the answer, the next run sends it again. The winner is timed from that confirmation, but is never due more than two allowances after the award that was cut short. So after a long stop they can be `late` at once, even if the first award never reached them.
 - A withdrawn repair whose winner has arrived needs the manager at once, until they acknowledge or back out.
 - A withdrawal's cancellations don't wait for a save.
 - An earlier stage's offers stay open as the stages widen. Of acceptances that come together, the first in the offers service's list wins.

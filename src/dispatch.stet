@@ -27,6 +27,8 @@ pub type Active {
   // This is none even for a job that was loaded, since a killed run may not have synced its file.
   saved: Progress? = none,
   reported_revision: Int = 0,
+  // This is when an earlier run sent an award, if it stopped before it saved the answer.
+  unanswered_award: Moment? = none,
 }
 
 // Says whether this is the job's latest save, made before the turn began or since.
@@ -61,7 +63,9 @@ pub fn Dispatcher.pick_up(self, id: Id) -> Active? {
   claim never fails Trouble { problem: :cannot_save, .. }
 
   saved = @store.load(id) catch e { fail Trouble { problem: :cannot_load, cause: "{e}" } }
-  if saved is some(loaded) { return Active { id, progress: loaded } }
+  if saved is some(loaded) {
+    return Active { id, unanswered_award: loaded.job.award_sent_at, progress: loaded }
+  }
 
   is_finished = @store.is_finished(id) catch e {
     fail Trouble { problem: :cannot_load, cause: "{e}" }
@@ -211,6 +215,12 @@ pub fn Dispatcher.take_turn(self, edit active: Active) -> Bool {
 
   active.progress.job.advance(News { events, approval }, Clock.now(), @timing.stage)
 
+  // A stop can lose the award's confirmation, and the next run would get a later one. So the time
+  // is saved before the award goes out, and forgotten only once this turn has the answer.
+  is_awarding = approval == :approved and active.progress.job.is_award_pending()
+  sent_at: Moment? = if is_awarding { Clock.now() } else { none }
+  active.progress.job.set_award_sent_at(active.unanswered_award else sent_at)
+
   // The approvals service remembers a withdrawal, so its cancellations needn't wait for the disk.
   // The save is tried again before the report.
   @save(edit active) catch e {
@@ -234,6 +244,7 @@ pub fn Dispatcher.take_turn(self, edit active: Active) -> Bool {
   }
 
   active.progress.job.time_stage(unreachable, Clock.now(), @timing.stage)
+  active.progress.job.set_award_sent_at(active.unanswered_award)
   active.progress.job.time_arrival(confirmed_at, @timing.arrival)
 
   report = reports.report_on(active.progress.job, Clock.now(), @timing.patience)

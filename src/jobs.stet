@@ -54,8 +54,8 @@ pub spec fn Offer.is_confirmed(self, notice: Notice) -> Bool {
 
 pub data Award { contractor: Id, at: Moment }
 
-// The winner is due at `earliest`, and their delays can put that off until `latest`.
-pub data Deadline { earliest: Moment, latest: Moment }
+// The winner is due at `base` plus their delays, but never after `latest`.
+pub data Deadline { base: Moment, latest: Moment }
 
 pub type Job {
   pub readonly repair: Repair,
@@ -65,6 +65,8 @@ pub type Job {
   // These are the newest stage's contractors, while the next stage waits for one to be reached.
   pub readonly unreached: Set<Id> = Set(),
   pub readonly award: Award? = none,
+  // This is when an award went out whose answer isn't saved, and so may have been a confirmation.
+  pub readonly award_sent_at: Moment? = none,
   pub readonly deadline: Deadline? = none,  // This is set once the award is delivered.
   pub readonly delay: time.Seconds = 0s,    // This is the sum of the winner's delays.
   pub readonly withdrawn_at: Moment? = none,
@@ -102,7 +104,7 @@ pub type Job {
   claim every method { @repair == old @repair }
 
   // Only news can decide anything, or change what a contractor is taken to have said.
-  claim every pub method except [advance, time_stage, time_arrival] {
+  claim every pub method except [advance, time_stage, set_award_sent_at, time_arrival] {
     identical(self, Job { ..old self, offers: @offers }) and every id, offer in @offers {
       (old @offers).get(id) is some(was) and offer == Offer { ..was, delivered: offer.delivered }
     }
@@ -429,6 +431,12 @@ pub fn Job.time_stage(edit self, unreachable: [Id], now: Moment, stage_length: D
   }
 }
 
+pub fn Job.set_award_sent_at(edit self, at: Moment?) {
+  claim identical(self, Job { ..old self, award_sent_at: at })
+
+  @award_sent_at = at
+}
+
 // Sets the deadline, once the award is delivered. `confirmed_at` is when that happened, if it was
 // in this turn. An older worker didn't save that time, so its winners are timed from their choice.
 pub fn Job.time_arrival(edit self, confirmed_at: Moment?, usual_allowance: Duration) {
@@ -439,12 +447,13 @@ pub fn Job.time_arrival(edit self, confirmed_at: Moment?, usual_allowance: Durat
 
   allowance = @repair.allowance(usual_allowance)
   start = confirmed_at else award.at
-  @deadline = Deadline { earliest: start + allowance, latest: start + allowance * 2 }
+  first_start = min(start, @award_sent_at else start)
+  @deadline = Deadline { base: start + allowance, latest: first_start + allowance * 2 }
 }
 
 pub fn Job.due(self) -> Moment? {
   deadline = try @deadline
-  min(deadline.earliest + @delay, deadline.latest)
+  min(deadline.base + @delay, deadline.latest)
 }
 
 // The claims have these definitions of their own, so that a slip in the code can't change them too.

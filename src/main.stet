@@ -53,6 +53,7 @@ claim never uses Store.finish except [Dispatcher.take_turn]
 claim never uses Job.advance except [Dispatcher.take_turn]
 claim never uses Job.mark_delivered except [Dispatcher.take_turn]
 claim never uses Job.time_stage except [Dispatcher.take_turn]
+claim never uses Job.set_award_sent_at except [Dispatcher.take_turn]
 claim never uses Job.time_arrival except [Dispatcher.take_turn]
 claim never uses Job.new except [Dispatcher.pick_up]
 

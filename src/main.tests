@@ -1345,6 +1345,44 @@ test "a winner is timed from the award's own reply, and not from their choice or
   })
 }
 
+test "a confirmation that's lost before it's saved puts off the due time by one allowance at most" {
+  (restart_at, status, due) =
+    each(("12:10:00", "assigned", "12:40:00"), ("15:00:00", "late", "13:00:00"))
+  with_services(() => {
+    work_for(1s)
+    Peers.accept("r1", "ann")
+
+    // The turn is still waiting for bo's cancellation when the worker stops.
+    set_peer_behavior("offers", Behavior { path: "/repairs/r1/offers/bo", response: :stall })
+    set_clock("12:00:00")
+    process = start_watching()
+    expect is_soon_told("ann awarded, bo offered")
+    wait(1s)
+    process.signal(each(:term, :kill))
+    expect process.wait_for_exit(1s) is not none
+
+    set_peer_behavior("offers", Behavior { path: "/repairs/r1/offers/bo" })
+    set_clock(restart_at)
+    _ = start_watching()
+    expect becomes_true(2s, () => is_due(status, due))
+    Peers.delay("r1", "ann", 30)
+    expect becomes_true(2s, () => is_due(status, "13:00:00"))
+  })
+}
+
+test "an award that a full disk held up for hours still gives the winner their whole allowance" {
+  with_services(() => {
+    _ = start_watching()
+    expect is_soon_reported("offering")
+    set_disk_fault(:full)
+    Peers.accept("r1", "ann")
+    wait(5s)
+    set_clock("12:00:00")
+    set_disk_fault(:ok)
+    expect is_soon_reported("assigned") and Peers.report_has("r1", "T12:30:0")
+  })
+}
+
 test "by default a winner has 2 hours, and one who is due far in the future can be resumed" {
   (option, due) =
     each(("", "2027-01-06T14:00:00Z"), ("--arrival 300000000h", "9999-12-31T23:59:59"))

@@ -36,10 +36,15 @@ pub data FakeRepair {
   revision: Int = 0,
   status: Text = "",
   report: Text = "",
+  chosen: Text? = none,     // This is who the reports name, even if the award never went out.
   alerts: List<Text> = [],  // These are the problems that the manager was told of, oldest first.
 }
 
 fn FakeRepair.is_open(self) -> Bool { @status != "canceled" and @status != "completed" }
+
+pub fn FakeRepair.has_winner_sent(self, kind: Str) -> Bool {
+  @chosen is some(winner) and @events.has((winner, kind))
+}
 
 fn FakeRepair.details(self) -> Text {
   details = json.object()
@@ -59,6 +64,7 @@ fn FakeRepair.close_if_quiet(edit self, contractor: Str) {
 fn FakeRepair.take_notice(edit self, contractor: Str, notice: Str) {
   expect contractor != "sparks" and rank(notice) > 0
   expect @is_open() or @notices.has(contractor)
+  if notice == "canceled" and @approval == "approved" { expect @winner != contractor }
   if notice == "awarded" {
     expect @winner is none or @winner == contractor
     expect @accepted_in_time.has(contractor)
@@ -88,6 +94,14 @@ fn FakeRepair.take_report(edit self, request: PeerRequest) {
     expect @winner is some(winner) and @events.has((winner, "arrived"))
   }
 
+  chosen: Text? = if request.body.contains(`"contractor"`) {
+    request.text_at("report.contractor")
+  } else {
+    none
+  }
+
+  expect @chosen is none or @chosen == chosen
+  @chosen = chosen
   @revision = revision
   @report = request.body
   @status = request.text_at("report.status")

@@ -1450,6 +1450,9 @@ type Action =
   | acceptances_arrive
   | decline(Plumber)
   | acknowledge(Plumber)
+  | arrive
+  | delay(Plumber, minutes: Int)
+  | back_out(Plumber)
   | withdraw
   | complete
   | stop
@@ -1472,9 +1475,24 @@ table Pause | time: Duration {
 
 type Story = List<(Action, Pause)> where it.size <= 12
 
+fn is_winner_expected() -> Bool {
+  repair = Peers.repairs["r1"]
+  repair.winner is some(winner) and repair.may_turn_up.has(winner)
+}
+
+// Returns the status that goes with what the winner has done, while the repair isn't over.
+fn winners_status(is_past_due: Bool) -> Str {
+  repair = Peers.repairs["r1"]
+  if repair.has_winner_sent("backed_out") { return "abandoned" }
+  if repair.has_winner_sent("arrived") { return "on_site" }
+  if is_past_due { "late" } else { "assigned" }
+}
+
 // An action does nothing if the person couldn't take it yet, or any longer.
 fn act(action: Action, edit process: HostProcess) {
   is_approved = Peers.repairs["r1"].approval == "approved"
+  may_send_news =
+    is_approved or (Peers.repairs["r1"].approval == "withdrawn" and is_winner_expected())
   match action {
     :accept(who) => if Peers.may_answer("r1", who.name) { Peers.accept("r1", who.name) }
     :accept_slowly(who) => if Peers.may_answer("r1", who.name) {
@@ -1486,7 +1504,16 @@ fn act(action: Action, edit process: HostProcess) {
       Peers.acknowledge("r1", who.name)
     }
     :withdraw => if is_approved { Peers.withdraw("r1") }
-    :complete => if is_approved and Peers.status("r1") == "assigned" { Peers.complete("r1") }
+    :arrive => if may_send_news and Peers.repairs["r1"].winner is some(who) {
+      Peers.arrive("r1", who)
+    }
+    :delay(who, minutes) => Peers.delay("r1", who.name, minutes)
+    :back_out(who) => if may_send_news and Peers.repairs["r1"].events.has((who.name, "accepted")) {
+      Peers.back_out("r1", who.name)
+    }
+    :complete => if is_approved and Peers.status("r1") == winners_status(false) {
+      Peers.complete("r1")
+    }
     :stop | :kill => {
       process.signal(if action is :stop { :term } else { :kill })
       expect process.wait_for_exit(15s) is not none
@@ -1503,30 +1530,50 @@ fn act(action: Action, edit process: HostProcess) {
 
 // Says how r1 has to stand once the failures are over and every wait has run out. It goes only by
 // what the people did.
-fn expect_fair_ending() {
+fn expect_fair_ending(is_past_due: Bool) {
   repair = Peers.repairs["r1"]
-  first_to_accept = repair.events.first_where(event => event.1 == "accepted").map(event => event.0)
+
+  // Someone who backed out was passed over, unless the worker had chosen them by then.
+  first_to_accept = repair.events
+    .first_where(((who, kind)) => {
+      kind == "accepted" and (repair.chosen == who or not repair.events.has((who, "backed_out")))
+    })
+    .map(event => event.0)
   if repair.approval == "approved" and first_to_accept is none {
     expect Peers.told("r1") == "ann offered, bo offered, cy offered, di offered"
     expect repair.status == "unfilled" and Peers.is_flagged("r1")
     return
   }
 
-  is_withdrawn = repair.approval == "withdrawn"
-  wanted = if is_withdrawn { none } else { first_to_accept }
-  expect repair.winner == first_to_accept or (is_withdrawn and repair.winner is none)
+  has_left = repair.has_winner_sent("backed_out")
+  has_come = repair.has_winner_sent("arrived")
+  is_called_off = repair.approval == "withdrawn" or (repair.approval == "completed" and has_left)
+  wanted = if is_called_off { none } else { first_to_accept }
+  expect repair.winner == first_to_accept or ((is_called_off or has_left) and repair.winner is none)
   for contractor, notice in repair.notices {
-    expect notice == if wanted == contractor { "awarded" } else { "canceled" }
+    expect notice
+      == if wanted != contractor {
+        "canceled"
+      } else if repair.winner is none {
+        "offered"
+      } else {
+        "awarded"
+      }
   }
 
   is_anyone_silent = repair.may_turn_up.any(contractor => wanted != contractor)
-  expect Peers.is_flagged("r1") == is_anyone_silent
-  expect repair.status == match (repair.approval[..], is_anyone_silent) {
-    ("withdrawn", true) => "canceling"
-    ("withdrawn", false) => "canceled"
-    ("completed", false) => "completed"
-    else => "assigned"
-  }
+  expect repair.status
+    == if is_called_off {
+      if is_anyone_silent { "canceling" } else { "canceled" }
+    } else if repair.approval == "completed" and not is_anyone_silent {
+      "completed"
+    } else {
+      winners_status(is_past_due and repair.approval == "approved")
+    }
+
+  expect Peers.is_flagged("r1") == (is_anyone_silent or repair.status is "late" | "abandoned")
+  expect Peers.report_has("r1", `"arrived":true`) == has_come
+  expect Peers.report_has("r1", `"due"`) == (repair.status is "assigned" | "late")
 }
 
 fn play(story: [(Action, Pause)]) {
@@ -1541,14 +1588,19 @@ fn play(story: [(Action, Pause)]) {
     for service in ["approvals", "offers"] { set_peer(service, :ok, optional: true) }
     Peers.receive_acceptances("r1")
     wait(5m)
-    expect_fair_ending()
+    expect_fair_ending(false)
+
+    // That's two allowances, so no delay can still be running.
+    move_clock(4h)
+    wait(6s)
+    expect_fair_ending(true)
 
     // Whatever came before, the repair can still be called off for good.
     act(:withdraw, edit process)
     wait(10s)
     for who in Plumber.all { act(:acknowledge(who), edit process) }
     wait(10s)
-    expect_fair_ending()
+    expect_fair_ending(true)
     expect read_file("state/done/r1.json") is not none
   })
 }
@@ -1556,4 +1608,13 @@ fn play(story: [(Action, Pause)]) {
 test "whatever people do and whatever fails, a repair ends as it should" (story: Story) {
   set_time_limit(120s)
   play(story)
+}
+
+test "whatever follows an acceptance, and whatever fails, a repair ends as it should" (
+  story: Story,
+) {
+  set_time_limit(120s)
+  var whole: List<(Action, Pause)> = [(:accept(:ann), :one_poll)]
+  whole.extend(story)
+  play(whole)
 }

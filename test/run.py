@@ -14,15 +14,16 @@ import time
 
 REPAIRS = int(os.environ.get("REPAIRS", 300))
 CONTRACTORS = int(os.environ.get("CONTRACTORS", 4))
+STATUS_AFTER = {"arrived": "on_site", "delayed": "late", "backed_out": "abandoned"}
 
 roster = [{"id": f"c{n}", "trades": ["plumbing"], "tier": 1} for n in range(CONTRACTORS)]
 
 
 class Repair:
-    """Everyone who is offered it accepts. Once it's assigned, the landlord ends it."""
+    """Everyone who is offered it accepts. Once the winner's conduct is reported, the landlord ends it."""
 
-    def __init__(self, ending):
-        self.ending, self.approval = ending, "approved"
+    def __init__(self, ending, conduct):
+        self.ending, self.conduct, self.approval, self.arrived = ending, conduct, "approved", None
         self.notices, self.events, self.winners = {}, [], set()
         self.revision, self.status, self.alerts = 0, None, set()
 
@@ -35,17 +36,18 @@ class Repair:
         order = [None, "offered", "awarded", "canceled"]
         if order.index(notice) > order.index(self.notices.get(contractor)):
             self.notices[contractor] = notice
-            kinds = {"offered": ["accepted"], "awarded": [], "canceled": ["closed", "cancel_acknowledged"]}
-            self.events += [{"contractor": contractor, "kind": kind} for kind in kinds[notice]]
+            kinds = {"offered": ["accepted"], "awarded": [self.conduct], "canceled": ["closed", "cancel_acknowledged"]}
+            self.events += [{"contractor": contractor, "kind": kind, "minutes": 20} for kind in kinds[notice]]
 
     def take_report(self, body):
         if body["revision"] > self.revision:
             self.revision, self.status = body["revision"], body["report"]["status"]
-            if self.status == "assigned":
+            self.arrived = body["report"].get("arrived")
+            if self.status == STATUS_AFTER[self.conduct]:
                 self.approval = self.ending
 
 
-repairs = {f"r{n}": Repair("withdrawn" if n % 2 else "completed") for n in range(REPAIRS)}
+repairs = {f"r{n}": Repair("withdrawn" if n % 2 else "completed", list(STATUS_AFTER)[n % 3]) for n in range(REPAIRS)}
 lock = threading.Lock()
 chance = random.Random(1)
 losses = collections.Counter()
@@ -110,7 +112,7 @@ settings = {"APPROVALS_URL": url, "OFFERS_URL": url, "APPROVALS_TOKEN": "fake", 
 
 def work_until(is_done, stop, *options):
     """Runs the worker until is_done(), stops it, and returns its exit code."""
-    command = [os.environ["PROGRAM"], "--state", "state", "--poll", "200ms", *options]
+    command = [os.environ["PROGRAM"], "--state", "state", "--poll", "200ms", "--arrival", "500ms", *options]
     worker = subprocess.Popen(command, env={**os.environ, **settings})
     try:
         deadline = time.monotonic() + 120
@@ -144,7 +146,9 @@ assert work_until(is_all_over, subprocess.Popen.terminate) == 0
 
 for id, repair in repairs.items():
     standing = {contractor for contractor, notice in repair.notices.items() if notice != "canceled"}
-    expected = ("completed", repair.winners) if repair.ending == "completed" else ("canceled", set())
+    is_done = repair.ending == "completed" and repair.conduct != "backed_out"
+    expected = ("completed", repair.winners) if is_done else ("canceled", set())
+    assert repair.arrived == (True if repair.conduct == "arrived" else None), (id, vars(repair))
     if losses[f"/repairs/{id}"] >= 2:
         repair.alerts.discard("cannot_read")  # Two lost reads in a row can outlast a patience of 1 s.
     assert repair.alerts == ({"cannot_load"} if id in damaged else set()), (id, repair.alerts)

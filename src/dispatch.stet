@@ -53,6 +53,7 @@ pub fn Dispatcher.pick_up(self, id: Id) -> Active? {
     active.id == id
       and active.saved is none
       and active.reported_revision == 0
+      and active.unanswered_award == active.progress.job.award_sent_at
       and every Store.load(_, _) returned loaded { loaded is none or loaded == active.progress }
   }
 
@@ -156,6 +157,25 @@ pub fn Dispatcher.take_turn(self, edit active: Active) -> Bool {
     }
   }
 
+  // No award goes out unless the job, which is on the disk by then, says that one has.
+  claim before Dispatcher.deliver(_, _, job, approval) {
+    (old active.unanswered_award is none or job.award_sent_at == old active.unanswered_award)
+      and every contractor, offer in job.offers {
+        if approval == :approved and job.bears_out(jobs.Message { contractor, notice: :awarded }) {
+          offer.is_confirmed(:awarded) or job.award_sent_at is not none
+        }
+      }
+  }
+
+  // The winner is timed by any award that an earlier run left unanswered, and no report is made on
+  // a delivered award that has no due time.
+  claim before Job.time_arrival(job, _, _) { job.award_sent_at == old active.unanswered_award }
+  claim before reports.report_on(job, _, _) {
+    if job.award is some(award) and job.offers[award.contractor].delivered == :awarded {
+      job.deadline is not none
+    }
+  }
+
   // The manager gets the report on this job, once both are saved.
   claim before Approvals.send_report(_, id, revision, report) {
     id == old active.id
@@ -198,6 +218,12 @@ pub fn Dispatcher.take_turn(self, edit active: Active) -> Bool {
   claim was.award is none or active.progress.job.award == was.award
   claim was.withdrawn_at is none or active.progress.job.withdrawn_at == was.withdrawn_at
   claim every contractor, _ in was.offers { active.progress.job.offers.has(contractor) }
+  claim was.deadline is none or active.progress.job.deadline == was.deadline
+  claim every contractor, offer in was.offers {
+    if offer.has_arrived { active.progress.job.offers[contractor].has_arrived }
+  }
+
+  claim active.unanswered_award == old active.unanswered_award
 
   var failures = List<error.Error>()
 

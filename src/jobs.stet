@@ -78,7 +78,8 @@ pub type Job {
   }
   claim every method { old @award is none or @award == old @award }
 
-  // A deadline that's been set stays.
+  // Only a winner has a deadline, and one that's been set stays.
+  claim if @deadline is not none { @award is not none }
   claim every method { old @deadline is none or @deadline == old @deadline }
 
   // A job with no winner can't be completed, since its offers would be left open.
@@ -93,10 +94,13 @@ pub type Job {
     }
   }
 
-  // No offer or acceptance is ever forgotten.
+  // No offer, acceptance, arrival or backing out is ever forgotten.
   claim every method {
     every id, was in old @offers {
-      @offers.get(id) is some(offer) and (offer.is_accepted or not was.is_accepted)
+      @offers.get(id) is some(offer)
+        and (offer.is_accepted or not was.is_accepted)
+        and (offer.has_arrived or not was.has_arrived)
+        and (offer.has_backed_out or not was.has_backed_out)
     }
   }
 
@@ -122,6 +126,7 @@ pub fn Job.new(take repair: Repair, now: Moment) -> Job {
   claim result.repair == repair and result.offers.is_empty()
   claim result.stage_ends == now and result.unreached.is_empty()
   claim result.withdrawn_at is none and not result.is_completed
+  claim result.award_sent_at is none and result.deadline is none and result.delay == 0s
 
   Job { repair, stage_ends: now }
 }
@@ -167,6 +172,14 @@ spec fn Job.is_in_line(self, id: Id) -> Bool {
       if other.trades.has(@repair.trade) and other.tier < listed.tier { @offers.has(other.id) }
     }
   }
+}
+
+spec fn minutes_delayed(events: [Event], contractor: Id) -> Int {
+  events.sum(event => if event.contractor == contractor and event.kind is :delayed(minutes) {
+    minutes
+  } else {
+    0
+  })
 }
 
 pub fn Job.advance(edit self, news: News, now: Moment, stage_length: Duration) {
@@ -246,6 +259,23 @@ pub fn Job.advance(edit self, news: News, now: Moment, stage_length: Duration) {
   claim every id: Id {
     @unreached.has(id)
       == ((old @unreached).has(id) or (@offers.has(id) and not (old @offers).has(id)))
+  }
+
+  // Each of the winner's delays counts once, as far as a Duration goes, and nobody else's does.
+  claim if @award is some(award) and news.events is some(events) {
+    @delay.micros() == max(
+      old @delay.micros(),
+      min(minutes_delayed(events, award.contractor) * 60_000_000, 1 << 60),
+    )
+  } else {
+    @delay == old @delay
+  }
+
+  claim @deadline == old @deadline and @award_sent_at == old @award_sent_at
+
+  // Whatever the winner does or fails to do, a repair that's still approved isn't called off.
+  claim if news.approval is none or news.approval == :approved {
+    @withdrawn_at == old @withdrawn_at
   }
 
   if news.events is some(events) { @hear(events) }
@@ -340,7 +370,11 @@ fn Job.hear(edit self, events: [Event]) {
 fn Job.add_up_delays(edit self, events: [Event]) {
   award = @award else return
   var total = 0s
-  for event in events {
+  for at, event in events {
+    invariant total.micros()
+      == min(minutes_delayed(events[..at], award.contractor) * 60_000_000, 1 << 60)
+    invariant total >= 0s
+
     if event.contractor == award.contractor and event.kind is :delayed(minutes) {
       total += 1m * minutes
     }
@@ -441,6 +475,24 @@ pub fn Job.set_award_sent_at(edit self, at: Moment?) {
 // in this turn. An older worker didn't save that time, so its winners are timed from their choice.
 pub fn Job.time_arrival(edit self, confirmed_at: Moment?, usual_allowance: Duration) {
   claim identical(self, Job { ..old self, deadline: @deadline })
+
+  spec allowed = if (old @repair).arrival_minutes is some(minutes) {
+    1m * minutes
+  } else {
+    usual_allowance
+  }
+
+  claim if old @deadline is none
+      and @award is some(award)
+      and @offers[award.contractor].delivered == :awarded {
+    start = confirmed_at else award.at
+    @deadline is some(deadline)
+      and deadline.base == start + allowed
+      and deadline.latest
+        == (if @award_sent_at is some(sent) and sent < start { sent } else { start }) + allowed * 2
+  } else {
+    @deadline == old @deadline
+  }
 
   award = @award else return
   if @deadline is not none or not @is_award_delivered() { return }

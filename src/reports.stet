@@ -54,11 +54,30 @@ pub fn report_on(job: Job, now: Moment, patience: Duration) -> Report {
   spec has_left = job.award is some(award) and job.offers[award.contractor].has_backed_out
   spec is_under_way = job.withdrawn_at is none and result.status is not :completed
   spec has_come = job.award is some(award) and job.offers[award.contractor].has_arrived
+  spec is_past_due = not job.is_completed
+    and job.deadline is some(deadline)
+    and (now >= deadline.base + job.delay or now >= deadline.latest)
   claim (result.status is :assigned)
-    == (is_under_way and is_assigned and not has_left and not has_come)
+    == (is_under_way and is_assigned and not has_left and not has_come and not is_past_due)
+  claim (result.status is :late) == (is_under_way and is_past_due and not has_left and not has_come)
   claim (result.status is :on_site) == (is_under_way and has_come and not has_left)
   claim (result.status is :abandoned) == (is_under_way and has_left)
   claim (result.status is :canceling | :canceled) == (job.withdrawn_at is not none)
+
+  claim if result.status is :assigned | :late and job.deadline is some(deadline) {
+    result.due == time.Timestamp.of(min(deadline.base + job.delay, deadline.latest).round_down(1s))
+  } else {
+    result.due is none
+  }
+
+  // However much a winner is delayed, a tenant isn't left waiting past the latest time, or for one
+  // who has backed out, with the manager none the wiser.
+  claim if job.withdrawn_at is none
+      and not job.is_completed
+      and (has_left
+        or (not has_come and job.deadline is some(deadline) and now >= deadline.latest)) {
+    result.needs_manager
+  }
 
   // Whatever the status, it says so once the winner has arrived, and not before.
   claim result.arrived == if has_come { some(true) } else { none }

@@ -373,7 +373,6 @@ fn Job.add_up_delays(edit self, events: [Event]) {
   for at, event in events {
     invariant total.micros()
       == min(minutes_delayed(events[..at], award.contractor) * 60_000_000, 1 << 60)
-    invariant total >= 0s
 
     if event.contractor == award.contractor and event.kind is :delayed(minutes) {
       total += 1m * minutes

@@ -1,7 +1,7 @@
 # Notes
 
 ## Open questions
-- **Should a repair that's completed with its award confirmed wait for the events too?** It doesn't: as before, it's reported `completed` at once, even if the events can't be read. An arrival that's read afterwards is sent in a second `completed` report, at a higher revision, so that the call-out fee isn't lost. A backing out that's read afterwards doesn't call the repair off. Waiting would avoid both, but an outage of the offers service would then hold up every completion.
+- **Should `--keep` delete the file of a repair that's still listed as open?** It doesn't, because rules 1 and 6 outrank it. A damaged file that's moved to done/, as README.md advises, keeps its old date, and is all that stops the repair from starting over with a second winner. So it stays until the repair has a final report, even though that holds the tenant's address past `--keep`.
 
 ## Rules that must always hold
 1. Only one contractor ever gets the job, and it's one who accepted it.
@@ -16,6 +16,8 @@
 10. If the winner of a repair that's still approved backs out, or hasn't arrived by the due time, the manager is told. No delays or restarts put that time more than two allowances after the award was confirmed.
 11. Lateness and backing out never give a job to a second contractor, or call off a visit that's still approved.
 12. A report says that the winner arrived only if the offers service said so, and no later report takes that back.
+13. Clearing out deletes nothing but repairs' files in done/ that are at least `--keep` old.
+14. No offer, award or cancellation waits for a backlog of old files to be cleared.
 
 ## Other rules
 - Nothing is offered or awarded while the approval can't be read. Cancellations still go out.
@@ -24,6 +26,7 @@
 - A job is never passed on from its winner. Once their backing out is read, no award is sent, and a withdrawal or a completion calls the repair off.
 - Someone whose backing out is read before a winner is chosen can't win, and counts as having declined. Backing out isn't an acknowledgment.
 - An arrival confirms the award. A repair that's completed with its award unconfirmed is called off, unless its winner arrived and didn't back out. If it has a winner who isn't known to have backed out, that's decided by events read after the completion.
+- A repair that's completed with its award confirmed doesn't wait for the events. An arrival that's read afterwards goes in a second `completed` report, and a backing out that's read afterwards doesn't call it off.
 - The winner is due an allowance after the award is confirmed, or after they were chosen if an older worker assigned the repair. Their delays add one more allowance at most, and changing `--arrival` moves no due time that's been set.
 - If the worker stops after sending an award and before saving the answer, the next run sends it again. The winner is timed from that confirmation, but is never due more than two allowances after the award that was cut short. So after a long stop they can be `late` at once, even if the first award never reached them.
 - A withdrawn repair whose winner has arrived needs the manager at once, until they acknowledge or back out.
@@ -40,4 +43,4 @@
 - A try counts as meeting a problem if it ends with one, so not if a withdrawn job's first save fails and its second works. A failure to look in done/ is `cannot_load`, and a failure to move a finished job there is `cannot_save`.
 - No turn waits for an alert. 32 alerts are sent at once, and a repair's go one at a time. One that has to wait is replaced by the next try's, or dropped if that try meets no problem.
 - A repair whose own id is invalid shows only in the log.
-- A finished repair is never started again while its file is in done/. The worker doesn't remove those files.
+- A finished repair is never started again while its file is in done/. Only `--keep` removes those files, and after that the worker would take the same id for a new repair.

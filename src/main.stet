@@ -1,5 +1,5 @@
 // repair-dispatch --state FOLDER [--stage DURATION] [--patience DURATION] [--arrival DURATION]
-//   [--poll DURATION]
+//   [--poll DURATION] [--keep DURATION]
 //
 // Offers approved repairs to contractors until it's stopped. APPROVALS_URL and OFFERS_URL say where
 // the two services are, and APPROVALS_TOKEN and OFFERS_TOKEN are their tokens.
@@ -10,6 +10,7 @@ import io
 import sockets
 import web
 import ./approvals { Approvals }
+import ./clearing
 import ./dispatch { Dispatcher, Timing }
 import ./jobs { Job }
 import ./offers { Offers }
@@ -24,6 +25,7 @@ data Options {
   patience: Period = 15m,  // how long a silence or a problem lasts before it's flagged
   arrival: Period = 2h,    // how long a winner has to arrive, unless the repair says
   poll: Period = 5s,       // how often to look for news
+  keep: Period?,           // how long a finished repair's file is kept, if not for ever
 }
 
 Options is cli.Cli {
@@ -32,6 +34,7 @@ Options is cli.Cli {
   patience as "--patience DURATION"
   arrival as "--arrival DURATION"
   poll as "--poll DURATION"
+  keep as "--keep DURATION"
 }
 
 type Period = Duration where it > 0s, "must be longer than 0s"
@@ -44,7 +47,16 @@ claim never uses network except [
   Approvals.send_alert,
 ]
 
-claim never uses files except [files.read, Store.open, Store.save, Store.finish]
+claim never uses files except [
+  files.read,
+  Store.open,
+  Store.save,
+  Store.finish,
+  Store.remove_finished,
+  Store.sync_finished,
+]
+
+claim never uses Store.remove_finished except [clearing.clear_out]
 claim never uses Offers.send except [Dispatcher.take_turn]
 claim never uses Approvals.send_report except [Dispatcher.take_turn]
 claim never uses Approvals.send_alert except [Dispatcher.alert]
@@ -58,9 +70,8 @@ claim never uses Job.time_arrival except [Dispatcher.take_turn]
 claim never uses Job.new except [Dispatcher.pick_up]
 
 fn main() -> u8 {
-  Options { state, stage, patience, arrival, poll } = cli.read<Options>("repair-dispatch") catch e {
-    return cli.report(e)
-  }
+  options = cli.read<Options>("repair-dispatch") catch e { return cli.report(e) }
+  Options { state, stage, patience, arrival, poll, keep } = options
 
   (approval_service, offer_service) = (approvals.from_env(), offers.from_env()) catch e {
     return io.report(2, "repair-dispatch: {e}")
@@ -82,7 +93,7 @@ fn main() -> u8 {
   }
 
   // A decision is saved before it's acted on, or can be read again, so a stop has nothing to save.
-  _ = sockets.until_signal([:int, :term, :hup], 10s, () => worker.run(dispatcher)) catch e {
+  _ = sockets.until_signal([:int, :term, :hup], 10s, () => worker.run(dispatcher, keep)) catch e {
     return io.report(1, "repair-dispatch: {e}")
   }
 

@@ -1,4 +1,6 @@
 // These tests run the real main against the fake services, on a simulated network, disk and clock.
+import file_details
+import system { FileTime }
 import time
 import server/scenarios {
   Behavior, HostProcess, PeerResponse, Peers, becomes_true, checkpoint, consistently, main_host,
@@ -1437,6 +1439,149 @@ test "a repair's own allowance is used if it's valid, and otherwise logged" {
     process = accept_at_noon()
     expect is_due("assigned", due)
     expect process.stderr().contains("repair r1: ignored arrival_minutes") == (minutes != "10")
+  })
+}
+
+// ## Clearing out
+
+const day = 24h
+
+fn start_clearing(keep: Str = "30d") -> HostProcess {
+  start_command("--state state --poll 1s --keep {keep}")
+}
+
+fn set_age(name: Str, age: Duration) {
+  main_host().run_function(() => {
+    at = FileTime.of(Clock.now() - age)
+    file_details.set_metadata(io.Folder.open_to_edit("state"), name, modified: at)
+  })
+}
+
+fn is_kept(id: Str) -> Bool { read_file("state/done/{id}.json") is not none }
+
+// Has a worker complete r1 and cancel r2 and r3, and makes their files 31, 400 and 29 days old.
+fn finish_three_repairs() {
+  for id in ["r2", "r3"] {
+    Peers.approve(id)
+    Peers.withdraw(id)
+  }
+
+  process = start_and_assign()
+  Peers.complete("r1")
+  expect becomes_true(5s, () => is_kept("r1"))
+  stop(process)
+  for (id, days) in [("r1", 31), ("r2", 400), ("r3", 29)] { set_age("done/{id}.json", day * days) }
+}
+
+test "files that are older than --keep are cleared out at the start, and logged once" {
+  with_services(() => {
+    finish_three_repairs()
+    youngest = read_file("state/done/r3.json") else panic("r3 was finished")
+    process = start_clearing()
+    expect becomes_true(5s, () => not is_kept("r1") and not is_kept("r2"))
+    wait(3m)
+    stop(process)
+    expect process.stderr() == "repair r1: cleared out\nrepair r2: cleared out\n"
+
+    main_host().edit_disk(disk => disk.restart(0))
+    expect not is_kept("r1") and read_file("state/done/r3.json") == youngest
+  })
+}
+
+test "nothing is cleared out without --keep, or with one that's refused" {
+  with_services(() => {
+    finish_three_repairs()
+    for keep in ["0s", "soon"] {
+      refused = run_command("--state state --poll 1s --keep {keep}")
+      expect refused.exit_code == 2 and refused.stderr.contains("--keep")
+    }
+
+    _ = start_quick_worker()
+    wait(1h)
+    expect ["r1", "r2", "r3"].all(is_kept)
+  })
+}
+
+test "a file ages from when it was written to done/, even while the worker is stopped" {
+  with_services(() => {
+    set_clock("09:00:00")
+    process = start_clearing("1h")
+    expect is_soon_reported("offering")
+    Peers.accept("r1", "ann")
+    expect is_soon_reported("assigned")
+    set_clock("12:00:00")
+    Peers.complete("r1")
+    expect becomes_true(2s, () => is_kept("r1"))
+    wait_until("12:20:00")
+    stop(process)
+
+    wait_until("12:40:00")
+    _ = start_clearing("1h")
+    wait_until("12:59:59")
+    expect is_kept("r1")
+    wait_until("13:01:05")
+    expect not is_kept("r1")
+  })
+}
+
+test "clearing out leaves open repairs, other things in done/ and a file from the future" {
+  with_services(() => {
+    process = start_quick_worker()
+    expect is_reported_in(4m, "unfilled")
+    stop(process)
+    others = ["done/notes.txt", "done/r2.json.bak", "done/R3.json", "done/r5.json"]
+    for name in others { write_file("state/{name}", "") }
+    main_host().run_function(() => io.make_folders("state/done/r4.json"))
+    for name in others { set_age(name, day * 40) }
+    for name in ["open/r1.json", "done/r4.json"] { set_age(name, day * 40) }
+    set_age("done/r5.json", day * -365)
+
+    clearer = start_clearing()
+    wait(1h)
+    expect others.all(name => read_file("state/{name}") is not none)
+    expect main_host().edit_disk(disk => disk.is_folder("state/done/r4.json"))
+    expect read_file("state/open/r1.json") is not none and clearer.stderr() == ""
+    Peers.accept("r1", "ann")
+    expect is_soon_told("ann awarded, bo canceled, cy canceled, di canceled")
+  })
+}
+
+test "a file that can't be deleted is logged and tried again, and holds up nothing" {
+  with_services(() => {
+    finish_three_repairs()
+    deny(["state/done/r1.json"])
+    process = start_clearing()
+    expect becomes_true(5s, () => not is_kept("r2"))
+    wait(20m)
+    Peers.approve("r4")
+    expect becomes_true(2s, () => Peers.told("r4") == "ann offered, bo offered")
+    expect process.stderr()
+      .contains(`repair r1: will retry: clearing out: "state/done/r1.json": access is denied`)
+    expect is_kept("r1") and Peers.repairs.all((_, repair) => repair.alerts.is_empty())
+
+    deny([])
+    expect becomes_true(65s, () => not is_kept("r1"))
+    expect process.stderr().count("repair r1: cleared out") == 1
+  })
+}
+
+fn set_done_mode(mode: Int) {
+  main_host().run_function(() => file_details.chmod("state/done", mode))
+}
+
+test "a done/ folder that can't be listed or changed is logged and tried again, with no alert" {
+  (mode, subject) = each((0o300, "all repairs"), (0o500, "repair r2"))
+  with_services(() => {
+    finish_three_repairs()
+    set_done_mode(mode)
+    process = start_clearing()
+    wait(20m)
+    expect process.stderr().contains("{subject}: will retry: clearing out: ")
+    expect not process.stderr().contains("cleared out")
+    expect is_kept("r1") and Peers.repairs.all((_, repair) => repair.alerts.is_empty())
+
+    set_done_mode(0o700)
+    expect becomes_true(65s, () => not is_kept("r1") and not is_kept("r2"))
   })
 }
 

@@ -1,5 +1,6 @@
 // Keeps each job in a file of its own: in open/ while it's worked on, and then in done/.
 import error
+import file_details
 import io
 import json { Json }
 import ./jobs { Job }
@@ -32,8 +33,11 @@ pub fn Store.open(take folder: Path) -> Store {
   Store { _lock: io.lock("{folder}/", 0s), folder }
 }
 
-pub fn Store.unfinished(self) -> List<Id> {
-  io.list_names("{@folder}/open").filter_map(name => Id.of(try name.strip_suffix(".json")))
+pub fn Store.unfinished(self) -> List<Id> { ids_in("{@folder}/open") }
+pub fn Store.finished(self) -> List<Id> { ids_in("{@folder}/done") }
+
+fn ids_in(folder: Path) -> List<Id> {
+  io.list_names(folder).filter_map(name => Id.of(try name.strip_suffix(".json")))
 }
 
 pub fn Store.load(self, id: Id) -> Progress? {
@@ -69,3 +73,14 @@ pub fn Store.is_finished(self, id: Id) -> Bool {
 
   io.exists("{@folder}/done/{id}.json")
 }
+
+// Returns when the job's file in done/ was last modified, or none unless it's a plain file.
+pub fn Store.finished_at(self, id: Id) -> Moment? {
+  found = try file_details.metadata("{@folder}/done/{id}.json", follow: false)
+  if found.kind is :file { found.modified.moment() } else { none }
+}
+
+// A sync for each file would hold up every task, so call `sync_finished` after the last.
+pub fn Store.remove_finished(self, id: Id) { io.remove("{@folder}/done/{id}.json", durable: false) }
+
+pub fn Store.sync_finished(self) { io.sync("{@folder}/done") }

@@ -4,6 +4,7 @@ import queue
 import semaphore
 import tasks
 import ./alerts { Problem, Streak, Trouble }
+import ./clearing
 import ./dispatch { Dispatcher }
 import ./repairs { Id }
 
@@ -29,19 +30,26 @@ fn FollowedRepairs.remove(edit self, id: Id) { @ids.swap_remove(id) }
 // Frees a repair however its task ends, so one that panicked is picked up at the next listing.
 unique type Following { id: Id } cleanup Followed.remove(id)
 
-// Runs until it's canceled.
-pub fn run(dispatcher: Dispatcher) {
+// Runs until it's canceled. `keep` is how long a finished job's file is kept, if not for ever.
+pub fn run(dispatcher: Dispatcher, keep: Duration?) {
   unfinished = dispatcher.store.unfinished()
   with Turns = semaphore.Semaphore.new(max_turns_at_once),
       Retries = semaphore.Semaphore.new(max_retries_at_once),
       Alerts = semaphore.Semaphore.new(max_alerts_at_once),
       Followed = FollowedRepairs {} {
-    queue.Queue<Id>.new(max_turns_at_once).feed_workers(
-      max_tasks: tasks.unlimited,
-      start => find_repairs(dispatcher, unfinished, id => if Followed.add(id) { _ = start(id) }),
-      id => follow(dispatcher, id),
-    ) catch queue.Unfinished(_) {}  // The next run resumes those.
+    _ = tasks.all(
+      () => follow_all(dispatcher, unfinished),
+      () => if keep is some(time) { clearing.run(dispatcher.store, time) },
+    )
   }
+}
+
+fn follow_all(dispatcher: Dispatcher, unfinished: [Id]) {
+  queue.Queue<Id>.new(max_turns_at_once).feed_workers(
+    max_tasks: tasks.unlimited,
+    start => find_repairs(dispatcher, unfinished, id => if Followed.add(id) { _ = start(id) }),
+    id => follow(dispatcher, id),
+  ) catch queue.Unfinished(_) {}  // The next run resumes those.
 }
 
 fn find_repairs(dispatcher: Dispatcher, unfinished: [Id], found: fn(Id)) {

@@ -6,16 +6,16 @@ import ./repairs { Id }
 // Looks must come at least once a minute, and each takes some time itself.
 const time_between_looks = 30s
 
-// Runs until it's canceled.
-pub fn run(store: Store, keep: Duration) {
+// Runs until it's canceled. `is_open` says whether a repair is still open, if that's known.
+pub fn run(store: Store, keep: Duration, is_open: fn(Id) -> Bool?) {
   loop {
-    look(store, keep)
+    look(store, keep, is_open)
     if tasks.sleep(time_between_looks) is not :woke { return }
   }
 }
 
 // Whatever fails is logged, and left for the next look.
-fn look(store: Store, keep: Duration) {
+fn look(store: Store, keep: Duration, is_open: fn(Id) -> Bool?) {
   ids = store.finished() catch e {
     return log_failure("all repairs: will retry: clearing out: {e}")
   }
@@ -25,7 +25,7 @@ fn look(store: Store, keep: Duration) {
     // Calls on files block the other tasks, so without this every turn would wait for a backlog.
     if not tasks.yield_now() { return }
 
-    is_deleted = clear_out(store, id, keep) catch e {
+    is_deleted = clear_out(store, id, keep, is_open(id)) catch e {
       log_failure("repair {id}: will retry: clearing out: {e}")
       continue
     }
@@ -41,10 +41,17 @@ fn look(store: Store, keep: Duration) {
   }
 }
 
-// Deletes the repair's file if it's old enough, and returns whether it did.
-fn clear_out(store: Store, id: Id, keep: Duration) -> Bool {
+// Deletes the repair's file if it's old and no longer needed, and returns whether it did.
+fn clear_out(store: Store, id: Id, keep: Duration, is_open: Bool?) -> Bool {
   finished_at = store.finished_at(id) else return false
   if Clock.now() - finished_at < keep { return false }
+
+  // A file that was moved here by hand is all that keeps its open repair from starting over.
+  may_be_open = is_open else (not store.has_final_report(id))
+  if may_be_open {
+    Log.line("repair {id}: kept, since it may still be open")
+    return false
+  }
 
   store.remove_finished(id)
   true

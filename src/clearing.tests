@@ -21,7 +21,7 @@ test "a file goes once it's exactly --keep old, and any date that a disk can hol
   )
   store = Store.open("state")
   write_dated("state/done/r1.json", modified)
-  look(store, 1h)
+  look(store, 1h, _ => false)
   expect store.is_finished("r1") == not is_old
 }
 
@@ -31,6 +31,6 @@ test "a link or a pipe is left alone, however old it is" {
   file_details.make_symlink("notes.txt", "state/done/r1.json")
   file_details.make_pipe("state/done/r2.json", 0o600)
   _ = tasks.sleep(2h)
-  look(store, 1h)
+  look(store, 1h, _ => false)
   expect io.list_names("state/done") == ["notes.txt", "r1.json", "r2.json"]
 }

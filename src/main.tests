@@ -1585,6 +1585,71 @@ test "a done/ folder that can't be listed or changed is logged and tried again, 
   })
 }
 
+// Moves r1's file to done/, as README.md advises for a damaged one. A move keeps a file's date.
+fn set_aside(contents: Str) {
+  write_file("state/done/r1.json", contents)
+  set_age("done/r1.json", day * 40)
+  remove_file("state/open/r1.json")
+}
+
+test "a file that was set aside stays until its repair has a final report, so that can't start over" {
+  is_damaged = each(true, false)
+  response = each(PeerResponse.ok, PeerResponse.status(503), PeerResponse.stall)
+  with_services(() => {
+    stop(start_and_assign())
+    whole = read_file("state/open/r1.json") else panic("r1 was saved")
+    set_aside(if is_damaged { whole[..40] } else { whole[..] })
+
+    since = checkpoint()
+    set_peer("approvals", response)
+    process = start_clearing()
+    wait(70s)
+    set_peer("approvals", :ok)
+    wait(70s)
+    expect since.outgoing_calls("PUT").is_empty() and is_kept("r1")
+    expect process.stderr().contains("repair r1: kept, since it may still be open")
+
+    Peers.repairs["r1"].status = "canceled"
+    expect becomes_true(65s, () => not is_kept("r1"))
+  })
+}
+
+test "a repair that's finished by hand between two of its retries doesn't start over" {
+  pause = 3s * each(0..10)
+  with_services(() => {
+    stop(start_and_assign())
+    write_file("state/open/r1.json", "\{")
+    _ = start_clearing()
+    wait(1m + pause)
+
+    since = checkpoint()
+    set_aside("\{")
+    Peers.repairs["r1"].status = "canceled"
+    wait(65s)
+    expect since.outgoing_calls("PUT").is_empty() and not is_kept("r1")
+  })
+}
+
+test "a finished repair's file stays while its id is listed as open again" {
+  with_services(() => {
+    finish_three_repairs()
+    Peers.approve("r1")
+    _ = start_clearing()
+    wait(70s)
+    expect Peers.told("r1") == "" and is_kept("r1") and not is_kept("r2")
+  })
+}
+
+test "finished repairs are cleared out even if the approvals service is down" {
+  response = each(PeerResponse.status(503), PeerResponse.stall)
+  with_services(() => {
+    finish_three_repairs()
+    set_peer("approvals", response)
+    _ = start_clearing()
+    expect becomes_true(5s, () => not is_kept("r1") and not is_kept("r2"))
+  })
+}
+
 // ## Generated stories
 
 type Plumber = ann | bo | cy | di

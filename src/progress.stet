@@ -80,6 +80,13 @@ pub fn Store.finished_at(self, id: Id) -> Moment? {
   if found.kind is :file { found.modified.moment() } else { none }
 }
 
+// Says whether the job's file in done/ holds a final report. One that's damaged doesn't.
+pub fn Store.has_final_report(self, id: Id) -> Bool {
+  saved = io.read("{@folder}/done/{id}.json")
+  progress = json.decode_saved<Progress>(saved) catch _ { return false }
+  progress.report is some(report) and report.status.is_final
+}
+
 // A sync for each file would hold up every task, so call `sync_finished` after the last.
 pub fn Store.remove_finished(self, id: Id) { io.remove("{@folder}/done/{id}.json", durable: false) }
 

@@ -16,16 +16,30 @@ const max_alerts_at_once = 32
 const first_retry_delay = 1s
 const max_retry_delay = 30s
 
+// Clearing out starts without a listing if none has come by then.
+const first_listing_wait = 2s
+const listing_read = tasks.Notify.new()
+
 shared port Turns = semaphore.Semaphore
 shared port Retries = semaphore.Semaphore
 shared port Alerts = semaphore.Semaphore
-shared port Followed = FollowedRepairs { add, remove }
+shared port Followed = FollowedRepairs { add, remove, set_listed, has_listing, is_open }
 
 // The repairs that have a task. None ever has two, so a job needs no lock.
-type FollowedRepairs { ids: Set<Id> = Set() }
+type FollowedRepairs {
+  ids: Set<Id> = Set(),
+  listed: Set<Text>? = none,  // This is the latest listing, whose repairs may yet be given one.
+}
 
 fn FollowedRepairs.add(edit self, id: Id) -> Bool { @ids.add(id) }
 fn FollowedRepairs.remove(edit self, id: Id) { @ids.swap_remove(id) }
+fn FollowedRepairs.set_listed(edit self, listed: [Text]) { @listed = Set.of(listed) }
+fn FollowedRepairs.has_listing(self) -> Bool { @listed is not none }
+
+// Says whether the repair has a task or may be given one, or none if it's too soon to know.
+fn FollowedRepairs.is_open(self, id: Id) -> Bool? {
+  if @ids.has(id) { true } else { @listed?.has(id) }
+}
 
 // Frees a repair however its task ends, so one that panicked is picked up at the next listing.
 unique type Following { id: Id } cleanup Followed.remove(id)
@@ -39,9 +53,14 @@ pub fn run(dispatcher: Dispatcher, keep: Duration?) {
       Followed = FollowedRepairs {} {
     _ = tasks.all(
       () => follow_all(dispatcher, unfinished),
-      () => if keep is some(time) { clearing.run(dispatcher.store, time) },
+      () => if keep is some(time) { clear_old_files(dispatcher, time) },
     )
   }
+}
+
+fn clear_old_files(dispatcher: Dispatcher, keep: Duration) {
+  _ = listing_read.wait_until(first_listing_wait, () => Followed.has_listing())
+  clearing.run(dispatcher.store, keep, id => Followed.is_open(id))
 }
 
 fn follow_all(dispatcher: Dispatcher, unfinished: [Id]) {
@@ -56,6 +75,8 @@ fn find_repairs(dispatcher: Dispatcher, unfinished: [Id], found: fn(Id)) {
   for id in unfinished { found(id) }
 
   while with_retries("all repairs", _ => dispatcher.approvals.open_repairs()) is some(listed) {
+    Followed.set_listed(listed)
+    listing_read.wake_all()
     for text in listed {
       if Id.of(text) is some(id) { found(id) } else { Log.line("repair {text}: invalid id") }
     }

@@ -1452,8 +1452,9 @@ fn start_clearing(keep: Str = "30d") -> HostProcess {
 
 fn set_age(name: Str, age: Duration) {
   main_host().run_function(() => {
-    at = FileTime.of(Clock.now() - age)
-    file_details.set_metadata(io.Folder.open_to_edit("state"), name, modified: at)
+    state = io.Folder.open_to_edit("state")
+    file_details.set_metadata(state, name, modified: FileTime.of(Clock.now() - age))
+    state.sync(name)  // Otherwise a power cut would bring the real date back.
   })
 }
 
@@ -1647,6 +1648,57 @@ test "finished repairs are cleared out even if the approvals service is down" {
     set_peer("approvals", response)
     _ = start_clearing()
     expect becomes_true(5s, () => not is_kept("r1") and not is_kept("r2"))
+  })
+}
+
+// test/run.py has 20,000 files, but a real disk can clear those before anything is kept waiting.
+test "no cancellation, offer, award or stop waits for a backlog, even if syncs are slow" {
+  set_time_limit(120s)
+  with_services(() => {
+    finish_three_repairs()
+    Peers.approve("r4")
+    process = start_quick_worker()
+    wait(1s)
+    Peers.accept("r4", "ann")
+    wait(2s)
+    stop(process)
+    contents = read_file("state/done/r1.json") else panic("r1 was finished")
+    backlog = List.filled_by(2000, n => "old{n}")
+    for id in backlog { write_file("state/done/{id}.json", contents) }
+    move_clock(day * 31)
+
+    Peers.withdraw("r4")
+    Peers.approve("r5")
+    set_disk_fault(:slow(20ms))
+    clearer = start_clearing()
+    expect becomes_true(1s, () => Peers.told("r4") == "ann canceled, bo canceled")
+    expect becomes_true(1s, () => Peers.told("r5") == "ann offered, bo offered")
+    Peers.accept("r5", "bo")
+    expect becomes_true(2s, () => Peers.told("r5") == "ann canceled, bo awarded")
+    stop(clearer)
+    expect 0 < backlog.count(id => is_kept(id)) < backlog.size
+
+    _ = start_clearing()
+    wait(20s)
+    expect not backlog.any(id => is_kept(id))
+  })
+}
+
+test "whatever fails, the old files go in the end, and no others do" {
+  with_services(() => {
+    finish_three_repairs()
+    Peers.approve("r1")
+    set_aside("\{")
+    simulate(() => {
+      process = start_clearing()
+      wait(3s)
+      process.signal(:term)
+      expect process.wait_for_exit(15s) is not none
+    })
+
+    _ = start_clearing()
+    wait(5s)
+    expect is_kept("r1") and not is_kept("r2") and is_kept("r3") and Peers.told("r1") == ""
   })
 }
 

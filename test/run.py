@@ -1,7 +1,7 @@
 #!/usr/bin/env python3
 # Runs the built worker on many repairs, over real sockets and a real disk. One server stands in for
 # both services, and loses some replies. Along the way, the worker is stopped, killed, and started
-# on damaged files.
+# on damaged files. Last, it clears out a backlog of old ones.
 import collections
 import http.server
 import json
@@ -14,6 +14,7 @@ import time
 
 REPAIRS = int(os.environ.get("REPAIRS", 300))
 CONTRACTORS = int(os.environ.get("CONTRACTORS", 4))
+OLD_FILES = int(os.environ.get("OLD_FILES", 20_000))
 STATUS_AFTER = {"arrived": "on_site", "delayed": "late", "backed_out": "abandoned"}
 
 roster = [{"id": f"c{n}", "trades": ["plumbing"], "tier": 1} for n in range(CONTRACTORS)]
@@ -24,7 +25,7 @@ class Repair:
 
     def __init__(self, ending, conduct):
         self.ending, self.conduct, self.approval, self.arrived = ending, conduct, "approved", None
-        self.notices, self.events, self.winners = {}, [], set()
+        self.notices, self.told_at, self.events, self.winners = {}, {}, [], set()
         self.revision, self.status, self.alerts = 0, None, set()
 
     def is_open(self):
@@ -35,7 +36,7 @@ class Repair:
             self.winners.add(contractor)
         order = [None, "offered", "awarded", "canceled"]
         if order.index(notice) > order.index(self.notices.get(contractor)):
-            self.notices[contractor] = notice
+            self.notices[contractor], self.told_at[contractor] = notice, time.monotonic()
             kinds = {"offered": ["accepted"], "awarded": [self.conduct], "canceled": ["closed", "cancel_acknowledged"]}
             self.events += [{"contractor": contractor, "kind": kind, "minutes": 20} for kind in kinds[notice]]
 
@@ -49,7 +50,7 @@ class Repair:
 
 repairs = {f"r{n}": Repair("withdrawn" if n % 2 else "completed", list(STATUS_AFTER)[n % 3]) for n in range(REPAIRS)}
 lock = threading.Lock()
-chance = random.Random(1)
+chance, loss_rate = random.Random(1), 0.01
 losses = collections.Counter()
 
 
@@ -81,7 +82,7 @@ class Services(http.server.BaseHTTPRequestHandler):
         body = self.rfile.read(int(self.headers.get("Content-Length", 0)))
         with lock:
             reply = json.dumps(answer([self.command, *self.path.split("/")[1:]], body and json.loads(body)))
-            is_lost = chance.random() < 0.01
+            is_lost = chance.random() < loss_rate
             losses[self.path] += is_lost
         self.send_response(500 if is_lost else 200)
         self.send_header("Content-Length", str(len(reply)))
@@ -110,10 +111,10 @@ url = f"http://127.0.0.1:{server.server_port}"
 settings = {"APPROVALS_URL": url, "OFFERS_URL": url, "APPROVALS_TOKEN": "fake", "OFFERS_TOKEN": "fake"}
 
 
-def work_until(is_done, stop, *options):
+def work_until(is_done, stop, *options, log=None):
     """Runs the worker until is_done(), stops it, and returns its exit code."""
     command = [os.environ["PROGRAM"], "--state", "state", "--poll", "200ms", "--arrival", "500ms", *options]
-    worker = subprocess.Popen(command, env={**os.environ, **settings})
+    worker = subprocess.Popen(command, env={**os.environ, **settings}, stderr=log)
     try:
         deadline = time.monotonic() + 120
         while not is_done():
@@ -153,3 +154,32 @@ for id, repair in repairs.items():
         repair.alerts.discard("cannot_read")  # Two lost reads in a row can outlast a patience of 1 s.
     assert repair.alerts == ({"cannot_load"} if id in damaged else set()), (id, repair.alerts)
     assert len(repair.winners) == 1 and (repair.status, standing) == expected, (id, vars(repair))
+
+# A repair is assigned, and withdrawn while the worker is stopped. It restarts on a backlog.
+loss_rate = 0
+urgent = repairs["urgent"] = Repair("approved", "delayed")
+assert work_until(lambda: urgent.status in ("assigned", "late"), subprocess.Popen.terminate) == 0
+[winner] = urgent.winners
+assert urgent.notices[winner] == "awarded"
+urgent.approval = "withdrawn"
+
+done = pathlib.Path("state/done")
+recent, contents = set(os.listdir(done)), (done / "r0.json").read_bytes()
+old_files = sorted(done / f"old{n}.json" for n in range(OLD_FILES))
+modified = time.time() - 31 * 24 * 3600
+for path in old_files:
+    path.write_bytes(contents)
+    os.utime(path, (modified, modified))
+
+started = time.monotonic()
+log_path = pathlib.Path("clearing.log")
+with log_path.open("w") as log:
+    is_cleared = lambda: not urgent.is_open() and not old_files[-1].exists()
+    assert work_until(is_cleared, subprocess.Popen.terminate, "--keep", "30d", log=log) == 0
+
+waited = urgent.told_at[winner] - started
+print(f"canceled after {waited:.2f} s, and cleared {OLD_FILES} files in {time.monotonic() - started:.2f} s")
+assert urgent.notices[winner] == "canceled" and waited < 5
+assert set(os.listdir(done)) - {"urgent.json"} == recent
+deletions = [line for line in log_path.read_text().splitlines() if "cleared out" in line]
+assert deletions == [f"repair {path.stem}: cleared out" for path in old_files]

@@ -16,6 +16,9 @@ pub fn run(store: Store, keep: Duration, is_open: fn(Id) -> Bool?) {
 
 // Whatever fails is logged, and left for the next look.
 fn look(store: Store, keep: Duration, is_open: fn(Id) -> Bool?) {
+  claim never fails
+  claim before clear_out(_, _, age, _) { age == keep }
+
   ids = store.finished() catch e {
     return log_failure("all repairs: will retry: clearing out: {e}")
   }
@@ -43,6 +46,30 @@ fn look(store: Store, keep: Duration, is_open: fn(Id) -> Bool?) {
 
 // Deletes the repair's file if it's old and no longer needed, and returns whether it did.
 fn clear_out(store: Store, id: Id, keep: Duration, is_open: Bool?) -> Bool {
+  // Only this repair's file is deleted, and only if it's a plain file that's at least `keep` old.
+  claim before Store.remove_finished(_, removed) {
+    removed == id
+      and last Store.finished_at(_, id) returned some(at)
+      and last Clock.now returned now
+      and now - at >= keep
+  }
+
+  // Deleting it never lets an open repair start over.
+  claim before Store.remove_finished(_, _) {
+    is_open == false or (is_open is none and Store.has_final_report(_, id) returned true)
+  }
+
+  // Nothing else keeps an old file, and the result says what happened.
+  claim if succeeds { result == (Store.remove_finished(_, id) returned _) }
+  claim if succeeds and not result {
+    is_open == true
+      or (is_open is none and Store.has_final_report(_, id) returned false)
+      or Store.finished_at(_, id) returned none
+      or (last Store.finished_at(_, id) returned some(at)
+        and last Clock.now returned now
+        and now - at < keep)
+  }
+
   finished_at = store.finished_at(id) else return false
   if Clock.now() - finished_at < keep { return false }
 

@@ -33,6 +33,8 @@ pub fn Store.open(take folder: Path) -> Store {
   Store { _lock: io.lock("{folder}/", 0s), folder }
 }
 
+fn Store.done_file(self, id: Id) -> Path { "{@folder}/done/{id}.json" }
+
 pub fn Store.unfinished(self) -> List<Id> { ids_in("{@folder}/open") }
 pub fn Store.finished(self) -> List<Id> { ids_in("{@folder}/done") }
 
@@ -64,30 +66,43 @@ pub fn Store.finish(self, id: Id, progress: Progress) {
   // Even after a power cut, the job is in one of the two folders.
   claim before io.remove(_, _) { io.save(_, _, true) returned _ }
 
-  io.save("{@folder}/done/{id}.json", json.encode(progress))
+  io.save(@done_file(id), json.encode(progress))
   io.remove("{@folder}/open/{id}.json")
 }
 
 pub fn Store.is_finished(self, id: Id) -> Bool {
   claim if succeeds { last io.exists returned exists and exists == result }
 
-  io.exists("{@folder}/done/{id}.json")
+  io.exists(@done_file(id))
 }
 
 // Returns when the job's file in done/ was last modified, or none unless it's a plain file.
 pub fn Store.finished_at(self, id: Id) -> Moment? {
-  found = try file_details.metadata("{@folder}/done/{id}.json", follow: false)
+  claim if succeeds {
+    last file_details.metadata(path, false) returned seen
+      and identical(path, @done_file(id))
+      and result
+        == if seen is some(file) and file.kind is :file { file.modified.moment() } else { none }
+  }
+
+  found = try file_details.metadata(@done_file(id), follow: false)
   if found.kind is :file { found.modified.moment() } else { none }
 }
 
 // Says whether the job's file in done/ holds a final report. One that's damaged doesn't.
 pub fn Store.has_final_report(self, id: Id) -> Bool {
-  saved = io.read("{@folder}/done/{id}.json")
+  saved = io.read(@done_file(id))
   progress = json.decode_saved<Progress>(saved) catch _ { return false }
   progress.report is some(report) and report.status.is_final
 }
 
 // A sync for each file would hold up every task, so call `sync_finished` after the last.
-pub fn Store.remove_finished(self, id: Id) { io.remove("{@folder}/done/{id}.json", durable: false) }
+pub fn Store.remove_finished(self, id: Id) {
+  claim if succeeds { io.remove returned _ }
+  claim before io.remove(path, _) { identical(path, @done_file(id)) }
+  claim never uses files except [io.remove]
+
+  io.remove(@done_file(id), durable: false)
+}
 
 pub fn Store.sync_finished(self) { io.sync("{@folder}/done") }

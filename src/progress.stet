@@ -96,7 +96,7 @@ pub fn Store.has_final_report(self, id: Id) -> Bool {
   progress.report is some(report) and report.status.is_final
 }
 
-// A sync for each file would hold up every task, so call `sync_finished` after the last.
+// A sync for each file would make a backlog far slower, so call `sync_finished` after the last.
 pub fn Store.remove_finished(self, id: Id) {
   claim if succeeds { io.remove returned _ }
   claim before io.remove(path, _) { identical(path, @done_file(id)) }

@@ -1,7 +1,7 @@
 # Notes
 
 ## Open questions
-- **Should `--keep` delete the file of a repair that's still listed as open?** It doesn't, because rules 1 and 6 outrank it. A damaged file that's moved to done/, as README.md advises, keeps its old date, and is all that stops the repair from starting over with a second winner. So it stays until the repair has a final report, even though that holds the tenant's address past `--keep`.
+None.
 
 ## Rules that must always hold
 1. Only one contractor ever gets the job, and it's one who accepted it.
@@ -18,6 +18,7 @@
 12. A report says that the winner arrived only if the offers service said so, and no later report takes that back.
 13. Clearing out deletes nothing but repairs' files in done/ that are at least `--keep` old.
 14. No offer, award or cancellation waits for a backlog of old files to be cleared.
+15. `--keep` leaves the file of a repair that's still listed as open, however old it is.
 
 ## Other rules
 - Nothing is offered or awarded while the approval can't be read. Cancellations still go out.

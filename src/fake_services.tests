@@ -131,12 +131,16 @@ fn FakeRepair.history(self) -> Text {
   json.object().raw_list("events", events + delays).finish()
 }
 
-pub shared type Services { pub repairs: Map<Text, FakeRepair> = Map() }
+pub shared type Services {
+  pub repairs: Map<Text, FakeRepair> = Map(),
+  pub listing: Text? = none,  // This is sent in place of the true list of open repairs.
+}
 
 pub Services is Peers {
   fn respond(edit self, request: PeerRequest) -> FakeResponse {
     expect request.header("authorization") == "Bearer {request.peer}-token"
     if request.route is ["GET", "repairs"] {
+      if @listing is some(body) { return FakeResponse { body } }
       open = @repairs.keys().filter(id => @repairs[id].is_open())
       return FakeResponse { body: json.object().put("open", open).finish() }
     }

@@ -600,6 +600,31 @@ test "a damaged file or a bad id is logged, and doesn't hold up other repairs" {
   })
 }
 
+test "a listed entry that isn't a string is logged and skipped" {
+  with_services(() => {
+    Peers.listing = `{"open": [1042, null, "r1", {"id": "r2"}]}`
+    since = checkpoint()
+    process = start_worker()
+    wait(4s)
+    expect Peers.told("r1") == "ann offered, bo offered"
+    expect process.stderr().count(": invalid id") == 3
+    expect process.stderr().contains("repair 1042: invalid id")
+    for id in ["1042", "null", "r2"] { expect since.outgoing_calls("GET /repairs/{id}").is_empty() }
+  })
+}
+
+test "a listing that isn't a list is a failed call" {
+  with_services(() => {
+    Peers.listing = each(`{"open": "r1"}`, `{"open": null}`, `{}`)
+    process = start_worker()
+    wait(5s)
+    expect Peers.told("r1") == "" and process.stderr().count("all repairs: will retry") > 1
+
+    Peers.listing = none
+    expect is_soon_told("ann offered, bo offered")
+  })
+}
+
 test "an electrician with a bad id doesn't keep a burst pipe from the plumbers" {
   with_services(() => {
     Peers.repairs["r1"].contractors.push(`{"id": "Volt & Co", "trades": ["electrical"], "tier": 1}`)

@@ -1,5 +1,6 @@
 // These tests run the real main against the fake services, on a simulated network, disk and clock.
 import file_details
+import json
 import system { FileTime }
 import time
 import server/scenarios {
@@ -610,6 +611,16 @@ test "a listed entry that isn't a string is logged and skipped" {
     expect process.stderr().count(": invalid id") == 3
     expect process.stderr().contains("repair 1042: invalid id")
     for id in ["1042", "null", "r2"] { expect since.outgoing_calls("GET /repairs/{id}").is_empty() }
+  })
+}
+
+test "whatever else is listed, a sound repair is offered" (odd: json.Sample, is_first: Bool) {
+  var entries: List<Text> = [`"r1"`]
+  entries.insert(if is_first { 0 } else { 1 }, json.encode(odd.tree()))
+  with_services(() => {
+    Peers.listing = json.object().raw_list("open", entries).finish()
+    _ = start_worker()
+    expect is_soon_told("ann offered, bo offered")
   })
 }
 

@@ -43,5 +43,5 @@ None.
 - While a job can't be saved, nothing is sent for it but alerts, and the cancellations after a withdrawal. Nothing is sent to the contractors of a job whose file is damaged. Other repairs go on.
 - A try counts as meeting a problem if it ends with one, so not if a withdrawn job's first save fails and its second works. A failure to look in done/ is `cannot_load`, and a failure to move a finished job there is `cannot_save`.
 - No turn waits for an alert. 32 alerts are sent at once, and a repair's go one at a time. One that has to wait is replaced by the next try's, or dropped if that try meets no problem.
-- A repair whose own id is invalid shows only in the log.
+- A repair whose own id is invalid, or isn't a string, shows only in the log.
 - A finished repair is never started again while its file is in done/. Only `--keep` removes those files, and after that the worker would take the same id for a new repair.

@@ -12,16 +12,20 @@ pub fn from_env() -> Approvals {
   Approvals { api: web.from_env(url: "APPROVALS_URL", bearer: "APPROVALS_TOKEN") }
 }
 
-data Listing is Json { open: List<Text> }
+data Listing is Json { open: List<json.RawJson> }
 
-// Lists the repairs that have no final report. The ids aren't checked here, so that a bad one
-// doesn't hold up the others.
-pub fn Approvals.open_repairs(self) -> List<Text> {
+// Lists the repairs that have no final report. Leaves out any entry that isn't a valid id, so that
+// it doesn't hold up the others.
+pub fn Approvals.open_repairs(self) -> List<Id> {
   reply = @api.get_json<Listing>("/repairs") catch e {
     fail error.with_context(e, "reading the open repairs")
   }
 
-  reply.open
+  reply.open.filter_map(entry => repairs.read_id(entry) else {
+    text = entry.decode<Text>() catch _ { entry.json() }
+    Log.line("repair {text}: invalid id")
+    none
+  })
 }
 
 data Details is Json {

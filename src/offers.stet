@@ -12,7 +12,7 @@ pub fn from_env() -> Offers {
 }
 
 data History is Json { events: List<ListedEvent> }
-data ListedEvent { contractor: Text, kind: ListedKind, minutes: json.RawJson? }
+data ListedEvent { contractor: json.RawJson, kind: ListedKind, minutes: json.RawJson? }
 
 type ListedKind =
   | accepted
@@ -43,7 +43,7 @@ pub fn Offers.events(self, id: Id) -> List<Event> {
   }
 
   reply.events.filter_map(each => Event {
-    contractor: try Id.of(each.contractor),
+    contractor: try repairs.read_id(each.contractor),
     kind: try each.read_kind(),
   })
 }

@@ -41,9 +41,10 @@ test "any other delay is ignored, and hides no other event" {
   expect events_in(listed) == [event("ann", :arrived)]
 }
 
-test "whoever else has an event, a contractor's acceptance is read" (stranger: Text) {
+test "whoever else has an event, a contractor's acceptance is read" (name: Text, odd: json.Sample) {
+  stranger = each(json.encode(name), json.encode(odd.tree()))
   events: List<Text> = [
-    json.object().put("contractor", stranger).put("kind", "declined").finish(),
+    json.object().raw("contractor", stranger).put("kind", "declined").finish(),
     `{"contractor":"ann","kind":"accepted"}`,
   ]
   body = json.object().raw_list("events", events).finish()

@@ -8,6 +8,12 @@ fn is_id(text: Str) -> Bool {
   1 <= text.size <= 128 and text.bytes.all(byte => byte is 'a'..='z' | '0'..='9' | '-' | '_')
 }
 
+// Anything but a string is an invalid id, even a number that's spelled like a valid one.
+pub fn read_id(value: json.RawJson) -> Id? {
+  text = value.decode<Text>() catch _ { return none }
+  Id.of(text)
+}
+
 // The lower the tier, the more the landlord prefers the contractor.
 pub data Contractor { id: Id, trades: List<Text>, tier: Int }
 pub Contractor is Json

@@ -28,12 +28,12 @@ shared port Followed = FollowedRepairs { add, remove, set_listed, has_listing, i
 // The repairs that have a task. None ever has two, so a job needs no lock.
 type FollowedRepairs {
   ids: Set<Id> = Set(),
-  listed: Set<Text>? = none,  // This is the latest listing, whose repairs may yet be given one.
+  listed: Set<Id>? = none,  // This is the latest listing, whose repairs may yet be given one.
 }
 
 fn FollowedRepairs.add(edit self, id: Id) -> Bool { @ids.add(id) }
 fn FollowedRepairs.remove(edit self, id: Id) { @ids.swap_remove(id) }
-fn FollowedRepairs.set_listed(edit self, listed: [Text]) { @listed = Set.of(listed) }
+fn FollowedRepairs.set_listed(edit self, listed: [Id]) { @listed = Set.of(listed) }
 fn FollowedRepairs.has_listing(self) -> Bool { @listed is not none }
 
 // Says whether the repair has a task or may be given one, or none if it's too soon to know.
@@ -77,9 +77,7 @@ fn find_repairs(dispatcher: Dispatcher, unfinished: [Id], found: fn(Id)) {
   while with_retries("all repairs", _ => dispatcher.approvals.open_repairs()) is some(listed) {
     Followed.set_listed(listed)
     listing_read.wake_all()
-    for text in listed {
-      if Id.of(text) is some(id) { found(id) } else { Log.line("repair {text}: invalid id") }
-    }
+    for id in listed { found(id) }
 
     if tasks.sleep(dispatcher.timing.poll) is not :woke { return }
   }

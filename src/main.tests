@@ -1478,6 +1478,47 @@ test "a repair's own allowance is used if it's valid, and otherwise logged" {
   })
 }
 
+// ## Stopping in the middle of a turn
+
+fn set_notices_to(contractor: Str, response: PeerResponse) {
+  behavior = Behavior { path: "/repairs/r1/offers/{contractor}", response }
+  set_peer_behavior("offers", behavior, optional: true)
+}
+
+test "an award that was confirmed just before a clean stop stands, and times the winner" {
+  is_completed = each(true, false)
+  with_services(() => {
+    work_for(1s)
+    set_notices_to("bo", :slow(3s))
+    Peers.accept("r1", "ann")
+    set_clock("12:00:00")
+    work_for(2s)
+
+    if is_completed { Peers.complete("r1") }
+    wait(30m)
+    _ = start_worker()
+    wait(15s)
+    expect Peers.told("r1") == "ann awarded, bo canceled" and Peers.repairs["r1"].chosen == "ann"
+    expect if is_completed {
+      Peers.status("r1") == "completed"
+    } else {
+      is_due("assigned", "14:00:00")
+    }
+  })
+}
+
+test "a stage whose first offer was confirmed just before a clean stop doesn't begin again" {
+  with_services(() => {
+    set_notices_to("bo", :slow(3s))
+    process = start_command("--state state --stage 2m")
+    wait(2s)
+    stop(process)
+    wait(150s)
+    _ = start_command("--state state --stage 2m")
+    expect is_soon_told("ann offered, bo offered, cy offered")
+  })
+}
+
 // ## Clearing out
 
 const day = 24h

@@ -1519,6 +1519,55 @@ test "a stage whose first offer was confirmed just before a clean stop doesn't b
   })
 }
 
+// What keeps the worker from saving a confirmation straight away.
+type Lag = other_is_slow | other_hangs | other_fails | disk_is_full
+type Tenths = Int where 0 <= it <= 200
+
+test "whenever a clean stop comes, and whatever is under way, a confirmation is kept" (
+  tenths: Tenths,
+) {
+  set_time_limit(120s)
+  (notice, has_accepted) =
+    each(("offered", false), ("awarded", true), ("canceled", true), ("canceled", false))
+  lag = each(Lag.all)
+  with_services(() => {
+    if notice != "offered" { work_for(1s) }
+    if has_accepted {
+      for who in ["ann", "bo"] { Peers.accept("r1", who) }
+    }
+
+    if notice == "canceled" { Peers.withdraw("r1") }
+
+    // Ann's notice is confirmed at noon.
+    set_notices_to("ann", :slow(1s))
+    set_notices_to("bo", match lag {
+      :other_is_slow => :slow(3s)
+      :other_hangs => :stall
+      :other_fails => :status(500)
+      :disk_is_full => :ok
+    })
+
+    set_clock("11:59:59")
+    process = start_watching()
+    wait(800ms)
+    if lag is :disk_is_full { set_disk_fault(:full) }
+    wait(500ms + 100ms * tenths)
+    set_disk_fault(:ok)
+    stop(process)
+
+    since = checkpoint()
+    set_notices_to("bo", :ok)
+    set_clock("12:00:57")
+    _ = start_watching()
+    wait(2500ms)
+    if notice == "awarded" { expect is_due("assigned", "12:30:00") }
+    expect not Peers.told("r1").contains("cy")
+    wait(2s)
+    expect Peers.told("r1").contains("cy") == (notice == "offered")
+    expect since.outgoing_calls("PUT /repairs/r1/offers/ann").is_empty()
+  })
+}
+
 // ## Clearing out
 
 const day = 24h

@@ -19,6 +19,7 @@ None.
 13. Clearing out deletes nothing but repairs' files in done/ that are at least `--keep` old.
 14. No offer, award or cancellation waits for a backlog of old files to be cleared.
 15. `--keep` leaves the file of a repair that's still listed as open, however old it is.
+16. A clean stop never loses a confirmation that the worker had received, so long as it can save.
 
 ## Other rules
 - Nothing is offered or awarded while the approval can't be read. Cancellations still go out.
@@ -29,7 +30,7 @@ None.
 - An arrival confirms the award. A repair that's completed with its award unconfirmed is called off, unless its winner arrived and didn't back out. If it has a winner who isn't known to have backed out, that's decided by events read after the completion.
 - A repair that's completed with its award confirmed doesn't wait for the events. An arrival that's read afterwards goes in a second `completed` report, and a backing out that's read afterwards doesn't call it off.
 - The winner is due an allowance after the award is confirmed, or after they were chosen if an older worker assigned the repair. Their delays add one more allowance at most, and changing `--arrival` moves no due time that's been set.
-- If the worker stops after sending an award and before saving the answer, the next run sends it again. The winner is timed from that confirmation, but is never due more than two allowances after the award that was cut short. So after a long stop they can be `late` at once, even if the first award never reached them.
+- If the worker stops while an award is waiting for its answer, or is killed before saving it, the next run sends it again. The winner is timed from that confirmation, but is never due more than two allowances after the award that was cut short. So after a long stop they can be `late` at once, even if the first award never reached them.
 - A withdrawn repair whose winner has arrived needs the manager at once, until they acknowledge or back out.
 - A withdrawal's cancellations don't wait for a save.
 - An earlier stage's offers stay open as the stages widen. Of acceptances that come together, the first in the offers service's list wins.

@@ -16,6 +16,8 @@ const max_sends_at_once = 8
 // approval.
 const send_window = 5s
 
+pub const max_stop_time = 10s
+
 pub data Timing { stage: Duration, patience: Duration, arrival: Duration, poll: Duration }
 
 pub data Dispatcher { approvals: Approvals, offers: Offers, store: Store, timing: Timing }
@@ -29,6 +31,8 @@ pub type Active {
   reported_revision: Int = 0,
   // This is when an earlier run sent an award, if it stopped before it saved the answer.
   unanswered_award: Moment? = none,
+  // Unlike the services' news, the answers to notices can't be read again.
+  has_unsaved_answers: Bool = false,
 }
 
 // Says whether this is the job's latest save, made before the turn began or since.
@@ -250,28 +254,41 @@ pub fn Dispatcher.take_turn(self, edit active: Active) -> Bool {
   // The approvals service remembers a withdrawal, so its cancellations needn't wait for the disk.
   // The save is tried again before the report.
   @save(edit active) catch e {
-    if active.progress.job.withdrawn_at is none { fail e }
+    if active.progress.job.withdrawn_at is none {
+      active.progress.job.set_award_sent_at(active.unanswered_award)
+      fail e
+    }
   }
 
   var unreachable = List<Id>()
+  var reached_at: Moment? = none
   var confirmed_at: Moment? = none
+  var is_award_cut_short = false
   for delivery in @deliver(active.id, active.progress.job, approval) {
+    active.has_unsaved_answers = true
     match delivery {
       :delivered(message, at) => {
         active.progress.job.mark_delivered(message)
         if message.notice is :awarded { confirmed_at = at }
+        if active.progress.job.unreached.has(message.contractor) {
+          reached_at = min(at, reached_at else at)
+        }
       }
       :failed(contractor, e) => {
         if events is not none and not offers.is_outage(e) { unreachable.push(contractor) }
         failures.push(e)
       }
+      :cut_short(notice) => if notice is :awarded { is_award_cut_short = true }
       :postponed => {}
     }
   }
 
-  active.progress.job.time_stage(unreachable, Clock.now(), @timing.stage)
+  active.progress.job.time_stage(unreachable, reached_at else Clock.now(), @timing.stage)
   active.progress.job.set_award_sent_at(active.unanswered_award)
   active.progress.job.time_arrival(confirmed_at, @timing.arrival)
+  if is_award_cut_short {
+    active.progress.job.set_award_sent_at(active.unanswered_award else sent_at)
+  }
 
   report = reports.report_on(active.progress.job, Clock.now(), @timing.patience)
   if active.progress.report != report { log_report(active.id, report) }
@@ -292,6 +309,17 @@ pub fn Dispatcher.take_turn(self, edit active: Active) -> Bool {
   report.status.is_final
 }
 
+// Saves what would otherwise be lost with this run, even though its task has been canceled.
+pub fn Dispatcher.put_down(self, edit active: Active) {
+  claim if succeeds and old active.has_unsaved_answers {
+    is_on_disk(old active, old active.progress)
+  }
+
+  claim never uses network
+
+  if active.has_unsaved_answers { tasks.uncanceled(max_stop_time, () => @save(edit active)) }
+}
+
 fn Dispatcher.read_events(self, id: Id, edit failures: List<error.Error>) -> List<jobs.Event>? {
   @offers.events(id) catch e {
     failures.push(e)
@@ -308,11 +336,13 @@ fn Dispatcher.save(self, edit active: Active) {
   }
 
   active.saved = active.progress
+  active.has_unsaved_answers = false
 }
 
 type Delivery =
   | delivered(jobs.Message, at: Moment)
   | failed(contractor: Id, error.Error)
+  | cut_short(jobs.Notice)  // The worker is stopping, and the notice may have got through.
   | postponed
 
 fn Dispatcher.deliver(self, id: Id, job: Job, approval: Approval?) -> List<Delivery> {
@@ -341,7 +371,11 @@ fn Dispatcher.deliver(self, id: Id, job: Job, approval: Approval?) -> List<Deliv
   deadline = Clock.monotonic() + send_window
   tasks.map(messages, max_tasks: max_sends_at_once, message => {
     if Clock.monotonic() >= deadline { return Delivery.postponed }
-    @offers.send(id, job.repair, message) catch e { return Delivery.failed(message.contractor, e) }
+    @offers.send(id, job.repair, message) catch e {
+      if tasks.is_canceled() { return Delivery.cut_short(message.notice) }
+      return Delivery.failed(message.contractor, e)
+    }
+
     Delivery.delivered(message, Clock.now())
   })
 }

@@ -436,8 +436,9 @@ fn Job.open_stage(edit self, ends: Moment) {
   @stage_ends = ends
 }
 
-// Gives a stage its full time from when its first offer is confirmed. `unreachable` has those whose
-// offers failed just now while the offers service was up.
+// Gives a stage its full time from when its first offer is confirmed. `now` is when that happened,
+// if it just has. `unreachable` has those whose offers failed just now while the offers service was
+// up.
 pub fn Job.time_stage(edit self, unreachable: [Id], now: Moment, stage_length: Duration) {
   claim identical(self, Job { ..old self, stage_ends: @stage_ends, unreached: @unreached })
 

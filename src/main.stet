@@ -60,7 +60,7 @@ claim never uses Store.remove_finished except [clearing.clear_out]
 claim never uses Offers.send except [Dispatcher.take_turn]
 claim never uses Approvals.send_report except [Dispatcher.take_turn]
 claim never uses Approvals.send_alert except [Dispatcher.alert]
-claim never uses Store.save except [Dispatcher.take_turn]
+claim never uses Store.save except [Dispatcher.take_turn, Dispatcher.put_down]
 claim never uses Store.finish except [Dispatcher.take_turn]
 claim never uses Job.advance except [Dispatcher.take_turn]
 claim never uses Job.mark_delivered except [Dispatcher.take_turn]
@@ -92,8 +92,11 @@ fn main() -> u8 {
     timing: Timing { stage, patience, arrival, poll },
   }
 
-  // A decision is saved before it's acted on, or can be read again, so a stop has nothing to save.
-  _ = sockets.until_signal([:int, :term, :hup], 10s, () => worker.run(dispatcher, keep)) catch e {
+  _ = sockets.until_signal(
+    [:int, :term, :hup],
+    dispatch.max_stop_time,
+    () => worker.run(dispatcher, keep),
+  ) catch e {
     return io.report(1, "repair-dispatch: {e}")
   }
 

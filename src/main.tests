@@ -1386,20 +1386,22 @@ test "a winner is timed from the award's own reply, and not from their choice or
 test "a confirmation that's lost before it's saved puts off the due time by one allowance at most" {
   (restart_at, status, due) =
     each(("12:10:00", "assigned", "12:40:00"), ("15:00:00", "late", "13:00:00"))
+
+  // A kill loses a reply while the turn waits for another. A clean stop only loses one that's to
+  // come.
+  (slow, is_killed) = each(("bo", true), ("ann", true), ("ann", false))
   with_services(() => {
     work_for(1s)
-    Peers.accept("r1", "ann")
-
-    // The turn is still waiting for bo's cancellation when the worker stops.
-    set_peer_behavior("offers", Behavior { path: "/repairs/r1/offers/bo", response: :stall })
+    for who in ["ann", "bo"] { Peers.accept("r1", who) }
+    set_notices_to(slow, :slow(3s))
     set_clock("12:00:00")
     process = start_watching()
-    expect is_soon_told("ann awarded, bo offered")
     wait(1s)
-    process.signal(each(:term, :kill))
-    expect process.wait_for_exit(1s) is not none
+    process.signal(if is_killed { :kill } else { :term })
+    expect process.wait_for_exit(1s) is not none and is_soon_told("ann awarded, bo canceled")
 
-    set_peer_behavior("offers", Behavior { path: "/repairs/r1/offers/bo" })
+    Peers.acknowledge("r1", "bo")
+    set_notices_to(slow, :ok)
     set_clock(restart_at)
     _ = start_watching()
     expect becomes_true(2s, () => is_due(status, due))

@@ -5,7 +5,7 @@ import semaphore
 import tasks
 import ./alerts { Problem, Streak, Trouble }
 import ./clearing
-import ./dispatch { Dispatcher }
+import ./dispatch { Active, Dispatcher }
 import ./repairs { Id }
 
 // These bound the connections and files that are open, and not the number of repairs.
@@ -127,6 +127,12 @@ fn work_on(dispatcher: Dispatcher, id: Id, after_try: fn(Problem?)) {
   })) else return
 
   var active = picked_up else return
+  take_turns(dispatcher, id, edit active, after_try)
+  dispatcher.put_down(edit active) catch e { Log.line("repair {id}: not saved at the stop: {e}") }
+}
+
+// Runs until the job is finished or the worker is stopping.
+fn take_turns(dispatcher: Dispatcher, id: Id, edit active: Active, after_try: fn(Problem?)) {
   loop {
     is_finished = with_retries("repair {id}", is_retry => when_free(is_retry, () => {
       dispatcher.take_turn(edit active) catch e {

@@ -1570,6 +1570,78 @@ test "whenever a clean stop comes, and whatever is under way, a confirmation is 
   })
 }
 
+// ## Held-up repairs
+
+fn start_impatient_worker() -> HostProcess {
+  start_command("--state state --stage 2m --patience 5s --poll 100ms")
+}
+
+fn set_approval(response: PeerResponse) {
+  set_peer_behavior("approvals", Behavior { path: "/repairs/r1/approval", response })
+}
+
+test "a stage with no confirmed offer is stalled after --patience, until it has one" {
+  response = PeerResponse.status(each(503, 429, 500))
+  with_services(() => {
+    set_notices(response)
+    _ = start_impatient_worker()
+    expect consistently(5s, () => not Peers.is_flagged("r1"))
+    wait(35s)
+    expect consistently(20s, () => Peers.status("r1") == "stalled" and Peers.is_flagged("r1"))
+
+    set_notices(:ok)
+    wait(35s)
+    expect Peers.told("r1") == "ann offered, bo offered"
+    expect Peers.status("r1") == "offering" and not Peers.is_flagged("r1")
+  })
+}
+
+test "a stage with one confirmed offer isn't held up" {
+  with_services(() => {
+    set_notices_to("bo", :status(503))
+    _ = start_impatient_worker()
+    wait(95s)
+    expect Peers.status("r1") == "offering" and Peers.repairs["r1"].revision == 1
+  })
+}
+
+test "an acceptance that waits for an unreadable approval is stalled, unless that's brief" {
+  is_brief = each(false, true)
+  with_services(() => {
+    process = start_impatient_worker()
+    expect is_soon_reported("offering")
+    set_approval(:status(500))
+    Peers.accept("r1", "ann")
+    expect consistently(if is_brief { 2s } else { 5s }, () => Peers.status("r1") == "offering")
+    if not is_brief {
+      wait(35s)
+      expect consistently(20s, () => Peers.status("r1") == "stalled")
+      expect Peers.told("r1") == "ann offered, bo offered"
+    }
+
+    set_approval(:ok)
+    expect is_reported_in(35s, "assigned") and not Peers.is_flagged("r1")
+    expect process.stderr().contains("stalled") == not is_brief
+  })
+}
+
+test "a last stage that has reached nobody is stalled and not unfilled, and then gets its time" {
+  response = PeerResponse.status(each(503, 500))
+  with_services(() => {
+    Peers.approve_for_crowd("r1", 2)
+    set_notices(response)
+    process = start_command("--state state --stage 5s --patience 10m --poll 100ms")
+    wait(40s)
+    expect consistently(20s, () => Peers.status("r1") == "stalled")
+    expect not process.stderr().contains("unfilled")
+
+    set_notices(:ok)
+    expect is_reported_in(35s, "offering")
+    expect consistently(4s, () => Peers.status("r1") == "offering")
+    expect is_reported_in(2s, "unfilled")
+  })
+}
+
 // ## Clearing out
 
 const day = 24h

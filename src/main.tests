@@ -1642,6 +1642,58 @@ test "a last stage that has reached nobody is stalled and not unfilled, and then
   })
 }
 
+table Call | service: Str {
+  events   | "offers"
+  approval | "approvals"
+  offers   | "offers"
+}
+
+table Failure | response: PeerResponse {
+  broken      | :status(500)
+  unavailable | :status(503)
+  limited     | :status(429)
+  hanging     | :stall
+}
+
+type Spells = List<(Call, Failure)> where it.size == 4
+
+fn set_call(call: Call, response: PeerResponse) {
+  behavior = Behavior { path: "/repairs/r1/{call.name}", response }
+  set_peer_behavior(call.service, behavior, optional: true)
+}
+
+test "whatever mix of failures keeps a repair from a contractor, it's flagged on time" (
+  spells: Spells,
+  has_accepted: Bool,
+) {
+  set_time_limit(120s)
+  with_services(() => {
+    _ = start_command("--state state --stage 1h --patience 2m --poll 1s")
+    if has_accepted {
+      wait(500ms)
+      Peers.accept("r1", "ann")
+    }
+
+    // Each spell lasts 45 s, so the patience runs out in the third, with a minute left for a retry.
+    for at, (call, failure) in spells {
+      set_call(call, failure.response)
+      wait(1s)
+      for other in [Call.events, Call.approval] {
+        if other != call { set_call(other, :ok) }
+      }
+
+      wait(28s)
+      if at < 3 { expect not Peers.is_flagged("r1") }
+      wait(16s)
+    }
+
+    expect Peers.status("r1") == "stalled" and Peers.is_flagged("r1")
+    for call in Call.all { set_call(call, :ok) }
+    expect is_reported_in(45s, if has_accepted { "assigned" } else { "offering" })
+    expect not Peers.is_flagged("r1")
+  })
+}
+
 // ## Clearing out
 
 const day = 24h

@@ -20,6 +20,7 @@ None.
 14. No offer, award or cancellation waits for a backlog of old files to be cleared.
 15. `--keep` leaves the file of a repair that's still listed as open, however old it is.
 16. A clean stop never loses a confirmation that the worker had received, so long as it can save.
+17. A repair that failures have kept from getting a contractor for `--patience` is flagged at its next try.
 
 ## Other rules
 - Nothing is offered or awarded while the approval can't be read. Cancellations still go out.
@@ -35,7 +36,8 @@ None.
 - A withdrawal's cancellations don't wait for a save.
 - An earlier stage's offers stay open as the stages widen. Of acceptances that come together, the first in the offers service's list wins.
 - A repair's trade, summary, contractors and `arrival_minutes` are read once, when the worker first sees it. So one that an older worker started goes by `--arrival`. A contractor who is listed twice is asked once, at the lower tier. One whose entry can't be read is logged and left out, and the others are asked.
-- A stage is timed from when the offers service first confirms one of its offers. Until then the next stage waits, unless one of those offers still fails a stage's length after it opened, and not for an outage. An outage is a 503, a 429, or events that can't be read.
+- A stage is timed from when the offers service first confirms one of its offers. Until then the next stage waits, unless one of those offers still fails a stage's length after it opened, and not for an outage. An outage is a 503, a 429, or events that can't be read. The last stage is never passed over.
+- A hold-up is timed from the start of the first call that failed, so a call that hangs counts. It ends with a try that reads both services and is left with no award or stage to confirm.
 - A silence is timed from when the worker decides to cancel, whether or not the notice gets through. Stages and silences run on while the worker is stopped, but no stage is skipped.
 - Everyone who was asked gets a cancellation, even if they declined. One that the offers service doesn't confirm or close is flagged like a contractor's silence. A flag clears when its cause does.
 - An offer or an award can cross with a withdrawal that the worker hasn't read yet. It's then canceled like any other.

@@ -33,6 +33,15 @@ pub type Active {
   unanswered_award: Moment? = none,
   // Unlike the services' news, the answers to notices can't be read again.
   has_unsaved_answers: Bool = false,
+  // This is when failures began to keep the job from a contractor, if every turn since has met one.
+  held_up_since: Moment? = none,
+}
+
+// `unread_at` is when the turn's first failed read began, and `decided_at` when its notices were
+// due.
+fn Active.time_hold_up(edit self, unread_at: Moment?, decided_at: Moment) {
+  is_held_up = unread_at is not none or @progress.job.needs_confirmation()
+  @held_up_since = if is_held_up { @held_up_since else unread_at else decided_at } else { none }
 }
 
 // Says whether this is the job's latest save, made before the turn began or since.
@@ -174,16 +183,27 @@ pub fn Dispatcher.take_turn(self, edit active: Active) -> Bool {
   // The winner is timed by any award that an earlier run left unanswered, and no report is made on
   // a delivered award that has no due time.
   claim before Job.time_arrival(job, _, _) { job.award_sent_at == old active.unanswered_award }
-  claim before reports.report_on(job, _, _) {
+  claim before reports.report_on(job, _, _, _) {
     if job.award is some(award) and job.offers[award.contractor].delivered == :awarded {
       job.deadline is not none
     }
   }
 
+  // A report goes by a hold-up exactly when this turn met one, and any mix of them has one start.
+  claim before reports.report_on(job, _, _, since) {
+    if Offers.events failed _ or Approvals.approval failed _ or job.needs_confirmation() {
+      since is not none and (old active.held_up_since is none or since == old active.held_up_since)
+    } else {
+      since is none
+    }
+  }
+
+  claim every reports.report_on(_, _, _, since) returned _ { active.held_up_since == since }
+
   // The manager gets the report on this job, once both are saved.
   claim before Approvals.send_report(_, id, revision, report) {
     id == old active.id
-      and last reports.report_on(job, _, _) returned made
+      and last reports.report_on(job, _, _, _) returned made
       and made == report
       and is_on_disk(old active, Progress { job, report, revision })
   }
@@ -231,7 +251,9 @@ pub fn Dispatcher.take_turn(self, edit active: Active) -> Bool {
 
   var failures = List<error.Error>()
 
+  events_asked_at = Clock.now()
   var events = @read_events(active.id, edit failures)
+  approval_asked_at = Clock.now()
   approval: Approval? = @approvals.approval(active.id) catch e {
     failures.push(e)
     none
@@ -243,12 +265,17 @@ pub fn Dispatcher.take_turn(self, edit active: Active) -> Bool {
     events = @read_events(active.id, edit failures)
   }
 
-  active.progress.job.advance(News { events, approval }, Clock.now(), @timing.stage)
+  var unread_at: Moment? = none
+  if approval is none { unread_at = approval_asked_at }
+  if events is none { unread_at = events_asked_at }
+
+  decided_at = Clock.now()
+  active.progress.job.advance(News { events, approval }, decided_at, @timing.stage)
 
   // A stop can lose the award's confirmation, and the next run would get a later one. So the time
   // is saved before the award goes out, and forgotten only once this turn has the answer.
   is_awarding = approval == :approved and active.progress.job.is_award_pending()
-  sent_at: Moment? = if is_awarding { Clock.now() } else { none }
+  sent_at: Moment? = if is_awarding { decided_at } else { none }
   active.progress.job.set_award_sent_at(active.unanswered_award else sent_at)
 
   // The approvals service remembers a withdrawal, so its cancellations needn't wait for the disk.
@@ -256,6 +283,7 @@ pub fn Dispatcher.take_turn(self, edit active: Active) -> Bool {
   @save(edit active) catch e {
     if active.progress.job.withdrawn_at is none {
       active.progress.job.set_award_sent_at(active.unanswered_award)
+      active.time_hold_up(unread_at, decided_at)
       fail e
     }
   }
@@ -290,7 +318,9 @@ pub fn Dispatcher.take_turn(self, edit active: Active) -> Bool {
     active.progress.job.set_award_sent_at(active.unanswered_award else sent_at)
   }
 
-  report = reports.report_on(active.progress.job, Clock.now(), @timing.patience)
+  active.time_hold_up(unread_at, decided_at)
+  report =
+    reports.report_on(active.progress.job, Clock.now(), @timing.patience, active.held_up_since)
   if active.progress.report != report { log_report(active.id, report) }
   active.progress.set_report(report)
   @save(edit active)

@@ -137,7 +137,78 @@ pub fn Job.waiting(self) -> List<Contractor> {
 }
 
 pub fn Job.is_stage_over(self, now: Moment) -> Bool {
-  now >= @stage_ends or @offers.all((_, offer) => offer.is_declined or offer.has_backed_out)
+  now >= @stage_ends or @has_everyone_declined()
+}
+
+pub fn Job.has_everyone_declined(self) -> Bool {
+  @offers.all((_, offer) => offer.is_declined or offer.has_backed_out)
+}
+
+spec fn Job.is_listed_at(self, id: Id, tier: Int) -> Bool {
+  any listed in @repair.contractors {
+    listed.id == id and listed.trades.has(@repair.trade) and listed.tier == tier
+  }
+}
+
+// The contractor is listed in the trade at a lower tier than this.
+spec fn Job.is_before_tier(self, id: Id, tier: Int) -> Bool {
+  any listed in @repair.contractors {
+    listed.id == id and listed.trades.has(@repair.trade) and listed.tier < tier
+  }
+}
+
+// Someone has been asked whose stage comes after this contractor's.
+spec fn Job.is_in_earlier_stage(self, id: Id) -> Bool {
+  any later in @repair.contractors {
+    later.trades.has(@repair.trade)
+      and @offers.has(later.id)
+      and @is_before_tier(id, later.tier)
+      and not @is_before_tier(later.id, later.tier)
+  }
+}
+
+// Says whether a stage has opened, and none of the latest one's offers is confirmed. `unreached`
+// can't tell, since it's also emptied when a stage is passed over.
+pub fn Job.is_stage_unconfirmed(self) -> Bool {
+  claim result
+    == (not @offers.is_empty()
+      and every id, offer in @offers { offer.delivered is none or @is_in_earlier_stage(id) })
+
+  tiers = @asked_tiers()
+  latest = tiers.values().max() else return false
+  prove any _, tier in tiers { tier == latest }
+  prove every _, tier in tiers { tier <= latest }
+  prove every id, tier in tiers { @is_in_earlier_stage(id) == (tier != latest) }
+  @offers.all((id, offer) => offer.delivered is none or tiers.get(id) != latest)
+}
+
+// Returns the tier at which each contractor was asked, which is their lowest in the trade.
+fn Job.asked_tiers(self) -> Map<Id, Int> {
+  claim every id, _ in @offers { result.has(id) }
+  claim every id, tier in result {
+    @offers.has(id) and @is_listed_at(id, tier) and not @is_before_tier(id, tier)
+  }
+
+  var tiers = Map<Id, Int>()
+  for at, listed in @repair.contractors {
+    invariant every id, tier in tiers { @offers.has(id) and @is_listed_at(id, tier) }
+    invariant every each in @repair.contractors[..at] {
+      if each.trades.has(@repair.trade) and @offers.has(each.id) {
+        tiers.get(each.id) is some(tier) and tier <= each.tier
+      }
+    }
+
+    if listed.trades.has(@repair.trade) and @offers.has(listed.id) {
+      tiers[listed.id] = min(listed.tier, tiers.get(listed.id) else listed.tier)
+    }
+  }
+
+  tiers
+}
+
+// Says whether the job can't get a contractor until an offer or its award is confirmed.
+pub fn Job.needs_confirmation(self) -> Bool {
+  @is_award_pending() or (@award is none and @withdrawn_at is none and @is_stage_unconfirmed())
 }
 
 // The contractor was asked, and neither earlier news nor this says that they've backed out.
@@ -448,8 +519,10 @@ pub fn Job.time_stage(edit self, unreachable: [Id], now: Moment, stage_length: D
 
   claim @stage_ends == if is_reached { now + stage_length } else { old @stage_ends }
 
-  // A stage that has reached nobody is only passed over if an offer still fails after its time.
+  // A stage that has reached nobody is only passed over if an offer still fails after its time, and
+  // there's someone left to ask.
   spec is_passed_over = now >= old @stage_ends
+    and not (old self).waiting().is_empty()
     and any id in unreachable { (old @unreached).has(id) }
   claim if is_reached or is_passed_over {
     @unreached.is_empty()
@@ -460,7 +533,9 @@ pub fn Job.time_stage(edit self, unreachable: [Id], now: Moment, stage_length: D
   if @offers.any((id, offer) => @unreached.has(id) and offer.delivered == :offered) {
     @stage_ends = now + stage_length
     @unreached.clear()
-  } else if now >= @stage_ends and unreachable.any(id => @unreached.has(id)) {
+  } else if now >= @stage_ends
+      and unreachable.any(id => @unreached.has(id))
+      and not @waiting().is_empty() {
     @unreached.clear()
   }
 }

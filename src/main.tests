@@ -1585,7 +1585,8 @@ test "a stage with no confirmed offer is stalled after --patience, until it has 
   with_services(() => {
     set_notices(response)
     _ = start_impatient_worker()
-    expect consistently(5s, () => not Peers.is_flagged("r1"))
+    wait(5s)
+    expect not Peers.is_flagged("r1")
     wait(35s)
     expect consistently(20s, () => Peers.status("r1") == "stalled" and Peers.is_flagged("r1"))
 
@@ -1612,7 +1613,8 @@ test "an acceptance that waits for an unreadable approval is stalled, unless tha
     expect is_soon_reported("offering")
     set_approval(:status(500))
     Peers.accept("r1", "ann")
-    expect consistently(if is_brief { 2s } else { 5s }, () => Peers.status("r1") == "offering")
+    wait(if is_brief { 2s } else { 5s })
+    expect Peers.status("r1") == "offering"
     if not is_brief {
       wait(35s)
       expect consistently(20s, () => Peers.status("r1") == "stalled")

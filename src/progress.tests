@@ -7,7 +7,7 @@ fn assigned() -> Progress {
   var progress = Progress { job: started() }
   step(edit progress.job, 1, [event("ann", :accepted)])
   _ = flush(edit progress.job)
-  progress.set_report(reports.report_on(progress.job, minute(1), 15m))
+  progress.set_report(reports.report_on(progress.job, minute(1), 15m, none))
   progress
 }
 

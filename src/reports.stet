@@ -37,7 +37,8 @@ spec fn is_cleared(offer: Offer) -> Bool {
 }
 
 // `patience` is how long a contractor or a service may be silent before the manager is needed.
-pub fn report_on(job: Job, now: Moment, patience: Duration) -> Report {
+// `held_up_since` is when failures began to keep the job from a contractor, if they still do.
+pub fn report_on(job: Job, now: Moment, patience: Duration, held_up_since: Moment?) -> Report {
   // A repair is called canceled exactly when nobody who was asked might still turn up.
   claim (result.status is :canceled)
     == (job.withdrawn_at is not none and every _, offer in job.offers { is_cleared(offer) })
@@ -83,17 +84,28 @@ pub fn report_on(job: Job, now: Moment, patience: Duration) -> Report {
   claim result.arrived == if has_come { some(true) } else { none }
 
   // It's unfilled exactly when everyone in the trade has had their chance.
+  spec is_last_stage = job.award is none
+    and job.withdrawn_at is none
+    and every listed in job.repair.contractors {
+      job.offers.has(listed.id) or not listed.trades.has(job.repair.trade)
+    }
+
   claim (result.status is :unfilled)
-    == (job.award is none
-      and job.withdrawn_at is none
-      and (every listed in job.repair.contractors {
-        job.offers.has(listed.id) or not listed.trades.has(job.repair.trade)
-      })
-      and (now >= job.stage_ends
+    == (is_last_stage
+      and ((now >= job.stage_ends and not job.is_stage_unconfirmed())
         or every _, offer in job.offers { offer.is_declined or offer.has_backed_out }))
+
+  // The manager is never told that nobody wants a job that nobody has heard of.
+  claim if result.status is :unfilled and not job.offers.is_empty() {
+    any _, offer in job.offers {
+      offer.delivered is not none or offer.is_declined or offer.has_backed_out
+    }
+  }
 
   // A tenant is never left waiting with nothing under way, and the manager none the wiser.
   spec is_held_up = now >= (job.award?.at else job.stage_ends) + patience
+    or (held_up_since is some(start) and now >= start + patience)
+    or (is_last_stage and now >= job.stage_ends)
   claim if is_held_up
       and not is_assigned
       and not has_come
@@ -128,7 +140,7 @@ pub fn report_on(job: Job, now: Moment, patience: Duration) -> Report {
       or not result.overdue.is_empty()
       or is_unpaid)
 
-  status = status_of(job, now, patience)
+  status = status_of(job, now, patience, held_up_since)
   awaiting = job.unsettled()
   overdue = awaiting.filter(id => job.canceled_at(id) is some(since) and now >= since + patience)
   Report {
@@ -154,7 +166,7 @@ fn may_be_working_unpaid(job: Job) -> Bool {
     and not offer.has_backed_out
 }
 
-fn status_of(job: Job, now: Moment, patience: Duration) -> Status {
+fn status_of(job: Job, now: Moment, patience: Duration, held_up_since: Moment?) -> Status {
   is_settled = job.unsettled().is_empty()
   if job.withdrawn_at is not none {
     return if is_settled { :canceled } else { :canceling }
@@ -165,8 +177,16 @@ fn status_of(job: Job, now: Moment, patience: Duration) -> Status {
   if job.has_winner_arrived() { return :on_site }
   if job.due() is some(due) and now >= due and not job.is_completed { return :late }
   if job.is_award_delivered() { return :assigned }
-  if job.award is none and job.waiting().is_empty() and job.is_stage_over(now) { return :unfilled }
+  if job.award is none and job.waiting().is_empty() and job.is_stage_over(now) {
+    return if job.has_everyone_declined() or not job.is_stage_unconfirmed() {
+      :unfilled
+    } else {
+      :stalled
+    }
+  }
 
+  // A restart forgets `held_up_since`, but not when the next step was due.
   next_step_due = job.award?.at else job.stage_ends
-  if now >= next_step_due + patience { :stalled } else { :offering }
+  since = min(next_step_due, held_up_since else next_step_due)
+  if now >= since + patience { :stalled } else { :offering }
 }

@@ -2,7 +2,7 @@ import ./jobs { Event }
 import ./repairs { Repair }
 import ./samples { burst_pipe, event, flush, minute, send_stage, started, step }
 
-fn report_at(job: Job, at: Int) -> Report { report_on(job, minute(at), 15m) }
+fn report_at(job: Job, at: Int) -> Report { report_on(job, minute(at), 15m, none) }
 
 test "a winner's silence is flagged until they acknowledge the cancellation" {
   var job = started()
@@ -57,6 +57,7 @@ test "a repair that nobody takes is flagged, and can still be accepted" {
   step(edit job, 10)
   send_stage(edit job, 10)
   step(edit job, 20)
+  expect report_at(job, 30) is Report { status: :stalled, needs_manager: true, .. }
   send_stage(edit job, 20)
   expect report_at(job, 29) is Report { status: :offering, needs_manager: false, .. }
   expect report_at(job, 30) is Report { status: :unfilled, needs_manager: true, .. }
@@ -71,13 +72,25 @@ test "a repair with nobody in its trade is flagged at once" {
   expect report_at(job, 0) is Report { status: :unfilled, needs_manager: true, .. }
 }
 
-test "a stage or an award that's held up is flagged" {
+test "a stage or an award that's held up is flagged, even if restarts keep beginning the count again" {
   var job = started()
   expect report_at(job, 24).status == :offering
   expect report_at(job, 25) is Report { status: :stalled, needs_manager: true, .. }
 
   step(edit job, 30, [event("ann", :accepted)])
   expect report_at(job, 44).status == :offering and report_at(job, 45).status == :stalled
+}
+
+test "a hold-up is flagged once it has lasted the patience" {
+  expect report_on(started(), minute(15), 15m, minute(1)).status == :offering
+  expect report_on(started(), minute(16), 15m, minute(1)).status == :stalled
+}
+
+test "a repair that everyone declined is unfilled, even if no offer was confirmed" {
+  var job = Job.new(Repair { ..burst_pipe(), trade: "heating" }, minute(0))
+  step(edit job, 0)
+  step(edit job, 1, [event("cy", :declined)])
+  expect report_on(job, minute(each(1, 60)), 15m, minute(0)).status == :unfilled
 }
 
 // Returns a job whose award to ann was confirmed at minute 1, so that she's due at minute 31.

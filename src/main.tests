@@ -1696,6 +1696,62 @@ test "whatever mix of failures keeps a repair from a contractor, it's flagged on
   })
 }
 
+// ## Someone who has accepted doesn't wait for the others
+
+// Approves a repair whose only stage has ann and this many others.
+fn approve_with_crowd(id: Str, size: Size) {
+  Peers.approve_for_crowd(id, size)
+  Peers.repairs[id].contractors.push(`{"id": "ann", "trades": ["plumbing"], "tier": 1}`)
+}
+
+fn set_crowds_notices(id: Str, response: PeerResponse) {
+  for who in Peers.repairs[id].notices.keys() {
+    behavior = Behavior { path: "/repairs/{id}/offers/{who}", response }
+    if who != "ann" { set_peer_behavior("offers", behavior, optional: true) }
+  }
+}
+
+fn is_ann_told(id: Str, notice: Str) -> Bool { Peers.repairs[id].notices.get("ann") == notice }
+
+fn is_crowd_told(id: Str, size: Size, notice: Str) -> Bool {
+  Peers.repairs[id].notices.count((who, told) => who != "ann" and told == notice) == size
+}
+
+test "ten awards or cancellations don't wait for crowds whose notices are slow" {
+  set_time_limit(120s)
+  (size, response) = each((30, PeerResponse.stall), (200, PeerResponse.slow(2s)))
+  notice = each("awarded", "canceled")
+  ids = List.filled_by(10, n => "r{n}")
+  with_services(() => {
+    for id in ids { approve_with_crowd(id, size) }
+    _ = start_command("--state state")
+    wait(11s)
+    for id in ids {
+      expect is_crowd_told(id, size, "offered")
+      set_crowds_notices(id, response)
+      Peers.accept(id, "ann")
+      if notice == "canceled" { Peers.withdraw(id) }
+    }
+
+    expect becomes_true(10s, () => ids.all(id => is_ann_told(id, notice)))
+    wait(1s)
+    for id in ids { set_crowds_notices(id, :ok) }
+    expect becomes_true(20s, () => ids.all(id => is_crowd_told(id, size, "canceled")))
+  })
+}
+
+test "the others get their cancellations even if notices to those who accepted keep failing" {
+  response = each(PeerResponse.stall, PeerResponse.status(500))
+  with_services(() => {
+    approve_with_crowd("r1", 20)
+    _ = start_worker()
+    wait(1s)
+    set_crowds_notices("r1", response)
+    for n in 0..20 { Peers.accept("r1", "p{n}") }
+    expect becomes_true(6s, () => is_ann_told("r1", "canceled"))
+  })
+}
+
 // ## Clearing out
 
 const day = 24h

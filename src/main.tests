@@ -1740,6 +1740,54 @@ test "ten awards or cancellations don't wait for crowds whose notices are slow" 
   })
 }
 
+// How ann comes to be owed a notice.
+table Occasion          | notice: Str {
+  accepts               | "awarded"
+  accepts_with_everyone | "awarded"
+  award_is_retried      | "awarded"
+  withdrawn_at_once     | "canceled"
+  withdrawn_later       | "canceled"
+  withdrawn_earlier     | "canceled"
+}
+
+test "however and whenever she's owed a notice, one who accepted has it within a poll" (
+  tenths: Tenths,
+) {
+  set_time_limit(120s)
+  occasion = each(Occasion.all)
+  response = each(PeerResponse.stall, PeerResponse.slow(9s), PeerResponse.status(500))
+  with_services(() => {
+    approve_with_crowd("r1", 20)
+    _ = start_quick_worker()
+    wait(500ms)
+    set_crowds_notices("r1", response)
+    Peers.send_acceptance("r1", "ann")
+    if occasion is :withdrawn_earlier {
+      Peers.withdraw("r1")
+      wait(200ms * tenths)
+    }
+
+    Peers.receive_acceptance("r1", "ann")
+    match occasion {
+      :accepts_with_everyone => for n in 0..20 { Peers.accept("r1", "p{n}") }
+      :award_is_retried => {
+        set_notices_to("ann", :status(500))
+        wait(1s)
+        set_notices_to("ann", :ok)
+      }
+      :withdrawn_later => wait(200ms * tenths)
+      else => {}
+    }
+
+    if occasion.notice == "canceled" { Peers.withdraw("r1") }
+    wait(1500ms)
+    expect is_ann_told("r1", occasion.notice)
+
+    set_crowds_notices("r1", :ok)
+    expect becomes_true(45s, () => is_crowd_told("r1", 20, "canceled"))
+  })
+}
+
 test "the others get their cancellations even if notices to those who accepted keep failing" {
   response = each(PeerResponse.stall, PeerResponse.status(500))
   with_services(() => {

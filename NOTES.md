@@ -21,6 +21,8 @@ None.
 15. `--keep` leaves the file of a repair that's still listed as open, however old it is.
 16. A clean stop never loses a confirmation that the worker had received, so long as it can save.
 17. A repair that failures have kept from getting a contractor for `--patience` is flagged at its next try.
+18. Once an acceptance is read, that contractor's award or cancellation doesn't wait for the repair's notices to people who haven't accepted.
+19. Whatever goes first, no repair and no notice is put off for ever.
 
 ## Other rules
 - Nothing is offered or awarded while the approval can't be read. Cancellations still go out.
@@ -42,8 +44,9 @@ None.
 - Everyone who was asked gets a cancellation, even if they declined. One that the offers service doesn't confirm or close is flagged like a contractor's silence. A flag clears when its cause does.
 - An offer or an award can cross with a withdrawal that the worker hasn't read yet. It's then canceled like any other.
 - Any status but a 2xx, even a 404, is a failed call. A call has 10 s, and is retried without end, after waits that grow from at most 1 s to at most 30 s. Retry-After isn't read.
-- While any of a repair's calls keep failing, it's looked at as often as it's retried, and not at every `--poll`. 32 repairs are retried at once, apart from the others, so if hundreds have calls that hang, a retry can wait minutes. So can any repair while they're first failing. Alerts follow retries, so they come further apart then too.
-- While a job can't be saved, nothing is sent for it but alerts, and the cancellations after a withdrawal. Nothing is sent to the contractors of a job whose file is damaged. Other repairs go on.
+- Cancellations to people who haven't accepted are sent and retried on their own. The turn that decides on them pauses for 250 ms at most, after its own notices. Among those who accepted, the winner's notice goes first.
+- While any of a repair's other calls keep failing, it's looked at as often as it's retried, and not at every `--poll`. 32 repairs are retried at once, apart from the others, so if hundreds have calls that hang, a retry can wait minutes. So can any repair while they're first failing. Alerts follow retries, so they come further apart then too.
+- While a job can't be saved, nothing is sent for it but alerts, cancellations that were already saved, and those after a withdrawal. Nothing is sent to the contractors of a job whose file is damaged. Other repairs go on.
 - A try counts as meeting a problem if it ends with one, so not if a withdrawn job's first save fails and its second works. A failure to look in done/ is `cannot_load`, and a failure to move a finished job there is `cannot_save`.
 - No turn waits for an alert. 32 alerts are sent at once, and a repair's go one at a time. One that has to wait is replaced by the next try's, or dropped if that try meets no problem.
 - A repair whose own id is invalid, or isn't a string, shows only in the log.

@@ -4,10 +4,11 @@ import random
 import tasks
 import ./alerts { Problem, Trouble }
 import ./approvals { Approvals }
-import ./jobs { Job, News }
+import ./courier { Courier }
+import ./jobs { Job, Message, News }
 import ./offers { Offers }
 import ./progress { Progress, Store }
-import ./repairs { Approval, Id }
+import ./repairs { Approval, Id, Repair }
 import ./reports
 
 const max_sends_at_once = 8
@@ -36,6 +37,15 @@ pub type Active {
   // This is when failures began to keep the job from a contractor, if every turn since has met one.
   held_up_since: Moment? = none,
 }
+
+fn Active.collect_from_courier(edit self) {
+  for contractor in Courier.take_confirmed() {
+    @progress.job.mark_delivered(Message { contractor, notice: :canceled })
+    @has_unsaved_answers = true
+  }
+}
+
+pub fn Active.repair(self) -> Repair { @progress.job.repair }
 
 // `unread_at` is when the turn's first failed read began, and `decided_at` when its notices were
 // due.
@@ -157,9 +167,12 @@ pub fn Dispatcher.take_turn(self, edit active: Active) -> Bool {
   // The next turn relies on this.
   claim if active.saved is some(saved) { is_on_disk(old active, saved) }
 
-  // A notice only counts as delivered once the offers service has confirmed it.
+  // A notice only counts as delivered once the offers service has confirmed it, to this turn or
+  // to the courier.
   claim before Job.mark_delivered(_, message) {
-    any Offers.send(_, _, _, sent) returned _ { sent == message }
+    (any Offers.send(_, _, _, sent) returned _ { sent == message })
+      or (message.notice is :canceled
+        and any Courier.take_confirmed() returned told { told.has(message.contractor) })
   }
 
   // A contractor only counts as unreachable if their notice failed, and the events could be read.
@@ -174,7 +187,7 @@ pub fn Dispatcher.take_turn(self, edit active: Active) -> Bool {
   claim before Dispatcher.deliver(_, _, job, approval) {
     (old active.unanswered_award is none or job.award_sent_at == old active.unanswered_award)
       and every contractor, offer in job.offers {
-        if approval == :approved and job.bears_out(jobs.Message { contractor, notice: :awarded }) {
+        if approval == :approved and job.bears_out(Message { contractor, notice: :awarded }) {
           offer.is_confirmed(:awarded) or job.award_sent_at is not none
         }
       }
@@ -311,6 +324,7 @@ pub fn Dispatcher.take_turn(self, edit active: Active) -> Bool {
     }
   }
 
+  active.collect_from_courier()
   active.progress.job.time_stage(unreachable, reached_at else Clock.now(), @timing.stage)
   active.progress.job.set_award_sent_at(active.unanswered_award)
   active.progress.job.time_arrival(confirmed_at, @timing.arrival)
@@ -341,12 +355,13 @@ pub fn Dispatcher.take_turn(self, edit active: Active) -> Bool {
 
 // Saves what would otherwise be lost with this run, even though its task has been canceled.
 pub fn Dispatcher.put_down(self, edit active: Active) {
-  claim if succeeds and old active.has_unsaved_answers {
-    is_on_disk(old active, old active.progress)
+  claim if succeeds and (old active.has_unsaved_answers or active.progress != old active.progress) {
+    is_on_disk(old active, active.progress)
   }
 
   claim never uses network
 
+  active.collect_from_courier()
   if active.has_unsaved_answers { tasks.uncanceled(max_stop_time, () => @save(edit active)) }
 }
 
@@ -370,7 +385,7 @@ fn Dispatcher.save(self, edit active: Active) {
 }
 
 type Delivery =
-  | delivered(jobs.Message, at: Moment)
+  | delivered(Message, at: Moment)
   | failed(contractor: Id, error.Error)
   | cut_short(jobs.Notice)  // The worker is stopping, and the notice may have got through.
   | postponed
@@ -393,21 +408,99 @@ fn Dispatcher.deliver(self, id: Id, job: Job, approval: Approval?) -> List<Deliv
     }
   }
 
-  // In a fixed order, the same few messages that hang could use up every turn.
-  var messages = job.outbox(approval)
-  var rng = random.new(Random.below(1 << 32))
-  rng.shuffle(edit messages)
+  // The courier is given just the cancellations that are owed to those who haven't accepted.
+  claim Courier.set_unconfirmed called
+  claim before Courier.set_unconfirmed(others) {
+    every contractor: Id {
+      others.has(contractor)
+        == (job.offers.get(contractor) is some(offer)
+          and job.is_called_off(contractor)
+          and not offer.is_accepted
+          and offer.delivered != :canceled)
+    }
+  }
+
+  // So once the job is given or withdrawn, a turn only sends to those who accepted.
+  claim before Offers.send(_, _, _, message) {
+    (job.award is none and job.withdrawn_at is none) or job.has_accepted(message.contractor)
+  }
+
+  outbox = job.outbox(approval)
+  was_done = Courier.is_done()
+  Courier.set_unconfirmed(
+    outbox.filter(each => is_for_courier(job, each)).map(each => each.contractor)
+  )
+
+  var messages = outbox.filter(each => not is_for_courier(job, each))
+  shuffle(edit messages)
+  if messages.find_where(each => job.award?.contractor == each.contractor) is some(winner) {
+    messages.swap(0, winner)
+  }
 
   deadline = Clock.monotonic() + send_window
-  tasks.map(messages, max_tasks: max_sends_at_once, message => {
-    if Clock.monotonic() >= deadline { return Delivery.postponed }
-    @offers.send(id, job.repair, message) catch e {
-      if tasks.is_canceled() { return Delivery.cut_short(message.notice) }
-      return Delivery.failed(message.contractor, e)
-    }
-
-    Delivery.delivered(message, Clock.now())
+  deliveries = tasks.map(messages, max_tasks: max_sends_at_once, message => {
+    @send_by(deadline, id, job.repair, message)
   })
+
+  if was_done { courier.give_head_start() }
+  deliveries
+}
+
+fn is_for_courier(job: Job, message: Message) -> Bool {
+  message.notice is :canceled and not job.has_accepted(message.contractor)
+}
+
+// Sends as many of the courier's cancellations as there's time for, and then fails if any did.
+pub fn Dispatcher.make_round(self, id: Id, repair: Repair) {
+  claim before Offers.send(_, sent_id, sent_repair, message) {
+    sent_id == id
+      and sent_repair == repair
+      and message.notice is :canceled
+      and any Courier.unconfirmed() returned given { given.has(message.contractor) }
+  }
+
+  claim before Courier.confirm(contractor) {
+    any Offers.send(_, _, _, sent) returned _ { sent == Message { contractor, notice: :canceled } }
+  }
+
+  var contractors = Courier.unconfirmed()
+  shuffle(edit contractors)
+
+  deadline = Clock.monotonic() + send_window
+  deliveries = tasks.map(contractors, max_tasks: max_sends_at_once, contractor => {
+    delivery = @send_by(deadline, id, repair, Message { contractor, notice: :canceled })
+    if delivery is :delivered(_, _) { Courier.confirm(contractor) }
+    delivery
+  })
+
+  for delivery in deliveries {
+    if delivery is :failed(_, e) { fail e }
+  }
+}
+
+fn Dispatcher.send_by(
+  self,
+  deadline: MonotonicTime,
+  id: Id,
+  repair: Repair,
+  message: Message,
+) -> Delivery {
+  if Clock.monotonic() >= deadline { return :postponed }
+  @offers.send(id, repair, message) catch e {
+    return if tasks.is_canceled() {
+      :cut_short(message.notice)
+    } else {
+      :failed(message.contractor, e)
+    }
+  }
+
+  :delivered(message, Clock.now())
+}
+
+// In a fixed order, the same few notices that hang could use up every turn or round.
+fn shuffle<T>(edit items: List<T>) {
+  var rng = random.new(Random.below(1 << 32))
+  rng.shuffle(edit items)
 }
 
 fn log_report(id: Id, report: reports.Report) {

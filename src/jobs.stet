@@ -370,6 +370,10 @@ fn Job.decide(edit self, news: News, now: Moment, stage_length: Duration) {
   }
 }
 
+pub fn Job.has_accepted(self, contractor: Id) -> Bool {
+  @offers.get(contractor) is some(offer) and offer.is_accepted
+}
+
 pub fn Job.winning_offer(self) -> Offer? {
   award = try @award
   @offers.get(award.contractor)

@@ -11,6 +11,7 @@ import sockets
 import web
 import ./approvals { Approvals }
 import ./clearing
+import ./courier { Courier }
 import ./dispatch { Dispatcher, Timing }
 import ./jobs { Job }
 import ./offers { Offers }
@@ -57,13 +58,15 @@ claim never uses files except [
 ]
 
 claim never uses Store.remove_finished except [clearing.clear_out]
-claim never uses Offers.send except [Dispatcher.take_turn]
+claim never uses Offers.send except [Dispatcher.take_turn, Dispatcher.make_round]
+claim never uses Courier.set_unconfirmed except [Dispatcher.take_turn]
+claim never uses Courier.confirm except [Dispatcher.make_round]
 claim never uses Approvals.send_report except [Dispatcher.take_turn]
 claim never uses Approvals.send_alert except [Dispatcher.alert]
 claim never uses Store.save except [Dispatcher.take_turn, Dispatcher.put_down]
 claim never uses Store.finish except [Dispatcher.take_turn]
 claim never uses Job.advance except [Dispatcher.take_turn]
-claim never uses Job.mark_delivered except [Dispatcher.take_turn]
+claim never uses Job.mark_delivered except [Dispatcher.take_turn, Dispatcher.put_down]
 claim never uses Job.time_stage except [Dispatcher.take_turn]
 claim never uses Job.set_award_sent_at except [Dispatcher.take_turn]
 claim never uses Job.time_arrival except [Dispatcher.take_turn]

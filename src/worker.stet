@@ -5,12 +5,14 @@ import semaphore
 import tasks
 import ./alerts { Problem, Streak, Trouble }
 import ./clearing
+import ./courier { Courier }
 import ./dispatch { Active, Dispatcher }
-import ./repairs { Id }
+import ./repairs { Id, Repair }
 
 // These bound the connections and files that are open, and not the number of repairs.
 const max_turns_at_once = 32
 const max_retries_at_once = 32
+const max_rounds_at_once = 32
 const max_alerts_at_once = 32
 
 const first_retry_delay = 1s
@@ -22,6 +24,8 @@ const listing_read = tasks.Notify.new()
 
 shared port Turns = semaphore.Semaphore
 shared port Retries = semaphore.Semaphore
+shared port Rounds = semaphore.Semaphore
+shared port RoundRetries = semaphore.Semaphore
 shared port Alerts = semaphore.Semaphore
 shared port Followed = FollowedRepairs { add, remove, set_listed, has_listing, is_open }
 
@@ -49,6 +53,8 @@ pub fn run(dispatcher: Dispatcher, keep: Duration?) {
   unfinished = dispatcher.store.unfinished()
   with Turns = semaphore.Semaphore.new(max_turns_at_once),
       Retries = semaphore.Semaphore.new(max_retries_at_once),
+      Rounds = semaphore.Semaphore.new(max_rounds_at_once),
+      RoundRetries = semaphore.Semaphore.new(max_retries_at_once),
       Alerts = semaphore.Semaphore.new(max_alerts_at_once),
       Followed = FollowedRepairs {} {
     _ = tasks.all(
@@ -127,8 +133,25 @@ fn work_on(dispatcher: Dispatcher, id: Id, after_try: fn(Problem?)) {
   })) else return
 
   var active = picked_up else return
-  take_turns(dispatcher, id, edit active, after_try)
-  dispatcher.put_down(edit active) catch e { Log.line("repair {id}: not saved at the stop: {e}") }
+  repair = active.repair()
+  with Courier = courier.Bag() {
+    tasks.cancel_when(
+      () => take_turns(dispatcher, id, edit active, after_try),
+      () => make_rounds(dispatcher, id, repair),
+    )
+    dispatcher.put_down(edit active) catch e { Log.line("repair {id}: not saved at the stop: {e}") }
+  }
+}
+
+// Runs until it's canceled. Rounds have two lines of their own, so that they take no turn's place.
+fn make_rounds(dispatcher: Dispatcher, id: Id, repair: Repair) {
+  while courier.wait_for_work() {
+    with_retries("repair {id}", is_retry => if is_retry {
+      semaphore.with_permit(RoundRetries, () => dispatcher.make_round(id, repair))
+    } else {
+      semaphore.with_permit(Rounds, () => dispatcher.make_round(id, repair))
+    }) else return
+  }
 }
 
 // Runs until the job is finished or the worker is stopping.

@@ -24,6 +24,7 @@ pub data FakeRepair {
   contractors: List<Text> = usual_contractors,
   arrival_minutes: Text? = none,  // This is JSON, so that it can be of any type.
   is_readable: Bool = true,
+  is_accepted_at_once: Bool = false,
   details_status: Int = 200,
   approval: Text = "approved",
   notices: Map<Text, Text> = Map(),
@@ -131,7 +132,19 @@ fn FakeRepair.history(self) -> Text {
   json.object().raw_list("events", events + delays).finish()
 }
 
+// A bucket of calls that refills steadily.
+pub data RateLimit { per_second: Int, bucket: Int, full_at: Moment = Moment.epoch() }
+
+fn RateLimit.allows(edit self, now: Moment) -> Bool {
+  refill = 1s / @per_second
+  full_at = max(@full_at, now) + refill
+  if full_at - now > refill * @bucket { return false }
+  @full_at = full_at
+  true
+}
+
 pub shared type Services {
+  pub offers_limit: RateLimit? = none,
   pub repairs: Map<Text, FakeRepair> = Map(),
   pub listing: Text? = none,  // This is sent in place of the true list of open repairs.
 }
@@ -143,6 +156,10 @@ pub Services is Peers {
       if @listing is some(body) { return FakeResponse { body } }
       open = @repairs.keys().filter(id => @repairs[id].is_open())
       return FakeResponse { body: json.object().put("open", open).finish() }
+    }
+
+    if request.peer == "offers" and edit @offers_limit is some(limit) {
+      if not limit.allows(request.at) { return FakeResponse { status: 429 } }
     }
 
     edit repair = @repairs.get(request.route[2]) else return FakeResponse { status: 404 }
@@ -158,10 +175,11 @@ pub Services is Peers {
       ("approvals", ["PUT", "repairs", _, "alert"]) =>
         repair.alerts.push(request.text_at("problem"))
       ("offers", ["GET", "repairs", _, "events"]) => return FakeResponse { body: repair.history() }
-      ("offers", ["PUT", "repairs", _, "offers", contractor]) => {
+      ("offers", ["PUT", "repairs", id, "offers", contractor]) => {
         expect request.text_at("trade") == "plumbing"
         expect request.text_at("summary") == repair.summary
         repair.take_notice(contractor, request.text_at("notice"))
+        if repair.is_accepted_at_once and @may_answer(id, contractor) { @accept(id, contractor) }
       }
       else => return FakeResponse { status: 404 }
     }

@@ -8,7 +8,7 @@ import server/scenarios {
   move_clock, peer_address, power_loss, read_file, remove_file, run_command, set_disk_fault,
   set_peer, set_peer_behavior, start_command, wait, write_file,
 }
-import ./fake_services { Services }
+import ./fake_services { RateLimit, Services }
 
 with scenarios, Peers = Services {}
 
@@ -1797,6 +1797,52 @@ test "the others get their cancellations even if notices to those who accepted k
     set_crowds_notices("r1", response)
     for n in 0..20 { Peers.accept("r1", "p{n}") }
     expect becomes_true(6s, () => is_ann_told("r1", "canceled"))
+  })
+}
+
+// ## Under a rate limit
+
+// Approves a repair whose one contractor accepts at once.
+fn approve_for_eager(id: Str) {
+  Peers.approve_for_crowd(id, 1)
+  Peers.repairs[id].is_accepted_at_once = true
+}
+
+test "under a rate limit, new repairs and cancellations come first, and old ones are still read" {
+  set_time_limit(120s)
+  with_services(() => {
+    Peers.repairs.clear()
+    for n in 0..200 { approve_for_eager("old{n}") }
+    _ = start_command("--state state")
+    wait(8s)
+    for n in 0..200 { Peers.arrive("old{n}", "p0") }
+    wait(6s)
+    Peers.offers_limit = RateLimit { per_second: 10, bucket: 10 }
+    wait(30s)
+
+    // Each step takes 5 s, so twelve are a minute.
+    for step in 0..45 {
+      if step < 20 { approve_for_eager("new{step}") }
+      if step == 9 {
+        Peers.withdraw("old0")
+        Peers.back_out("old1", "p0")
+      }
+
+      if 12 <= step < 32 { expect Peers.status("new{step - 12}") == "assigned" }
+      if step == 21 { expect Peers.told("old0") == "p0 canceled" }
+      wait(5s)
+    }
+
+    expect Peers.status("old1") == "abandoned"
+    Peers.offers_limit = none
+    wait(1m)
+    since = checkpoint()
+    Peers.back_out("old2", "p0")
+    wait(6s)
+    expect Peers.status("old2") == "abandoned"
+    for n in 2..200 by 20 {
+      expect not since.outgoing_calls("GET /repairs/old{n}/events").is_empty()
+    }
   })
 }
 

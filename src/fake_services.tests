@@ -25,6 +25,7 @@ pub data FakeRepair {
   arrival_minutes: Text? = none,  // This is JSON, so that it can be of any type.
   is_readable: Bool = true,
   is_accepted_at_once: Bool = false,
+  was_read: Bool = false,  // The worker has been given its events.
   details_status: Int = 200,
   approval: Text = "approved",
   notices: Map<Text, Text> = Map(),
@@ -174,7 +175,10 @@ pub Services is Peers {
       ("approvals", ["PUT", "repairs", _, "report"]) => repair.take_report(request)
       ("approvals", ["PUT", "repairs", _, "alert"]) =>
         repair.alerts.push(request.text_at("problem"))
-      ("offers", ["GET", "repairs", _, "events"]) => return FakeResponse { body: repair.history() }
+      ("offers", ["GET", "repairs", _, "events"]) => {
+        repair.was_read = true
+        return FakeResponse { body: repair.history() }
+      }
       ("offers", ["PUT", "repairs", id, "offers", contractor]) => {
         expect request.text_at("trade") == "plumbing"
         expect request.text_at("summary") == repair.summary

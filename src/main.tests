@@ -1846,6 +1846,47 @@ test "under a rate limit, new repairs and cancellations come first, and old ones
   })
 }
 
+type Backlog = offering | unfilled | assigned | canceling
+type CallsPerSecond = Int where 1 <= it <= 2
+type Bucket = Int where 1 <= it <= 10
+
+test "whatever the limit and the old repairs, a new one gets its contractor, and all are read" (
+  per_second: CallsPerSecond,
+  bucket: Bucket,
+  backlog: Backlog,
+) {
+  set_time_limit(120s)
+  old_ids = List.filled_by(20 * per_second, n => "old{n}")
+  with_services(() => {
+    Peers.repairs.clear()
+    for id in old_ids {
+      Peers.approve_for_crowd(id, if backlog is :unfilled { 0 } else { 1 })
+      Peers.repairs[id].is_accepted_at_once = backlog is :assigned | :canceling
+    }
+
+    _ = start_command("--state state")
+    wait(7s)
+    if backlog is :canceling {
+      for id in old_ids { Peers.withdraw(id) }
+    }
+
+    wait(5s)
+    expect old_ids.all(id => Peers.status(id) == backlog.name)
+    Peers.offers_limit = RateLimit { per_second, bucket }
+    wait(10s)
+
+    for id in old_ids { Peers.repairs[id].was_read = false }
+    Peers.approve("r1")
+    Peers.repairs["r1"].is_accepted_at_once = true
+
+    // Those that are still looking for a contractor have as good a claim as the new one.
+    expect is_reported_in(if backlog is :offering { 3m } else { 1m }, "assigned")
+    expect becomes_true(3m, () => {
+      Peers.told("r1").contains("canceled") and old_ids.all(id => Peers.repairs[id].was_read)
+    })
+  })
+}
+
 // ## Clearing out
 
 const day = 24h

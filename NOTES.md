@@ -46,6 +46,7 @@ None.
 - Any status but a 2xx, even a 404, is a failed call. A call has 10 s, and is retried without end, after waits that grow from at most 1 s to at most 30 s. Retry-After isn't read.
 - Cancellations to people who haven't accepted are sent and retried on their own. The turn that decides on them pauses for 250 ms at most, after its own notices. Among those who accepted, the winner's notice goes first.
 - While any of a repair's other calls keep failing, it's looked at as often as it's retried, and not at every `--poll`. 32 repairs are retried at once, apart from the others, so if hundreds have calls that hang, a retry can wait minutes. So can any repair while they're first failing. Alerts follow retries, so they come further apart then too.
+- Under a rate limit, a retry waits in line too. The time in line counts toward a hold-up if the try that follows meets one. A withdrawal or a completion waits in line for 30 s at most.
 - While a job can't be saved, nothing is sent for it but alerts, cancellations that were already saved, and those after a withdrawal. Nothing is sent to the contractors of a job whose file is damaged. Other repairs go on.
 - A try counts as meeting a problem if it ends with one, so not if a withdrawn job's first save fails and its second works. A failure to look in done/ is `cannot_load`, and a failure to move a finished job there is `cannot_save`.
 - No turn waits for an alert. 32 alerts are sent at once, and a repair's go one at a time. One that has to wait is replaced by the next try's, or dropped if that try meets no problem.

@@ -7,6 +7,7 @@ import ./approvals { Approvals }
 import ./courier { Courier }
 import ./jobs { Job, Message, News }
 import ./offers { Offers }
+import ./pace { Line, Pace }
 import ./progress { Progress, Store }
 import ./repairs { Approval, Id, Repair }
 import ./reports
@@ -46,6 +47,18 @@ fn Active.collect_from_courier(edit self) {
 }
 
 pub fn Active.repair(self) -> Repair { @progress.job.repair }
+
+// Returns the line for the job's next turn, under a rate limit. Its events can't be read while it
+// waits there, so that time is part of any hold-up that the turn meets.
+pub fn Active.join_line(edit self, now: Moment) -> Line {
+  @held_up_since = @held_up_since else now
+
+  job = @progress.job
+  if job.outbox(:approved).any(message => not is_for_courier(job, message)) { return :sending }
+  if job.award is not none or job.withdrawn_at is not none { return :watching }
+  if not job.is_stage_over(now) { return :seeking }
+  if job.waiting().is_empty() { :watching } else { :sending }
+}
 
 // `unread_at` is when the turn's first failed read began, and `decided_at` when its notices were
 // due.
@@ -353,6 +366,22 @@ pub fn Dispatcher.take_turn(self, edit active: Active) -> Bool {
   report.status.is_final
 }
 
+// Says whether a turn that got no news would have a flag to tell the manager of.
+pub fn Dispatcher.is_flag_due(self, active: Active) -> Bool {
+  report =
+    reports.report_on(active.progress.job, Clock.now(), @timing.patience, active.held_up_since)
+  is_reported =
+    active.progress.report == report and active.reported_revision == active.progress.revision
+  report.needs_manager and not is_reported
+}
+
+// Says whether the landlord has withdrawn or completed the repair, and the job has yet to act on
+// it.
+pub fn Dispatcher.has_just_ended(self, active: Active) -> Bool {
+  job = active.progress.job
+  job.withdrawn_at is none and not job.is_completed and @approvals.approval(active.id) != :approved
+}
+
 // Saves what would otherwise be lost with this run, even though its task has been canceled.
 pub fn Dispatcher.put_down(self, edit active: Active) {
   claim if succeeds and (old active.has_unsaved_answers or active.progress != old active.progress) {
@@ -366,7 +395,9 @@ pub fn Dispatcher.put_down(self, edit active: Active) {
 }
 
 fn Dispatcher.read_events(self, id: Id, edit failures: List<error.Error>) -> List<jobs.Event>? {
+  asked_at = Clock.monotonic()
   @offers.events(id) catch e {
+    if offers.is_rate_limit(e) { Pace.slow_down(asked_at, Clock.monotonic()) }
     failures.push(e)
     none
   }
@@ -439,7 +470,12 @@ fn Dispatcher.deliver(self, id: Id, job: Job, approval: Approval?) -> List<Deliv
 
   deadline = Clock.monotonic() + send_window
   deliveries = tasks.map(messages, max_tasks: max_sends_at_once, message => {
-    @send_by(deadline, id, job.repair, message)
+    time_left = deadline - Clock.monotonic()
+    if time_left <= 0s or not tasks.limit_waits(time_left, pace.wait_at_front) {
+      return Delivery.postponed
+    }
+
+    @send(id, job.repair, message)
   })
 
   if was_done { courier.give_head_start() }
@@ -468,7 +504,9 @@ pub fn Dispatcher.make_round(self, id: Id, repair: Repair) {
 
   deadline = Clock.monotonic() + send_window
   deliveries = tasks.map(contractors, max_tasks: max_sends_at_once, contractor => {
-    delivery = @send_by(deadline, id, repair, Message { contractor, notice: :canceled })
+    if Clock.monotonic() >= deadline or not pace.wait_in(:courier) { return Delivery.postponed }
+
+    delivery = @send(id, repair, Message { contractor, notice: :canceled })
     if delivery is :delivered(_, _) { Courier.confirm(contractor) }
     delivery
   })
@@ -478,15 +516,10 @@ pub fn Dispatcher.make_round(self, id: Id, repair: Repair) {
   }
 }
 
-fn Dispatcher.send_by(
-  self,
-  deadline: MonotonicTime,
-  id: Id,
-  repair: Repair,
-  message: Message,
-) -> Delivery {
-  if Clock.monotonic() >= deadline { return :postponed }
+fn Dispatcher.send(self, id: Id, repair: Repair, message: Message) -> Delivery {
+  asked_at = Clock.monotonic()
   @offers.send(id, repair, message) catch e {
+    if offers.is_rate_limit(e) { Pace.slow_down(asked_at, Clock.monotonic()) }
     return if tasks.is_canceled() {
       :cut_short(message.notice)
     } else {

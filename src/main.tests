@@ -1811,10 +1811,7 @@ fn approve_for_eager(id: Str) {
 test "under a rate limit, new repairs and cancellations come first, and old ones are still read" {
   set_time_limit(120s)
   with_services(() => {
-    Peers.repairs.clear()
-    for n in 0..200 { approve_for_eager("old{n}") }
-    _ = start_command("--state state")
-    wait(8s)
+    start_with_assigned(200)
     for n in 0..200 { Peers.arrive("old{n}", "p0") }
     wait(6s)
     Peers.offers_limit = RateLimit { per_second: 10, bucket: 10 }
@@ -1884,6 +1881,64 @@ test "whatever the limit and the old repairs, a new one gets its contractor, and
     expect becomes_true(3m, () => {
       Peers.told("r1").contains("canceled") and old_ids.all(id => Peers.repairs[id].was_read)
     })
+  })
+}
+
+// Starts the worker, and waits until this many repairs, named old0 and up, are assigned.
+fn start_with_assigned(count: Size, options: Str = "") {
+  Peers.repairs.clear()
+  for n in 0..count { approve_for_eager("old{n}") }
+  _ = start_command("--state state {options}")
+  wait(7s)
+}
+
+test "a withdrawal doesn't wait for its repair's place among those that are watched" {
+  with_services(() => {
+    start_with_assigned(100)
+    Peers.offers_limit = RateLimit { per_second: 1, bucket: 3 }
+    wait(20s)
+    for id in ["old0", "old50", "old99"] {
+      Peers.withdraw(id)
+      expect becomes_true(20s, () => Peers.told(id) == "p0 canceled")
+    }
+  })
+}
+
+test "old repairs are still read while new ones could use every call" {
+  with_services(() => {
+    start_with_assigned(2)
+    Peers.offers_limit = RateLimit { per_second: 2, bucket: 2 }
+    for n in 0..80 { Peers.approve("new{n}") }
+    wait(15s)
+    Peers.back_out("old1", "p0")
+    expect becomes_true(90s, () => Peers.status("old1") == "abandoned")
+    expect Peers.repairs.any((_, repair) => repair.notices.is_empty())
+  })
+}
+
+test "no flag waits in line, even if the offers service refuses every call" {
+  with_services(() => {
+    start_with_assigned(50, "--arrival 30s --patience 30s")
+    for n in 0..50 { Peers.approve_for_crowd("new{n}", 1) }
+    wait(5s)
+    Peers.offers_limit = RateLimit { per_second: 1, bucket: 0 }
+    wait(45s)
+    for n in 0..50 {
+      expect Peers.status("old{n}") == "late" and Peers.status("new{n}") == "stalled"
+    }
+  })
+}
+
+test "no alert waits in line" {
+  with_services(() => {
+    start_with_assigned(100, "--patience 1s")
+    set_disk_fault(:full)
+    Peers.arrive("old0", "p0")
+    expect becomes_true(15s, () => Peers.alert_count("old0") > 0)
+    Peers.offers_limit = RateLimit { per_second: 1, bucket: 1 }
+    wait(15s)
+    count = Peers.alert_count("old0")
+    expect becomes_true(30s, () => Peers.alert_count("old0") > count)
   })
 }
 

@@ -71,3 +71,5 @@ pub fn Offers.send(self, id: Id, repair: Repair, message: Message) {
 
 // Says whether a call failed because the whole service is unavailable or wants fewer calls.
 pub fn is_outage(failure: error.Error) -> Bool { failure.code is "503" | "429" }
+
+pub fn is_rate_limit(failure: error.Error) -> Bool { failure.code is "429" }

@@ -7,6 +7,7 @@ import ./alerts { Problem, Streak, Trouble }
 import ./clearing
 import ./courier { Courier }
 import ./dispatch { Active, Dispatcher }
+import ./pace { Pace }
 import ./repairs { Id, Repair }
 
 // These bound the connections and files that are open, and not the number of repairs.
@@ -56,6 +57,7 @@ pub fn run(dispatcher: Dispatcher, keep: Duration?) {
       Rounds = semaphore.Semaphore.new(max_rounds_at_once),
       RoundRetries = semaphore.Semaphore.new(max_retries_at_once),
       Alerts = semaphore.Semaphore.new(max_alerts_at_once),
+      Pace = pace.Pacer(),
       Followed = FollowedRepairs {} {
     _ = tasks.all(
       () => follow_all(dispatcher, unfinished),
@@ -156,16 +158,57 @@ fn make_rounds(dispatcher: Dispatcher, id: Id, repair: Repair) {
 
 // Runs until the job is finished or the worker is stopping.
 fn take_turns(dispatcher: Dispatcher, id: Id, edit active: Active, after_try: fn(Problem?)) {
+  var problem: Problem? = none
   loop {
-    is_finished = with_retries("repair {id}", is_retry => when_free(is_retry, () => {
-      dispatcher.take_turn(edit active) catch e {
-        after_try(if e is Trouble(trouble) { trouble.problem } else { none })
-        fail e
-      }
-    })) else return
+    is_finished = with_retries("repair {id}", is_retry => {
+      // Alerts follow tries, so a repair that has a problem doesn't wait.
+      if problem is none { keep_pace(dispatcher, id, edit active) }
 
-    after_try(none)
+      when_free(is_retry, () => dispatcher.take_turn(edit active) catch e {
+        problem = if e is Trouble(trouble) { trouble.problem } else { none }
+        after_try(problem)
+        fail e
+      })
+    }) else return
+
+    problem = none
+    after_try(problem)
     if is_finished or tasks.sleep(dispatcher.timing.poll) is not :woke { return }
+  }
+}
+
+// Under a rate limit, waits until the offers service has room for the job's next turn. A flag that
+// comes due ends the wait, and a withdrawal or a completion moves it to the quickest line.
+fn keep_pace(dispatcher: Dispatcher, id: Id, edit active: Active) {
+  if not Pace.is_limited(Clock.monotonic()) { return }
+
+  line = active.join_line(Clock.now())
+  (has_room, has_ended, _) = tasks.race(
+    () => pace.wait_in(line),
+    () => wait_for_ending(dispatcher, id, active),
+    () => wait_for_flag(dispatcher, active),
+  )
+  if has_ended and not has_room {
+    _ = tasks.limit_waits(max_retry_delay, () => pace.wait_in(:sending))
+  }
+}
+
+// Returns false if the task is canceled first.
+fn wait_for_ending(dispatcher: Dispatcher, id: Id, active: Active) -> Bool {
+  while tasks.sleep(dispatcher.timing.poll) is :woke {
+    has_ended = with_retries("repair {id}", is_retry => when_free(is_retry, () => {
+      dispatcher.has_just_ended(active)
+    }))
+
+    if has_ended == true { return true }
+  }
+
+  false
+}
+
+fn wait_for_flag(dispatcher: Dispatcher, active: Active) {
+  while not dispatcher.is_flag_due(active) {
+    if tasks.sleep(dispatcher.timing.poll) is not :woke { return }
   }
 }
 

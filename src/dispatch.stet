@@ -78,6 +78,12 @@ spec fn has_save_failed() -> Bool {
   (Store.save called and not (last Store.save returned _)) or Store.finish failed _
 }
 
+// Says whether the courier has told of this notice's confirmation.
+spec fn is_from_courier(message: Message) -> Bool {
+  message.notice is :canceled
+    and any Courier.take_confirmed() returned told { told.has(message.contractor) }
+}
+
 // Resumes the repair's job, or starts one. Returns none if it was finished earlier.
 pub fn Dispatcher.pick_up(self, id: Id) -> Active? {
   // A job that was saved is resumed as it was, and never started over.
@@ -183,9 +189,7 @@ pub fn Dispatcher.take_turn(self, edit active: Active) -> Bool {
   // A notice only counts as delivered once the offers service has confirmed it, to this turn or
   // to the courier.
   claim before Job.mark_delivered(_, message) {
-    (any Offers.send(_, _, _, sent) returned _ { sent == message })
-      or (message.notice is :canceled
-        and any Courier.take_confirmed() returned told { told.has(message.contractor) })
+    (any Offers.send(_, _, _, sent) returned _ { sent == message }) or is_from_courier(message)
   }
 
   // A contractor only counts as unreachable if their notice failed, and the events could be read.
@@ -388,6 +392,9 @@ pub fn Dispatcher.put_down(self, edit active: Active) {
     is_on_disk(old active, active.progress)
   }
 
+  // It adds nothing but the courier's confirmations.
+  claim active.progress == Progress { ..old active.progress, job: active.progress.job }
+  claim before Job.mark_delivered(_, message) { is_from_courier(message) }
   claim never uses network
 
   active.collect_from_courier()
@@ -425,6 +432,10 @@ fn Dispatcher.deliver(self, id: Id, job: Job, approval: Approval?) -> List<Deliv
   // A contractor is only told what's true of this job.
   claim before Offers.send(_, sent_id, repair, message) {
     sent_id == id and repair == job.repair and job.bears_out(message)
+  }
+
+  claim before Offers.send(_, _, _, message) {
+    message.notice is :canceled or approval == :approved
   }
 
   claim every delivery in result {

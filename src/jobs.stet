@@ -208,6 +208,15 @@ fn Job.asked_tiers(self) -> Map<Id, Int> {
 
 // Says whether the job can't get a contractor until an offer or its award is confirmed.
 pub fn Job.needs_confirmation(self) -> Bool {
+  claim result
+    == (@withdrawn_at is none
+      and if @award is some(award) {
+        not (@offers[award.contractor].is_confirmed(:awarded)
+          or @offers[award.contractor].has_backed_out)
+      } else {
+        @is_stage_unconfirmed()
+      })
+
   @is_award_pending() or (@award is none and @withdrawn_at is none and @is_stage_unconfirmed())
 }
 

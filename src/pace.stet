@@ -71,7 +71,7 @@ fn Pacer.time_to_wait(self, now: MonotonicTime) -> Duration {
 
 fn Pacer.count_call(edit self, now: MonotonicTime) {
   edit limit = @limit else return
-  limit.pace += gain_per_call
+  limit.pace = limit.pace.checked_add(gain_per_call) else panic("no run makes that many calls")
   limit.called_at = now
 }
 

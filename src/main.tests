@@ -1557,9 +1557,10 @@ test "whenever a clean stop comes, and whatever is under way, a confirmation is 
     set_disk_fault(:ok)
     stop(process)
 
+    // It restarts 57 s after the first confirmation, which is bo's if only the disk lags.
     since = checkpoint()
     set_notices_to("bo", :ok)
-    set_clock("12:00:57")
+    set_clock(if lag is :disk_is_full { "12:00:56" } else { "12:00:57" })
     _ = start_watching()
     wait(2500ms)
     if notice == "awarded" { expect is_due("assigned", "12:30:00") }

@@ -1692,8 +1692,29 @@ test "whatever mix of failures keeps a repair from a contractor, it's flagged on
 
     expect Peers.status("r1") == "stalled" and Peers.is_flagged("r1")
     for call in Call.all { set_call(call, :ok) }
+    retried_by = Clock.now() + 45s
     expect is_reported_in(45s, if has_accepted { "assigned" } else { "offering" })
-    expect not Peers.is_flagged("r1")
+
+    // Bo's cancellation may have been failing for the patience too, and has retries of its own.
+    expect Peers.is_flagged("r1") == Peers.report_has("r1", `"overdue":["bo"]`)
+    expect becomes_true(retried_by - Clock.now(), () => not Peers.is_flagged("r1"))
+  })
+}
+
+test "a loser's cancellation that's overdue stays flagged when the award's hold-up ends" {
+  with_services(() => {
+    _ = start_quick_worker()
+    expect is_soon_reported("offering")
+    for who in ["ann", "bo"] { set_notices_to(who, :stall) }
+    Peers.accept("r1", "ann")
+    expect is_reported_in(3m, "stalled")
+
+    set_notices_to("ann", :ok)
+    expect is_reported_in(45s, "assigned") and Peers.is_flagged("r1")
+    expect Peers.report_has("r1", `"overdue":["bo"]`)
+
+    set_notices_to("bo", :ok)
+    expect becomes_true(45s, () => not Peers.is_flagged("r1"))
   })
 }
 

@@ -26,24 +26,52 @@ fn with_services(scene: fn()) {
 
 fn start_worker() -> HostProcess { start_command("--state state --stage 1m --patience 2m") }
 
-fn is_soon_told(notices: Str) -> Bool { becomes_true(10s, () => Peers.told("r1") == notices) }
-fn is_soon_reported(status: Str) -> Bool { becomes_true(10s, () => Peers.status("r1") == status) }
+fn stop(process: HostProcess) {
+  process.signal(:term)
+  expect process.wait_for_exit(1s) == 0
+}
+
+// One of the worker's calls about a repair.
+type Call = details | approval | report | alert | events | notices | notices_to(Text)
+
+// Sets how the services respond to this call from now on. The scene fails if no call gets the
+// response, unless it's `optional`.
+fn set_call(call: Call, response: PeerResponse, id: Str = "r1", optional: Bool = false) {
+  (service, path): (Str, Text) = match call {
+    :details => ("approvals", "/repairs/{id}")  // A path covers those below it too.
+    :approval => ("approvals", "/repairs/{id}/approval")
+    :report => ("approvals", "/repairs/{id}/report")
+    :alert => ("approvals", "/repairs/{id}/alert")
+    :events => ("offers", "/repairs/{id}/events")
+    :notices => ("offers", "/repairs/{id}/offers")
+    :notices_to(contractor) => ("offers", "/repairs/{id}/offers/{contractor}")
+  }
+
+  set_peer_behavior(service, Behavior { path, response }, optional)
+}
+
+fn is_told_in(time: Duration, notices: Str) -> Bool {
+  becomes_true(time, () => Peers.told("r1") == notices)
+}
+
+fn is_reported_in(time: Duration, status: Str) -> Bool {
+  becomes_true(time, () => Peers.status("r1") == status)
+}
 
 test "a repair goes through its stages, is assigned and is completed" {
   with_services(() => {
     process = start_worker()
-    expect is_soon_told("ann offered, bo offered")
+    expect is_told_in(10s, "ann offered, bo offered")
     expect consistently(55s, () => Peers.told("r1") == "ann offered, bo offered")
-    expect is_soon_told("ann offered, bo offered, cy offered")
+    expect is_told_in(10s, "ann offered, bo offered, cy offered")
 
     Peers.accept("r1", "cy")
-    expect is_soon_reported("assigned")
+    expect is_reported_in(10s, "assigned")
     expect consistently(70s, () => Peers.told("r1") == "ann canceled, bo canceled, cy awarded")
 
     Peers.complete("r1")
-    expect is_soon_reported("completed")
-    process.signal(:term)
-    expect process.wait_for_exit(1s) == 0
+    expect is_reported_in(10s, "completed")
+    stop(process)
     expect process.stderr() == """
       repair r1: offering
       repair r1: assigned, contractor cy, cancellations pending: 2
@@ -57,10 +85,10 @@ test "a repair goes through its stages, is assigned and is completed" {
 test "of two who accept together, one gets the job and the other has to acknowledge losing it" {
   with_services(() => {
     _ = start_worker()
-    expect is_soon_told("ann offered, bo offered")
+    expect is_told_in(10s, "ann offered, bo offered")
     Peers.accept("r1", "bo")
     Peers.accept("r1", "ann")
-    expect is_soon_told("ann canceled, bo awarded")
+    expect is_told_in(10s, "ann canceled, bo awarded")
     expect becomes_true(130s, () => Peers.is_flagged("r1"))
 
     Peers.acknowledge("r1", "ann")
@@ -71,9 +99,9 @@ test "of two who accept together, one gets the job and the other has to acknowle
 test "a withdrawal cancels the offers and ends the stages" {
   with_services(() => {
     _ = start_worker()
-    expect is_soon_told("ann offered, bo offered")
+    expect is_told_in(10s, "ann offered, bo offered")
     Peers.withdraw("r1")
-    expect becomes_true(15s, () => Peers.status("r1") == "canceled")
+    expect is_reported_in(15s, "canceled")
 
     since = checkpoint()
     wait(70s)
@@ -87,27 +115,27 @@ test "a repair that's withdrawn before the worker sees it is canceled with no of
   with_services(() => {
     Peers.withdraw("r1")
     _ = start_worker()
-    expect is_soon_reported("canceled") and Peers.told("r1") == ""
+    expect is_reported_in(10s, "canceled") and Peers.told("r1") == ""
   })
 }
 
 test "an acceptance that's on its way holds up the cancellation, and silence is flagged" {
   with_services(() => {
     process = start_worker()
-    expect is_soon_told("ann offered, bo offered")
+    expect is_told_in(10s, "ann offered, bo offered")
     Peers.send_acceptance("r1", "ann")
     Peers.withdraw("r1")
-    expect is_soon_reported("canceling")
+    expect is_reported_in(10s, "canceling")
     wait(30s)
     Peers.receive_acceptance("r1", "ann")
 
     expect consistently(85s, () => Peers.status("r1") == "canceling" and not Peers.is_flagged("r1"))
     expect becomes_true(15s, () => Peers.is_flagged("r1"))
-    expect Peers.repairs["r1"].report.contains(`"overdue":["ann"]`)
+    expect Peers.report_has("r1", `"overdue":["ann"]`)
     expect process.stderr().contains("no word from ann, NEEDS MANAGER")
 
     Peers.acknowledge("r1", "ann")
-    expect is_soon_reported("canceled") and not Peers.is_flagged("r1")
+    expect is_reported_in(10s, "canceled") and not Peers.is_flagged("r1")
   })
 }
 
@@ -119,7 +147,7 @@ test "a repair that everyone declines is flagged without waiting out the stages"
       Peers.decline("r1", contractor)
     }
 
-    expect is_soon_reported("unfilled") and Peers.is_flagged("r1")
+    expect is_reported_in(10s, "unfilled") and Peers.is_flagged("r1")
   })
 }
 
@@ -133,7 +161,7 @@ test "after a clean stop, a stage carries on with the time that it had left" {
     since = checkpoint()
     _ = start_worker()
     expect consistently(25s, () => Peers.told("r1") == "ann offered, bo offered")
-    expect is_soon_told("ann offered, bo offered, cy offered")
+    expect is_told_in(10s, "ann offered, bo offered, cy offered")
     expect since.outgoing_calls("PUT /repairs/r1/offers").size == 1
   })
 }
@@ -146,7 +174,7 @@ test "by default it looks every 5 s, a stage lasts 10 minutes and a silence 15" 
     expect since.outgoing_calls("GET /repairs/r1/approval").size == 12
     wait(9m)
     expect Peers.told("r1") == "ann offered, bo offered"
-    expect is_soon_told("ann offered, bo offered, cy offered")
+    expect is_told_in(10s, "ann offered, bo offered, cy offered")
 
     Peers.accept("r1", "cy")
     Peers.withdraw("r1")
@@ -158,10 +186,10 @@ test "by default it looks every 5 s, a stage lasts 10 minutes and a silence 15" 
 test "a restart doesn't begin a silence again, or let a late acceptance take the job" {
   with_services(() => {
     process = start_worker()
-    expect is_soon_reported("offering")
+    expect is_reported_in(10s, "offering")
     Peers.send_acceptance("r1", "ann")
     Peers.accept("r1", "bo")
-    expect is_soon_reported("assigned")
+    expect is_reported_in(10s, "assigned")
     process.signal(each(:term, :kill))
     Peers.receive_acceptance("r1", "ann")
     wait(2m)
@@ -175,13 +203,12 @@ test "a restart doesn't begin a silence again, or let a late acceptance take the
 test "a stage that ends far in the future can be resumed" {
   with_services(() => {
     process = start_command("--state state --stage {each("100000000h", "300000000h")}")
-    expect is_soon_reported("offering")
-    process.signal(:term)
-    expect process.wait_for_exit(1s) == 0
+    expect is_reported_in(10s, "offering")
+    stop(process)
 
     Peers.accept("r1", "ann")
     _ = start_worker()
-    expect is_soon_reported("assigned")
+    expect is_reported_in(10s, "assigned")
   })
 }
 
@@ -189,7 +216,7 @@ test "a finished repair isn't started over if its id is used again" {
   with_services(() => {
     Peers.withdraw("r1")
     process = start_worker()
-    expect is_soon_reported("canceled")
+    expect is_reported_in(10s, "canceled")
     Peers.approve("r1")
     wait(15s)
     expect Peers.told("r1") == "" and process.stderr().contains("already finished")
@@ -232,35 +259,30 @@ test "more repairs than there are turns all run at once, each to its own end" {
 
 // ## When things fail
 
-// Sets how the offers service responds to r1's notices. Its events can still be read.
-fn set_notices(response: PeerResponse) {
-  set_peer_behavior("offers", Behavior { path: "/repairs/r1/offers", response })
-}
-
 test "an award whose replies are lost goes to nobody else, even after a power cut" {
   with_services(() => {
     _ = start_worker()
-    expect is_soon_reported("offering")
-    set_notices(:late(3s))
+    expect is_reported_in(10s, "offering")
+    set_call(:notices, :late(3s))
     Peers.send_acceptance("r1", "ann")
     Peers.accept("r1", "bo")
-    expect is_soon_told("ann canceled, bo awarded")
+    expect is_told_in(10s, "ann canceled, bo awarded")
 
     power_loss()
     Peers.receive_acceptance("r1", "ann")
-    set_notices(:ok)
+    set_call(:notices, :ok)
     _ = start_worker()
-    expect is_soon_reported("assigned") and Peers.told("r1") == "ann canceled, bo awarded"
+    expect is_reported_in(10s, "assigned") and Peers.told("r1") == "ann canceled, bo awarded"
   })
 }
 
 test "offers that arrive after their cancellation don't reopen the repair" {
   with_services(() => {
-    set_notices(:late(25s))
+    set_call(:notices, :late(25s))
     _ = start_worker()
     wait(2s)
     Peers.withdraw("r1")
-    set_notices(:ok)
+    set_call(:notices, :ok)
     wait(30s)
     expect Peers.status("r1") == "canceled" and Peers.told("r1") == "ann canceled, bo canceled"
   })
@@ -269,39 +291,39 @@ test "offers that arrive after their cancellation don't reopen the repair" {
 test "while the approval can't be read, nobody is offered or given the job" {
   with_services(() => {
     _ = start_worker()
-    expect is_soon_reported("offering")
+    expect is_reported_in(10s, "offering")
     set_peer("approvals", each(:down, :status(404)))
     Peers.accept("r1", "ann")
     expect consistently(70s, () => Peers.told("r1") == "ann offered, bo offered")
 
     set_peer("approvals", :ok)
-    expect becomes_true(35s, () => Peers.told("r1") == "ann awarded, bo canceled")
+    expect is_told_in(35s, "ann awarded, bo canceled")
   })
 }
 
 test "an acceptance that comes after a withdrawal can't win, even between a turn's two reads" {
   with_services(() => {
     _ = start_worker()
-    expect is_soon_reported("offering")
-    set_peer_behavior("offers", Behavior { path: "/repairs/r1/events", response: :slow(2s) })
-    set_peer_behavior("approvals", Behavior { path: "/repairs/r1/approval", response: :slow(2s) })
+    expect is_reported_in(10s, "offering")
+    set_call(:events, :slow(2s))
+    set_call(:approval, :slow(2s))
 
     // A turn and the wait after it now take 9 s, so these cover each part of one.
     wait(500ms + 1s * each(0..9))
     Peers.withdraw("r1")
     Peers.accept("r1", "ann")
-    expect becomes_true(20s, () => Peers.status("r1") == "canceling")
+    expect is_reported_in(20s, "canceling")
     expect Peers.told("r1") == "ann canceled, bo canceled" and Peers.repairs["r1"].winner is none
   })
 }
 
 test "an offer that's waiting for its retry doesn't go out while the approval can't be read" {
   with_services(() => {
-    set_notices(:status(503))
+    set_call(:notices, :status(503))
     _ = start_worker()
-    expect is_soon_reported("offering")
+    expect is_reported_in(10s, "offering")
     set_peer("approvals", :down)
-    set_notices(:ok)
+    set_call(:notices, :ok)
     expect consistently(45s, () => Peers.told("r1") == "")
 
     set_peer("approvals", :ok)
@@ -312,17 +334,17 @@ test "an offer that's waiting for its retry doesn't go out while the approval ca
 test "while the approval can't be read, an award's retry waits and a cancellation's doesn't" {
   with_services(() => {
     _ = start_worker()
-    expect is_soon_reported("offering")
-    set_notices(:status(503))
+    expect is_reported_in(10s, "offering")
+    set_call(:notices, :status(503))
     Peers.accept("r1", "ann")
-    expect becomes_true(10s, () => Peers.repairs["r1"].report.contains(`"contractor":"ann"`))
+    expect becomes_true(10s, () => Peers.report_has("r1", `"contractor":"ann"`))
     set_peer("approvals", :down)
-    set_notices(:ok)
+    set_call(:notices, :ok)
     wait(70s)
     expect Peers.told("r1") == "ann offered, bo canceled"
 
     set_peer("approvals", :ok)
-    expect becomes_true(35s, () => Peers.told("r1") == "ann awarded, bo canceled")
+    expect is_told_in(35s, "ann awarded, bo canceled")
   })
 }
 
@@ -330,14 +352,14 @@ test "while the offers service is down, the manager is told and a cancellation i
   with_services(() => {
     since = checkpoint()
     _ = start_worker()
-    expect is_soon_reported("offering")
+    expect is_reported_in(10s, "offering")
     set_peer("offers", :status(503))
     expect becomes_true(4m, () => Peers.status("r1") == "stalled" and Peers.is_flagged("r1"))
     Peers.withdraw("r1")
     expect becomes_true(4m, () => Peers.status("r1") == "canceling" and Peers.is_flagged("r1"))
 
     set_peer("offers", :ok)
-    expect becomes_true(40s, () => Peers.status("r1") == "canceled")
+    expect is_reported_in(40s, "canceled")
     expect since.was_logged("repair r1: will retry: reading the offers' events")
     expect since.places_reached("offers-token") == [:peer("offers")]
   })
@@ -345,7 +367,7 @@ test "while the offers service is down, the manager is told and a cancellation i
 
 test "a failed call is retried without end, after waits that grow from 1 s to 30 s at most" {
   with_services(() => {
-    set_notices(:status(503))
+    set_call(:notices, :status(503))
     since = checkpoint()
     _ = start_worker()
     wait(20m)
@@ -360,7 +382,7 @@ test "a failed call is retried without end, after waits that grow from 1 s to 30
 
 test "a repair whose calls hang doesn't hold up another" {
   with_services(() => {
-    set_notices(:stall)
+    set_call(:notices, :stall)
     _ = start_worker()
     wait(1s)
     Peers.approve("r2")
@@ -369,10 +391,10 @@ test "a repair whose calls hang doesn't hold up another" {
 }
 
 // Approves more repairs than there are turns, makes one of their calls hang, and starts the worker.
-fn start_with_hanging_repairs(service: Str, call: Str) {
+fn start_with_hanging_repairs(call: Call) {
   for n in 0..100 {
     Peers.approve_for_crowd("sick{n}", 1)
-    set_peer_behavior(service, Behavior { path: "/repairs/sick{n}{call}", response: :stall })
+    set_call(call, :stall, "sick{n}")
   }
 
   _ = start_worker()
@@ -381,48 +403,41 @@ fn start_with_hanging_repairs(service: Str, call: Str) {
 
 test "many repairs whose offers hang don't hold up a new one" {
   with_services(() => {
-    start_with_hanging_repairs("offers", "/offers")
+    start_with_hanging_repairs(:notices)
     Peers.approve("r2")
     expect becomes_true(6s, () => Peers.told("r2") == "ann offered, bo offered")
   })
 }
 
 test "whichever call hangs for many repairs, a healthy one is awarded and canceled on time" {
-  (service, call) = each(
-    ("approvals", ""),
-    ("approvals", "/approval"),
-    ("approvals", "/report"),
-    ("offers", "/events"),
-    ("offers", "/offers"),
-  )
+  call: Call = each(:details, :approval, :report, :events, :notices)
   with_services(() => {
-    start_with_hanging_repairs(service, call)
+    start_with_hanging_repairs(call)
     Peers.accept("r1", "ann")
-    expect becomes_true(6s, () => Peers.told("r1") == "ann awarded, bo canceled")
+    expect is_told_in(6s, "ann awarded, bo canceled")
     Peers.withdraw("r1")
-    expect becomes_true(6s, () => Peers.told("r1") == "ann canceled, bo canceled")
+    expect is_told_in(6s, "ann canceled, bo canceled")
   })
 }
 
 test "a stop doesn't wait for a call that hangs, and the next run sends it again" {
   with_services(() => {
-    set_notices(:stall)
+    set_call(:notices, :stall)
     process = start_worker()
     wait(2s)
-    process.signal(:term)
-    expect process.wait_for_exit(1s) == 0
+    stop(process)
 
-    set_notices(:ok)
+    set_call(:notices, :ok)
     _ = start_worker()
-    expect is_soon_told("ann offered, bo offered")
+    expect is_told_in(10s, "ann offered, bo offered")
   })
 }
 
 test "preferred contractors still come first if the worker stopped before their offers went out" {
   with_services(() => {
-    set_notices(:status(503))
+    set_call(:notices, :status(503))
     work_for(1s)
-    set_notices(:ok)
+    set_call(:notices, :ok)
     wait(5m)
 
     _ = start_worker()
@@ -433,12 +448,12 @@ test "preferred contractors still come first if the worker stopped before their 
 
 test "an overdue offer that a stop cuts short doesn't count as one that failed" {
   with_services(() => {
-    set_notices(:stall)
+    set_call(:notices, :stall)
     work_for(1s)
     wait(5m)
     work_for(1s)
 
-    set_notices(:ok)
+    set_call(:notices, :ok)
     work_for(7s)
     expect Peers.told("r1") == "ann offered, bo offered"
   })
@@ -446,7 +461,7 @@ test "an overdue offer that a stop cuts short doesn't count as one that failed" 
 
 test "the manager is told of a stage that an outage keeps from going out" {
   with_services(() => {
-    set_notices(:status(503))
+    set_call(:notices, :status(503))
     _ = start_worker()
     expect becomes_true(215s, () => Peers.status("r1") == "stalled" and Peers.is_flagged("r1"))
   })
@@ -469,14 +484,14 @@ fn obstruct(obstacle: Obstacle, process: HostProcess, time: Duration) {
     :disk_full => set_disk_fault(:full)
     :approvals_down => set_peer("approvals", :down)
     :offers_down => set_peer("offers", :status(500))
-    :notices_unavailable => set_notices(:status(503))
-    :notices_throttled => set_notices(:status(429))
+    :notices_unavailable => set_call(:notices, :status(503))
+    :notices_throttled => set_call(:notices, :status(429))
   }
 
   wait(time)
   set_disk_fault(:ok)
   for service in ["approvals", "offers"] { set_peer(service, :ok, optional: true) }
-  set_notices(:ok)
+  set_call(:notices, :ok)
   if obstacle is :stopped | :power_cut { _ = start_worker() }
 }
 
@@ -492,7 +507,7 @@ test "whatever holds up a stage's offers, it has its full time before the next i
 
     // The stage opens, and its first tries fail. A full disk stops it before that.
     if obstacle is not :disk_full {
-      set_notices(:status(500))
+      set_call(:notices, :status(500))
       wait(10s)
     } else if opens_at == 0s {
       Peers.repairs.clear()
@@ -505,40 +520,38 @@ test "whatever holds up a stage's offers, it has its full time before the next i
     expect becomes_true(35s, () => Peers.told("r1") != earlier)
     wait(1s)
     expect consistently(55s, () => Peers.told("r1") == with_stage)
-    expect becomes_true(15s, () => Peers.told("r1") == "{with_stage}, {next} offered")
+    expect is_told_in(15s, "{with_stage}, {next} offered")
   })
 }
 
 test "a stage whose own offers always fail doesn't keep the repair from the next" {
   with_services(() => {
     response = each(PeerResponse.status(404), :status(422), :status(500), :stall)
-    for who in ["ann", "bo"] {
-      set_peer_behavior("offers", Behavior { path: "/repairs/r1/offers/{who}", response })
-    }
+    for who in ["ann", "bo"] { set_call(:notices_to(who), response) }
 
     _ = start_worker()
     expect consistently(55s, () => Peers.told("r1") == "")
-    expect becomes_true(90s, () => Peers.told("r1") == "cy offered")
+    expect is_told_in(90s, "cy offered")
   })
 }
 
 test "a contractor who can't be reached doesn't hold up the stages" {
   with_services(() => {
-    set_peer_behavior("offers", Behavior { path: "/repairs/r1/offers/ann", response: :status(422) })
+    set_call(:notices_to("ann"), :status(422))
     _ = start_worker()
-    expect becomes_true(95s, () => Peers.told("r1") == "bo offered, cy offered")
+    expect is_told_in(95s, "bo offered, cy offered")
   })
 }
 
 test "a withdrawal cuts short a large stage that's going out slowly" {
   with_services(() => {
     Peers.approve_for_crowd("r1", 40)
-    set_peer_behavior("offers", Behavior { path: "/repairs/r1/offers", delay: 6s })
+    set_call(:notices, :slow(6s))
     since = checkpoint()
     _ = start_worker()
     wait(1s)
     Peers.withdraw("r1")
-    expect becomes_true(2m, () => Peers.status("r1") == "canceled")
+    expect is_reported_in(2m, "canceled")
     expect since.outgoing_calls("PUT").count(call => call.contains("offered")) == 8
   })
 }
@@ -546,9 +559,7 @@ test "a withdrawal cuts short a large stage that's going out slowly" {
 test "offers that always hang don't keep the others from going out" {
   with_services(() => {
     Peers.approve_for_crowd("r1", 9)
-    for n in 0..8 {
-      set_peer_behavior("offers", Behavior { path: "/repairs/r1/offers/p{n}", response: :stall })
-    }
+    for n in 0..8 { set_call(:notices_to("p{n}"), :stall) }
 
     _ = start_worker()
     wait(1m)
@@ -559,32 +570,32 @@ test "offers that always hang don't keep the others from going out" {
 test "an award isn't sent until it's saved" {
   with_services(() => {
     _ = start_worker()
-    expect is_soon_reported("offering")
+    expect is_reported_in(10s, "offering")
     set_disk_fault(:full)
     Peers.accept("r1", "ann")
     expect consistently(20s, () => Peers.told("r1") == "ann offered, bo offered")
 
     set_disk_fault(:ok)
-    expect becomes_true(35s, () => Peers.status("r1") == "assigned")
+    expect is_reported_in(35s, "assigned")
   })
 }
 
 test "a withdrawal calls off the visit even if the disk is full, and is final once it's saved" {
   with_services(() => {
     var process = start_worker()
-    expect is_soon_reported("offering")
+    expect is_reported_in(10s, "offering")
     Peers.accept("r1", "ann")
-    expect is_soon_reported("assigned")
+    expect is_reported_in(10s, "assigned")
     set_disk_fault(:full)
     Peers.withdraw("r1")
-    expect is_soon_told("ann canceled, bo canceled")
+    expect is_told_in(10s, "ann canceled, bo canceled")
 
     // That loses the withdrawal, until it's read again.
     if each(false, true) { act(:kill, edit process) }
     Peers.acknowledge("r1", "ann")
     expect consistently(40s, () => Peers.status("r1") == "assigned")
     set_disk_fault(:ok)
-    expect becomes_true(35s, () => Peers.status("r1") == "canceled")
+    expect is_reported_in(35s, "canceled")
   })
 }
 
@@ -620,7 +631,7 @@ test "whatever else is listed, a sound repair is offered" (odd: json.Sample, is_
   with_services(() => {
     Peers.listing = json.object().raw_list("open", entries).finish()
     _ = start_worker()
-    expect is_soon_told("ann offered, bo offered")
+    expect is_told_in(10s, "ann offered, bo offered")
   })
 }
 
@@ -632,7 +643,7 @@ test "a listing that isn't a list is a failed call" {
     expect Peers.told("r1") == "" and process.stderr().count("all repairs: will retry") > 1
 
     Peers.listing = none
-    expect is_soon_told("ann offered, bo offered")
+    expect is_told_in(10s, "ann offered, bo offered")
   })
 }
 
@@ -640,7 +651,7 @@ test "an electrician with a bad id doesn't keep a burst pipe from the plumbers" 
   with_services(() => {
     Peers.repairs["r1"].contractors.push(`{"id": "Volt & Co", "trades": ["electrical"], "tier": 1}`)
     process = start_worker()
-    expect is_soon_told("ann offered, bo offered")
+    expect is_told_in(10s, "ann offered, bo offered")
     expect process.stderr().contains("repair r1: skipped a contractor")
   })
 }
@@ -673,10 +684,7 @@ fn set_blocker(blocker: Blocker, is_on: Bool) {
     } else {
       remove_file("state/open/r1.json")
     }
-    :no_approval => set_peer_behavior("approvals", Behavior {
-      path: "/repairs/r1/approval",
-      response: if is_on { :status(500) } else { :ok },
-    })
+    :no_approval => set_call(:approval, if is_on { :status(500) } else { :ok })
     :offers_down => set_peer("offers", if is_on { :down } else { :ok })
   }
 }
@@ -765,16 +773,11 @@ fn start_quick_worker() -> HostProcess {
 // Starts the worker, and waits until r1 is assigned to ann and nothing more is due.
 fn start_and_assign() -> HostProcess {
   process = start_quick_worker()
-  expect is_soon_reported("offering")
+  expect is_reported_in(10s, "offering")
   Peers.accept("r1", "ann")
-  expect is_soon_reported("assigned")
+  expect is_reported_in(10s, "assigned")
   wait(3s)
   process
-}
-
-fn stop(process: HostProcess) {
-  process.signal(:term)
-  expect process.wait_for_exit(1s) == 0
 }
 
 fn has_no_alert_for(time: Duration) -> Bool {
@@ -793,7 +796,7 @@ fn next_alert(time: Duration) -> Text? {
 test "the manager is alerted for as long as a full disk holds up an award" {
   with_services(() => {
     _ = start_quick_worker()
-    expect is_soon_reported("offering")
+    expect is_reported_in(10s, "offering")
     report = Peers.repairs["r1"].report
     set_disk_fault(:full)
     Peers.accept("r1", "ann")
@@ -802,7 +805,7 @@ test "the manager is alerted for as long as a full disk holds up an award" {
     expect Peers.told("r1") == "ann offered, bo offered" and Peers.repairs["r1"].report == report
 
     set_disk_fault(:ok)
-    expect becomes_true(35s, () => Peers.status("r1") == "assigned")
+    expect is_reported_in(35s, "assigned")
     expect Peers.told("r1") == "ann awarded, bo canceled" and has_no_alert_for(3m)
   })
 }
@@ -817,8 +820,8 @@ test "the manager is alerted when a full disk hides a winner's silence" {
     expect has_no_alert_for(2m - 5s) and next_alert(40s) == "cannot_save"
 
     set_disk_fault(:ok)
-    expect becomes_true(35s, () => Peers.status("r1") == "canceling")
-    expect Peers.repairs["r1"].report.contains(`"overdue":["ann"]`)
+    expect is_reported_in(35s, "canceling")
+    expect Peers.report_has("r1", `"overdue":["ann"]`)
   })
 }
 
@@ -840,7 +843,7 @@ test "the manager is alerted until an assigned repair's damaged file is put back
 
     write_file("state/open/r1.json", whole)
     expect has_no_alert_for(3m) and Peers.alert_count("r2") == 0
-    expect Peers.repairs["r1"].report.contains(`"contractor":"ann"`)
+    expect Peers.report_has("r1", `"contractor":"ann"`)
     expect (Peers.status("r1"), Peers.told("r1"))
       == if is_withdrawn {
         ("canceling", "ann canceled, bo canceled")
@@ -863,10 +866,6 @@ test "moving a damaged file to done/, as README.md advises, ends the alerts and 
     wait(3m)
     expect since.outgoing_calls("PUT").is_empty()
   })
-}
-
-fn set_alerts(response: PeerResponse) {
-  set_peer_behavior("approvals", Behavior { path: "/repairs/r1/alert", response })
 }
 
 test "a repair that can't be read gets alerts and no report, and its reports then count from 1" {
@@ -906,12 +905,12 @@ test "problems in a mix count as one stretch, and each alert names the latest" {
 test "two short spells of a full disk raise no alert" {
   with_services(() => {
     _ = start_quick_worker()
-    expect is_soon_reported("offering")
+    expect is_reported_in(10s, "offering")
     set_disk_fault(:full)
     Peers.accept("r1", "ann")
     wait(80s)
     set_disk_fault(:ok)
-    expect becomes_true(35s, () => Peers.status("r1") == "assigned")
+    expect is_reported_in(35s, "assigned")
 
     set_disk_fault(:full)
     Peers.withdraw("r1")
@@ -928,7 +927,7 @@ test "after a try that meets no problem, or a restart, trouble waits a whole pat
   interruption = each(Break.all)
   with_services(() => {
     process = start_quick_worker()
-    expect is_soon_reported("offering")
+    expect is_reported_in(10s, "offering")
     set_disk_fault(:full)
     Peers.accept("r1", "ann")
     expect next_alert(160s) == "cannot_save"
@@ -937,7 +936,7 @@ test "after a try that meets no problem, or a restart, trouble waits a whole pat
       stop(process)
       _ = start_quick_worker()
     } else {
-      if interruption is :failed_call { set_notices(:status(500)) }
+      if interruption is :failed_call { set_call(:notices, :status(500)) }
       set_disk_fault(:ok)
       expect has_no_alert_for(35s)
       set_disk_fault(:full)
@@ -952,16 +951,16 @@ test "an outage of the offers service is reported as stalled, and raises no aler
   with_services(() => {
     set_peer("offers", :status(503))
     _ = start_quick_worker()
-    expect becomes_true(155s, () => Peers.status("r1") == "stalled")
+    expect is_reported_in(155s, "stalled")
     wait(8m)
     expect Peers.status("r1") == "stalled" and Peers.alert_count("r1") == 0
   })
 }
 
 test "a failed call to the approvals service raises no alert, unless it's for the repair itself" {
-  call = each("approval", "report")
+  call: Call = each(:approval, :report)
   with_services(() => {
-    set_peer_behavior("approvals", Behavior { path: "/repairs/r1/{call}", response: :status(500) })
+    set_call(call, :status(500))
     _ = start_quick_worker()
     expect has_no_alert_for(4m)
   })
@@ -970,9 +969,9 @@ test "a failed call to the approvals service raises no alert, unless it's for th
 test "an alert that fails is logged and sent again, and doesn't hold up a withdrawal" {
   with_services(() => {
     process = start_quick_worker()
-    expect is_soon_reported("offering")
+    expect is_reported_in(10s, "offering")
     set_disk_fault(:full)
-    set_alerts(:status(500))
+    set_call(:alert, :status(500))
     Peers.accept("r1", "ann")
     wait(3m)
     expect process.stderr().contains("repair r1: cannot_save, NEEDS MANAGER")
@@ -987,7 +986,7 @@ test "an alert that fails is logged and sent again, and doesn't hold up a withdr
     expect sent[2].contains("cannot_save")
 
     wait(25s)
-    set_alerts(:ok)
+    set_call(:alert, :ok)
     expect next_alert(35s) == "cannot_save" and Peers.status("r1") == "offering"
   })
 }
@@ -995,14 +994,14 @@ test "an alert that fails is logged and sent again, and doesn't hold up a withdr
 test "an alert that hangs delays neither a retry nor a stop" {
   with_services(() => {
     process = start_command("--state state --patience 1ms --poll 1s")
-    expect is_soon_reported("offering")
+    expect is_reported_in(10s, "offering")
     set_disk_fault(:full)
-    set_alerts(:stall)
+    set_call(:alert, :stall)
     Peers.accept("r1", "ann")
     expect becomes_true(3s, () => process.stderr().contains("cannot_save"))
 
     set_disk_fault(:ok)
-    expect becomes_true(4s, () => Peers.status("r1") == "assigned")
+    expect is_reported_in(4s, "assigned")
     stop(process)
   })
 }
@@ -1015,7 +1014,7 @@ test "many alerts that hang hold up no repair's retries, and another's alert sti
     Peers.complete("r1")
     for n in 0..150 {
       Peers.approve_for_crowd("sick{n}", 1)
-      set_peer_behavior("approvals", Behavior { path: "/repairs/sick{n}/alert", response: :stall })
+      set_call(:alert, :stall, "sick{n}")
     }
 
     wait(3m)
@@ -1130,30 +1129,26 @@ test "a done/ folder that can't be used is alerted too, for a new repair or a fi
 }
 
 test "no other call's failure hides a full disk" {
-  (service, call) = each(("approvals", "/approval"), ("offers", "/events"), ("offers", "/offers"))
+  call: Call = each(:approval, :events, :notices)
   with_services(() => {
     _ = start_and_assign()
     set_disk_fault(:full)
     Peers.withdraw("r1")
-    set_peer_behavior("offers", Behavior { path: "/repairs/r1/offers", response: :status(500) })
+    set_call(:notices, :status(500))
     wait(2s)
-    set_peer_behavior(service, Behavior { path: "/repairs/r1{call}", response: :status(503) })
+    set_call(call, :status(503))
     expect has_no_alert_for(2m - 2s) and next_alert(40s) == "cannot_save"
   })
 }
 
 // ## Watching the winner
 
-fn is_reported_in(time: Duration, status: Str) -> Bool {
-  becomes_true(time, () => Peers.status("r1") == status)
-}
-
 test "a winner who backs out is flagged, isn't replaced, and has to acknowledge a withdrawal" {
   with_services(() => {
     _ = start_quick_worker()
-    expect is_soon_reported("offering")
+    expect is_reported_in(10s, "offering")
     for who in ["ann", "bo"] { Peers.accept("r1", who) }
-    expect is_soon_reported("assigned")
+    expect is_reported_in(10s, "assigned")
     Peers.acknowledge("r1", "bo")
     wait(5m)
     Peers.back_out("r1", "ann")
@@ -1211,19 +1206,15 @@ test "a withdrawal after the winner has arrived needs the manager at once, until
   })
 }
 
-fn set_events(response: PeerResponse) {
-  set_peer_behavior("offers", Behavior { path: "/repairs/r1/events", response })
-}
-
 test "an arrival that can't be read until after the completion is still reported" {
   with_services(() => {
     _ = start_and_assign()
-    set_events(:status(503))
+    set_call(:events, :status(503))
     Peers.arrive("r1", "ann")
     Peers.complete("r1")
     expect is_reported_in(2s, "completed") and not Peers.report_has("r1", "arrived")
 
-    set_events(:ok)
+    set_call(:events, :ok)
     expect becomes_true(35s, () => Peers.report_has("r1", `"arrived":true`))
     expect Peers.status("r1") == "completed"
   })
@@ -1232,13 +1223,13 @@ test "an arrival that can't be read until after the completion is still reported
 // Lets the award reach ann, and kills the worker before the reply.
 fn kill_during_award() {
   process = start_quick_worker()
-  expect is_soon_reported("offering")
-  set_peer_behavior("offers", Behavior { path: "/repairs/r1/offers/ann", response: :slow(3s) })
+  expect is_reported_in(10s, "offering")
+  set_call(:notices_to("ann"), :slow(3s))
   Peers.accept("r1", "ann")
   wait(2s)
   process.signal(:kill)
-  expect is_soon_told("ann awarded, bo canceled") and Peers.status("r1") == "offering"
-  set_peer_behavior("offers", Behavior { path: "/repairs/r1/offers/ann" })
+  expect is_told_in(10s, "ann awarded, bo canceled") and Peers.status("r1") == "offering"
+  set_call(:notices_to("ann"), :ok)
 }
 
 test "a winner who did the work isn't sent a cancellation because the award's reply was lost" {
@@ -1246,10 +1237,10 @@ test "a winner who did the work isn't sent a cancellation because the award's re
     kill_during_award()
     Peers.arrive("r1", "ann")
     Peers.complete("r1")
-    set_events(:status(503))
+    set_call(:events, :status(503))
     _ = start_quick_worker()
     wait(1m)
-    set_events(:ok)
+    set_call(:events, :ok)
     expect is_reported_in(35s, "completed") and Peers.told("r1") == "ann awarded, bo canceled"
     expect Peers.report_has("r1", `"contractor":"ann"`) and Peers.report_has("r1", `"arrived":true`)
   })
@@ -1258,12 +1249,12 @@ test "a winner who did the work isn't sent a cancellation because the award's re
 test "an arrival confirms the award even if it and the completion come between a turn's two reads" {
   with_services(() => {
     kill_during_award()
-    set_peer_behavior("approvals", Behavior { path: "/repairs/r1/approval", response: :slow(2s) })
+    set_call(:approval, :slow(2s))
     _ = start_quick_worker()
     wait(1s)
     Peers.arrive("r1", "ann")
     Peers.complete("r1")
-    expect is_soon_reported("completed") and Peers.told("r1") == "ann awarded, bo canceled"
+    expect is_reported_in(10s, "completed") and Peers.told("r1") == "ann awarded, bo canceled"
   })
 }
 
@@ -1357,10 +1348,10 @@ test "delays put off the due time once each, and by one allowance at most" {
 }
 
 test "a winner is late even while the events or the approval can't be read" {
-  (service, call) = each(("offers", "events"), ("approvals", "approval"))
+  call: Call = each(:events, :approval)
   with_services(() => {
     _ = accept_at_noon()
-    set_peer_behavior(service, Behavior { path: "/repairs/r1/{call}", response: :status(503) })
+    set_call(call, :status(503))
     wait_until("12:29:00")
     expect is_reported_in(91s, "late") and is_due("late", "12:30:00")
   })
@@ -1369,14 +1360,14 @@ test "a winner is late even while the events or the approval can't be read" {
 test "a winner is timed from the award's own reply, and not from their choice or another's reply" {
   with_services(() => {
     process = start_watching()
-    expect is_soon_reported("offering")
-    set_notices(:status(503))
+    expect is_reported_in(10s, "offering")
+    set_call(:notices, :status(503))
     Peers.accept("r1", "ann")
     expect is_reported_in(3m, "stalled") and not Peers.report_has("r1", `"due"`)
     stop(process)
 
-    set_notices(:ok)
-    set_peer_behavior("offers", Behavior { path: "/repairs/r1/offers/bo", response: :stall })
+    set_call(:notices, :ok)
+    set_call(:notices_to("bo"), :stall)
     set_clock("12:00:00")
     _ = start_watching()
     expect is_reported_in(15s, "assigned") and Peers.report_has("r1", "T12:30:00Z")
@@ -1393,15 +1384,15 @@ test "a confirmation that's lost before it's saved puts off the due time by one 
   with_services(() => {
     work_for(1s)
     for who in ["ann", "bo"] { Peers.accept("r1", who) }
-    set_notices_to(slow, :slow(3s))
+    set_call(:notices_to(slow), :slow(3s))
     set_clock("12:00:00")
     process = start_watching()
     wait(1s)
     process.signal(if is_killed { :kill } else { :term })
-    expect process.wait_for_exit(1s) is not none and is_soon_told("ann awarded, bo canceled")
+    expect process.wait_for_exit(1s) is not none and is_told_in(10s, "ann awarded, bo canceled")
 
     Peers.acknowledge("r1", "bo")
-    set_notices_to(slow, :ok)
+    set_call(:notices_to(slow), :ok)
     set_clock(restart_at)
     _ = start_watching()
     expect becomes_true(2s, () => is_due(status, due))
@@ -1413,13 +1404,13 @@ test "a confirmation that's lost before it's saved puts off the due time by one 
 test "an award that a full disk held up for hours still gives the winner their whole allowance" {
   with_services(() => {
     _ = start_watching()
-    expect is_soon_reported("offering")
+    expect is_reported_in(10s, "offering")
     set_disk_fault(:full)
     Peers.accept("r1", "ann")
     wait(5s)
     set_clock("12:00:00")
     set_disk_fault(:ok)
-    expect is_soon_reported("assigned") and Peers.report_has("r1", "T12:30:0")
+    expect is_reported_in(10s, "assigned") and Peers.report_has("r1", "T12:30:0")
   })
 }
 
@@ -1431,12 +1422,12 @@ test "by default a winner has 2 hours, and one who is due far in the future can 
     Peers.accept("r1", "ann")
     set_clock("12:00:00")
     process = start_command("--state state {option}")
-    expect is_soon_reported("assigned") and Peers.report_has("r1", due)
+    expect is_reported_in(10s, "assigned") and Peers.report_has("r1", due)
     stop(process)
 
     Peers.arrive("r1", "ann")
     _ = start_worker()
-    expect is_soon_reported("on_site")
+    expect is_reported_in(10s, "on_site")
   })
 }
 
@@ -1482,16 +1473,11 @@ test "a repair's own allowance is used if it's valid, and otherwise logged" {
 
 // ## Stopping in the middle of a turn
 
-fn set_notices_to(contractor: Str, response: PeerResponse) {
-  behavior = Behavior { path: "/repairs/r1/offers/{contractor}", response }
-  set_peer_behavior("offers", behavior, optional: true)
-}
-
 test "an award that was confirmed just before a clean stop stands, and times the winner" {
   is_completed = each(true, false)
   with_services(() => {
     work_for(1s)
-    set_notices_to("bo", :slow(3s))
+    set_call(:notices_to("bo"), :slow(3s))
     Peers.accept("r1", "ann")
     set_clock("12:00:00")
     work_for(2s)
@@ -1511,13 +1497,13 @@ test "an award that was confirmed just before a clean stop stands, and times the
 
 test "a stage whose first offer was confirmed just before a clean stop doesn't begin again" {
   with_services(() => {
-    set_notices_to("bo", :slow(3s))
+    set_call(:notices_to("bo"), :slow(3s))
     process = start_command("--state state --stage 2m")
     wait(2s)
     stop(process)
     wait(150s)
     _ = start_command("--state state --stage 2m")
-    expect is_soon_told("ann offered, bo offered, cy offered")
+    expect is_told_in(10s, "ann offered, bo offered, cy offered")
   })
 }
 
@@ -1541,8 +1527,8 @@ test "whenever a clean stop comes, and whatever is under way, a confirmation is 
     if notice == "canceled" { Peers.withdraw("r1") }
 
     // Ann's notice is confirmed at noon.
-    set_notices_to("ann", :slow(1s))
-    set_notices_to("bo", match lag {
+    set_call(:notices_to("ann"), :slow(1s))
+    set_call(:notices_to("bo"), match lag {
       :other_is_slow => :slow(3s)
       :other_hangs => :stall
       :other_fails => :status(500)
@@ -1559,7 +1545,7 @@ test "whenever a clean stop comes, and whatever is under way, a confirmation is 
 
     // It restarts 57 s after the first confirmation, which is bo's if only the disk lags.
     since = checkpoint()
-    set_notices_to("bo", :ok)
+    set_call(:notices_to("bo"), :ok)
     set_clock(if lag is :disk_is_full { "12:00:56" } else { "12:00:57" })
     _ = start_watching()
     wait(2500ms)
@@ -1577,21 +1563,17 @@ fn start_impatient_worker() -> HostProcess {
   start_command("--state state --stage 2m --patience 5s --poll 100ms")
 }
 
-fn set_approval(response: PeerResponse) {
-  set_peer_behavior("approvals", Behavior { path: "/repairs/r1/approval", response })
-}
-
 test "a stage with no confirmed offer is stalled after --patience, until it has one" {
   response = PeerResponse.status(each(503, 429, 500))
   with_services(() => {
-    set_notices(response)
+    set_call(:notices, response)
     _ = start_impatient_worker()
     wait(5s)
     expect not Peers.is_flagged("r1")
     wait(35s)
     expect consistently(20s, () => Peers.status("r1") == "stalled" and Peers.is_flagged("r1"))
 
-    set_notices(:ok)
+    set_call(:notices, :ok)
     wait(35s)
     expect Peers.told("r1") == "ann offered, bo offered"
     expect Peers.status("r1") == "offering" and not Peers.is_flagged("r1")
@@ -1600,7 +1582,7 @@ test "a stage with no confirmed offer is stalled after --patience, until it has 
 
 test "a stage with one confirmed offer isn't held up" {
   with_services(() => {
-    set_notices_to("bo", :status(503))
+    set_call(:notices_to("bo"), :status(503))
     _ = start_impatient_worker()
     wait(95s)
     expect Peers.status("r1") == "offering" and Peers.repairs["r1"].revision == 1
@@ -1611,8 +1593,8 @@ test "an acceptance that waits for an unreadable approval is stalled, unless tha
   is_brief = each(false, true)
   with_services(() => {
     process = start_impatient_worker()
-    expect is_soon_reported("offering")
-    set_approval(:status(500))
+    expect is_reported_in(10s, "offering")
+    set_call(:approval, :status(500))
     Peers.accept("r1", "ann")
     wait(if is_brief { 2s } else { 5s })
     expect Peers.status("r1") == "offering"
@@ -1622,7 +1604,7 @@ test "an acceptance that waits for an unreadable approval is stalled, unless tha
       expect Peers.told("r1") == "ann offered, bo offered"
     }
 
-    set_approval(:ok)
+    set_call(:approval, :ok)
     expect is_reported_in(35s, "assigned") and not Peers.is_flagged("r1")
     expect process.stderr().contains("stalled") == not is_brief
   })
@@ -1632,23 +1614,24 @@ test "a last stage that has reached nobody is stalled and not unfilled, and then
   response = PeerResponse.status(each(503, 500))
   with_services(() => {
     Peers.approve_for_crowd("r1", 2)
-    set_notices(response)
+    set_call(:notices, response)
     process = start_command("--state state --stage 5s --patience 10m --poll 100ms")
     wait(40s)
     expect consistently(20s, () => Peers.status("r1") == "stalled")
     expect not process.stderr().contains("unfilled")
 
-    set_notices(:ok)
+    set_call(:notices, :ok)
     expect is_reported_in(35s, "offering")
     expect consistently(4s, () => Peers.status("r1") == "offering")
     expect is_reported_in(2s, "unfilled")
   })
 }
 
-table Call | service: Str {
-  events   | "offers"
-  approval | "approvals"
-  offers   | "offers"
+// A repair can't get a contractor without these.
+table Need | call: Call {
+  events   | :events
+  approval | :approval
+  notices  | :notices
 }
 
 table Failure | response: PeerResponse {
@@ -1658,12 +1641,7 @@ table Failure | response: PeerResponse {
   hanging     | :stall
 }
 
-type Spells = List<(Call, Failure)> where it.size == 4
-
-fn set_call(call: Call, response: PeerResponse) {
-  behavior = Behavior { path: "/repairs/r1/{call.name}", response }
-  set_peer_behavior(call.service, behavior, optional: true)
-}
+type Spells = List<(Need, Failure)> where it.size == 4
 
 test "whatever mix of failures keeps a repair from a contractor, it's flagged on time" (
   spells: Spells,
@@ -1678,11 +1656,11 @@ test "whatever mix of failures keeps a repair from a contractor, it's flagged on
     }
 
     // Each spell lasts 45 s, so the patience runs out in the third, with a minute left for a retry.
-    for at, (call, failure) in spells {
-      set_call(call, failure.response)
+    for at, (need, failure) in spells {
+      set_call(need.call, failure.response, optional: true)
       wait(1s)
-      for other in [Call.events, Call.approval] {
-        if other != call { set_call(other, :ok) }
+      for other in [Need.events, Need.approval] {
+        if other != need { set_call(other.call, :ok) }
       }
 
       wait(28s)
@@ -1691,7 +1669,7 @@ test "whatever mix of failures keeps a repair from a contractor, it's flagged on
     }
 
     expect Peers.status("r1") == "stalled" and Peers.is_flagged("r1")
-    for call in Call.all { set_call(call, :ok) }
+    for need in Need.all { set_call(need.call, :ok) }
     retried_by = Clock.now() + 45s
     expect is_reported_in(45s, if has_accepted { "assigned" } else { "offering" })
 
@@ -1704,16 +1682,16 @@ test "whatever mix of failures keeps a repair from a contractor, it's flagged on
 test "a loser's cancellation that's overdue stays flagged when the award's hold-up ends" {
   with_services(() => {
     _ = start_quick_worker()
-    expect is_soon_reported("offering")
-    for who in ["ann", "bo"] { set_notices_to(who, :stall) }
+    expect is_reported_in(10s, "offering")
+    for who in ["ann", "bo"] { set_call(:notices_to(who), :stall) }
     Peers.accept("r1", "ann")
     expect is_reported_in(3m, "stalled")
 
-    set_notices_to("ann", :ok)
+    set_call(:notices_to("ann"), :ok)
     expect is_reported_in(45s, "assigned") and Peers.is_flagged("r1")
     expect Peers.report_has("r1", `"overdue":["bo"]`)
 
-    set_notices_to("bo", :ok)
+    set_call(:notices_to("bo"), :ok)
     expect becomes_true(45s, () => not Peers.is_flagged("r1"))
   })
 }
@@ -1728,8 +1706,7 @@ fn approve_with_crowd(id: Str, size: Size) {
 
 fn set_crowds_notices(id: Str, response: PeerResponse) {
   for who in Peers.repairs[id].notices.keys() {
-    behavior = Behavior { path: "/repairs/{id}/offers/{who}", response }
-    if who != "ann" { set_peer_behavior("offers", behavior, optional: true) }
+    if who != "ann" { set_call(:notices_to(who), response, id, optional: true) }
   }
 }
 
@@ -1793,9 +1770,9 @@ test "however and whenever she's owed a notice, one who accepted has it within a
     match occasion {
       :accepts_with_everyone => for n in 0..20 { Peers.accept("r1", "p{n}") }
       :award_is_retried => {
-        set_notices_to("ann", :status(500))
+        set_call(:notices_to("ann"), :status(500))
         wait(1s)
-        set_notices_to("ann", :ok)
+        set_call(:notices_to("ann"), :ok)
       }
       :withdrawn_later => wait(200ms * tenths)
       else => {}
@@ -2029,9 +2006,9 @@ test "a file ages from when it was written to done/, even while the worker is st
   with_services(() => {
     set_clock("09:00:00")
     process = start_clearing("1h")
-    expect is_soon_reported("offering")
+    expect is_reported_in(10s, "offering")
     Peers.accept("r1", "ann")
-    expect is_soon_reported("assigned")
+    expect is_reported_in(10s, "assigned")
     set_clock("12:00:00")
     Peers.complete("r1")
     expect becomes_true(2s, () => is_kept("r1"))
@@ -2065,7 +2042,7 @@ test "clearing out leaves open repairs, other things in done/ and a file from th
     expect main_host().edit_disk(disk => disk.is_folder("state/done/r4.json"))
     expect read_file("state/open/r1.json") is not none and clearer.stderr() == ""
     Peers.accept("r1", "ann")
-    expect is_soon_told("ann awarded, bo canceled, cy canceled, di canceled")
+    expect is_told_in(10s, "ann awarded, bo canceled, cy canceled, di canceled")
   })
 }
 
@@ -2363,7 +2340,7 @@ fn expect_fair_ending(is_past_due: Bool) {
 fn play(story: [(Action, Pause)]) {
   with_services(() => {
     var process = start_worker()
-    expect is_soon_reported("offering")
+    expect is_reported_in(10s, "offering")
     for (action, pause) in story {
       act(action, edit process)
       wait(pause.time)

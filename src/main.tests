@@ -24,7 +24,7 @@ fn with_services(scene: fn()) {
   scenarios.run(main, autostart: false, settings: settings, scene)
 }
 
-fn start_worker() -> HostProcess { start_command("--state state --stage 1m --patience 2m") }
+fn start_worker(options: Str = "") -> HostProcess { start_command("--state state {options}") }
 
 fn stop(process: HostProcess) {
   process.signal(:term)
@@ -60,7 +60,7 @@ fn is_reported_in(time: Duration, status: Str) -> Bool {
 
 test "a repair goes through its stages, is assigned and is completed" {
   with_services(() => {
-    process = start_worker()
+    process = start_worker("--stage 1m --patience 2m")
     expect is_told_in(10s, "ann offered, bo offered")
     expect consistently(55s, () => Peers.told("r1") == "ann offered, bo offered")
     expect is_told_in(10s, "ann offered, bo offered, cy offered")
@@ -84,7 +84,7 @@ test "a repair goes through its stages, is assigned and is completed" {
 
 test "of two who accept together, one gets the job and the other has to acknowledge losing it" {
   with_services(() => {
-    _ = start_worker()
+    _ = start_worker("--stage 1m --patience 2m")
     expect is_told_in(10s, "ann offered, bo offered")
     Peers.accept("r1", "bo")
     Peers.accept("r1", "ann")
@@ -98,7 +98,7 @@ test "of two who accept together, one gets the job and the other has to acknowle
 
 test "a withdrawal cancels the offers and ends the stages" {
   with_services(() => {
-    _ = start_worker()
+    _ = start_worker("--stage 1m --patience 2m")
     expect is_told_in(10s, "ann offered, bo offered")
     Peers.withdraw("r1")
     expect is_reported_in(15s, "canceled")
@@ -114,14 +114,14 @@ test "a withdrawal cancels the offers and ends the stages" {
 test "a repair that's withdrawn before the worker sees it is canceled with no offers" {
   with_services(() => {
     Peers.withdraw("r1")
-    _ = start_worker()
+    _ = start_worker("--stage 1m --patience 2m")
     expect is_reported_in(10s, "canceled") and Peers.told("r1") == ""
   })
 }
 
 test "an acceptance that's on its way holds up the cancellation, and silence is flagged" {
   with_services(() => {
-    process = start_worker()
+    process = start_worker("--stage 1m --patience 2m")
     expect is_told_in(10s, "ann offered, bo offered")
     Peers.send_acceptance("r1", "ann")
     Peers.withdraw("r1")
@@ -141,7 +141,7 @@ test "an acceptance that's on its way holds up the cancellation, and silence is 
 
 test "a repair that everyone declines is flagged without waiting out the stages" {
   with_services(() => {
-    _ = start_worker()
+    _ = start_worker("--stage 1m --patience 2m")
     for contractor in ["ann", "bo", "cy", "di"] {
       expect becomes_true(10s, () => Peers.told("r1").contains("{contractor} offered"))
       Peers.decline("r1", contractor)
@@ -152,14 +152,15 @@ test "a repair that everyone declines is flagged without waiting out the stages"
 }
 
 test "after a clean stop, a stage carries on with the time that it had left" {
+  options = "--stage 1m --patience 2m"
   with_services(() => {
-    process = start_worker()
+    process = start_worker(options)
     wait(32s)
     process.signal(each(:term, :int, :hup))
     expect process.wait_for_exit(1s) == 0
 
     since = checkpoint()
-    _ = start_worker()
+    _ = start_worker(options)
     expect consistently(25s, () => Peers.told("r1") == "ann offered, bo offered")
     expect is_told_in(10s, "ann offered, bo offered, cy offered")
     expect since.outgoing_calls("PUT /repairs/r1/offers").size == 1
@@ -169,7 +170,7 @@ test "after a clean stop, a stage carries on with the time that it had left" {
 test "by default it looks every 5 s, a stage lasts 10 minutes and a silence 15" {
   with_services(() => {
     since = checkpoint()
-    _ = start_command("--state state")
+    _ = start_worker()
     wait(58s)
     expect since.outgoing_calls("GET /repairs/r1/approval").size == 12
     wait(9m)
@@ -184,8 +185,9 @@ test "by default it looks every 5 s, a stage lasts 10 minutes and a silence 15" 
 }
 
 test "a restart doesn't begin a silence again, or let a late acceptance take the job" {
+  options = "--stage 1m --patience 2m"
   with_services(() => {
-    process = start_worker()
+    process = start_worker(options)
     expect is_reported_in(10s, "offering")
     Peers.send_acceptance("r1", "ann")
     Peers.accept("r1", "bo")
@@ -194,7 +196,7 @@ test "a restart doesn't begin a silence again, or let a late acceptance take the
     Peers.receive_acceptance("r1", "ann")
     wait(2m)
 
-    _ = start_worker()
+    _ = start_worker(options)
     expect becomes_true(1s, () => Peers.is_flagged("r1"))
     expect Peers.told("r1") == "ann canceled, bo awarded"
   })
@@ -202,12 +204,12 @@ test "a restart doesn't begin a silence again, or let a late acceptance take the
 
 test "a stage that ends far in the future can be resumed" {
   with_services(() => {
-    process = start_command("--state state --stage {each("100000000h", "300000000h")}")
+    process = start_worker("--stage {each("100000000h", "300000000h")}")
     expect is_reported_in(10s, "offering")
     stop(process)
 
     Peers.accept("r1", "ann")
-    _ = start_worker()
+    _ = start_worker("--stage 1m --patience 2m")
     expect is_reported_in(10s, "assigned")
   })
 }
@@ -215,7 +217,7 @@ test "a stage that ends far in the future can be resumed" {
 test "a finished repair isn't started over if its id is used again" {
   with_services(() => {
     Peers.withdraw("r1")
-    process = start_worker()
+    process = start_worker("--stage 1m --patience 2m")
     expect is_reported_in(10s, "canceled")
     Peers.approve("r1")
     wait(15s)
@@ -225,7 +227,7 @@ test "a finished repair isn't started over if its id is used again" {
 
 test "a second worker on the same folder is refused" {
   with_services(() => {
-    _ = start_worker()
+    _ = start_worker("--stage 1m --patience 2m")
     wait(1s)
     second = run_command("--state state")
     expect second.exit_code == 1 and second.stderr.contains("another worker is using")
@@ -244,7 +246,7 @@ test "a missing setting or a bad option exits with 2" {
 test "more repairs than there are turns all run at once, each to its own end" {
   with_services(() => {
     for n in 0..40 { Peers.approve("r{n}") }
-    _ = start_worker()
+    _ = start_worker("--stage 1m --patience 2m")
     wait(3s)
     for n in 0..40 {
       if n % 2 == 0 { Peers.accept("r{n}", "ann") } else { Peers.withdraw("r{n}") }
@@ -260,8 +262,9 @@ test "more repairs than there are turns all run at once, each to its own end" {
 // ## When things fail
 
 test "an award whose replies are lost goes to nobody else, even after a power cut" {
+  options = "--stage 1m --patience 2m"
   with_services(() => {
-    _ = start_worker()
+    _ = start_worker(options)
     expect is_reported_in(10s, "offering")
     set_call(:notices, :late(3s))
     Peers.send_acceptance("r1", "ann")
@@ -271,7 +274,7 @@ test "an award whose replies are lost goes to nobody else, even after a power cu
     power_loss()
     Peers.receive_acceptance("r1", "ann")
     set_call(:notices, :ok)
-    _ = start_worker()
+    _ = start_worker(options)
     expect is_reported_in(10s, "assigned") and Peers.told("r1") == "ann canceled, bo awarded"
   })
 }
@@ -279,7 +282,7 @@ test "an award whose replies are lost goes to nobody else, even after a power cu
 test "offers that arrive after their cancellation don't reopen the repair" {
   with_services(() => {
     set_call(:notices, :late(25s))
-    _ = start_worker()
+    _ = start_worker("--stage 1m --patience 2m")
     wait(2s)
     Peers.withdraw("r1")
     set_call(:notices, :ok)
@@ -290,7 +293,7 @@ test "offers that arrive after their cancellation don't reopen the repair" {
 
 test "while the approval can't be read, nobody is offered or given the job" {
   with_services(() => {
-    _ = start_worker()
+    _ = start_worker("--stage 1m --patience 2m")
     expect is_reported_in(10s, "offering")
     set_peer("approvals", each(:down, :status(404)))
     Peers.accept("r1", "ann")
@@ -303,7 +306,7 @@ test "while the approval can't be read, nobody is offered or given the job" {
 
 test "an acceptance that comes after a withdrawal can't win, even between a turn's two reads" {
   with_services(() => {
-    _ = start_worker()
+    _ = start_worker("--stage 1m --patience 2m")
     expect is_reported_in(10s, "offering")
     set_call(:events, :slow(2s))
     set_call(:approval, :slow(2s))
@@ -320,7 +323,7 @@ test "an acceptance that comes after a withdrawal can't win, even between a turn
 test "an offer that's waiting for its retry doesn't go out while the approval can't be read" {
   with_services(() => {
     set_call(:notices, :status(503))
-    _ = start_worker()
+    _ = start_worker("--stage 1m --patience 2m")
     expect is_reported_in(10s, "offering")
     set_peer("approvals", :down)
     set_call(:notices, :ok)
@@ -333,7 +336,7 @@ test "an offer that's waiting for its retry doesn't go out while the approval ca
 
 test "while the approval can't be read, an award's retry waits and a cancellation's doesn't" {
   with_services(() => {
-    _ = start_worker()
+    _ = start_worker("--stage 1m --patience 2m")
     expect is_reported_in(10s, "offering")
     set_call(:notices, :status(503))
     Peers.accept("r1", "ann")
@@ -351,7 +354,7 @@ test "while the approval can't be read, an award's retry waits and a cancellatio
 test "while the offers service is down, the manager is told and a cancellation isn't final" {
   with_services(() => {
     since = checkpoint()
-    _ = start_worker()
+    _ = start_worker("--stage 1m --patience 2m")
     expect is_reported_in(10s, "offering")
     set_peer("offers", :status(503))
     expect becomes_true(4m, () => Peers.status("r1") == "stalled" and Peers.is_flagged("r1"))
@@ -369,7 +372,7 @@ test "a failed call is retried without end, after waits that grow from 1 s to 30
   with_services(() => {
     set_call(:notices, :status(503))
     since = checkpoint()
-    _ = start_worker()
+    _ = start_worker("--stage 1m --patience 2m")
     wait(20m)
 
     tries = since.outgoing_calls("PUT /repairs/r1/offers/ann")
@@ -383,7 +386,7 @@ test "a failed call is retried without end, after waits that grow from 1 s to 30
 test "a repair whose calls hang doesn't hold up another" {
   with_services(() => {
     set_call(:notices, :stall)
-    _ = start_worker()
+    _ = start_worker("--stage 1m --patience 2m")
     wait(1s)
     Peers.approve("r2")
     expect becomes_true(5s, () => Peers.told("r2") == "ann offered, bo offered")
@@ -391,19 +394,19 @@ test "a repair whose calls hang doesn't hold up another" {
 }
 
 // Approves more repairs than there are turns, makes one of their calls hang, and starts the worker.
-fn start_with_hanging_repairs(call: Call) {
+fn start_with_hanging_repairs(call: Call, options: Str) {
   for n in 0..100 {
     Peers.approve_for_crowd("sick{n}", 1)
     set_call(call, :stall, "sick{n}")
   }
 
-  _ = start_worker()
+  _ = start_worker(options)
   wait(45s)  // By now each has had its first turn.
 }
 
 test "many repairs whose offers hang don't hold up a new one" {
   with_services(() => {
-    start_with_hanging_repairs(:notices)
+    start_with_hanging_repairs(:notices, "--stage 1m --patience 2m")
     Peers.approve("r2")
     expect becomes_true(6s, () => Peers.told("r2") == "ann offered, bo offered")
   })
@@ -412,7 +415,7 @@ test "many repairs whose offers hang don't hold up a new one" {
 test "whichever call hangs for many repairs, a healthy one is awarded and canceled on time" {
   call: Call = each(:details, :approval, :report, :events, :notices)
   with_services(() => {
-    start_with_hanging_repairs(call)
+    start_with_hanging_repairs(call, "--stage 1m --patience 2m")
     Peers.accept("r1", "ann")
     expect is_told_in(6s, "ann awarded, bo canceled")
     Peers.withdraw("r1")
@@ -421,40 +424,43 @@ test "whichever call hangs for many repairs, a healthy one is awarded and cancel
 }
 
 test "a stop doesn't wait for a call that hangs, and the next run sends it again" {
+  options = "--stage 1m --patience 2m"
   with_services(() => {
     set_call(:notices, :stall)
-    process = start_worker()
+    process = start_worker(options)
     wait(2s)
     stop(process)
 
     set_call(:notices, :ok)
-    _ = start_worker()
+    _ = start_worker(options)
     expect is_told_in(10s, "ann offered, bo offered")
   })
 }
 
 test "preferred contractors still come first if the worker stopped before their offers went out" {
+  options = "--stage 1m --patience 2m"
   with_services(() => {
     set_call(:notices, :status(503))
-    work_for(1s)
+    work_for(1s, options)
     set_call(:notices, :ok)
     wait(5m)
 
-    _ = start_worker()
+    _ = start_worker(options)
     wait(3s)
     expect Peers.told("r1") == "ann offered, bo offered"
   })
 }
 
 test "an overdue offer that a stop cuts short doesn't count as one that failed" {
+  options = "--stage 1m --patience 2m"
   with_services(() => {
     set_call(:notices, :stall)
-    work_for(1s)
+    work_for(1s, options)
     wait(5m)
-    work_for(1s)
+    work_for(1s, options)
 
     set_call(:notices, :ok)
-    work_for(7s)
+    work_for(7s, options)
     expect Peers.told("r1") == "ann offered, bo offered"
   })
 }
@@ -462,7 +468,7 @@ test "an overdue offer that a stop cuts short doesn't count as one that failed" 
 test "the manager is told of a stage that an outage keeps from going out" {
   with_services(() => {
     set_call(:notices, :status(503))
-    _ = start_worker()
+    _ = start_worker("--stage 1m --patience 2m")
     expect becomes_true(215s, () => Peers.status("r1") == "stalled" and Peers.is_flagged("r1"))
   })
 }
@@ -477,7 +483,7 @@ type Obstacle =
   | notices_throttled
 
 // Keeps the worker's offers from going out for a while, and then lets it work again.
-fn obstruct(obstacle: Obstacle, process: HostProcess, time: Duration) {
+fn obstruct(obstacle: Obstacle, process: HostProcess, time: Duration, options: Str) {
   match obstacle {
     :stopped => process.signal(:term)
     :power_cut => power_loss()
@@ -492,7 +498,7 @@ fn obstruct(obstacle: Obstacle, process: HostProcess, time: Duration) {
   set_disk_fault(:ok)
   for service in ["approvals", "offers"] { set_peer(service, :ok, optional: true) }
   set_call(:notices, :ok)
-  if obstacle is :stopped | :power_cut { _ = start_worker() }
+  if obstacle is :stopped | :power_cut { _ = start_worker(options) }
 }
 
 test "whatever holds up a stage's offers, it has its full time before the next is asked" {
@@ -501,8 +507,9 @@ test "whatever holds up a stage's offers, it has its full time before the next i
     (1m, "ann offered, bo offered", "ann offered, bo offered, cy offered", "di"),
   )
   obstacle = each(Obstacle.all)
+  options = "--stage 1m --patience 2m"
   with_services(() => {
-    process = start_worker()
+    process = start_worker(options)
     if opens_at > 0s { wait(opens_at - 2s) }
 
     // The stage opens, and its first tries fail. A full disk stops it before that.
@@ -516,7 +523,7 @@ test "whatever holds up a stage's offers, it has its full time before the next i
     }
 
     expect Peers.told("r1") == earlier
-    obstruct(obstacle, process, each(30s, 4m))
+    obstruct(obstacle, process, each(30s, 4m), options)
     expect becomes_true(35s, () => Peers.told("r1") != earlier)
     wait(1s)
     expect consistently(55s, () => Peers.told("r1") == with_stage)
@@ -529,7 +536,7 @@ test "a stage whose own offers always fail doesn't keep the repair from the next
     response = each(PeerResponse.status(404), :status(422), :status(500), :stall)
     for who in ["ann", "bo"] { set_call(:notices_to(who), response) }
 
-    _ = start_worker()
+    _ = start_worker("--stage 1m --patience 2m")
     expect consistently(55s, () => Peers.told("r1") == "")
     expect is_told_in(90s, "cy offered")
   })
@@ -538,7 +545,7 @@ test "a stage whose own offers always fail doesn't keep the repair from the next
 test "a contractor who can't be reached doesn't hold up the stages" {
   with_services(() => {
     set_call(:notices_to("ann"), :status(422))
-    _ = start_worker()
+    _ = start_worker("--stage 1m --patience 2m")
     expect is_told_in(95s, "bo offered, cy offered")
   })
 }
@@ -548,7 +555,7 @@ test "a withdrawal cuts short a large stage that's going out slowly" {
     Peers.approve_for_crowd("r1", 40)
     set_call(:notices, :slow(6s))
     since = checkpoint()
-    _ = start_worker()
+    _ = start_worker("--stage 1m --patience 2m")
     wait(1s)
     Peers.withdraw("r1")
     expect is_reported_in(2m, "canceled")
@@ -561,7 +568,7 @@ test "offers that always hang don't keep the others from going out" {
     Peers.approve_for_crowd("r1", 9)
     for n in 0..8 { set_call(:notices_to("p{n}"), :stall) }
 
-    _ = start_worker()
+    _ = start_worker("--stage 1m --patience 2m")
     wait(1m)
     expect Peers.told("r1") == "p8 offered"
   })
@@ -569,7 +576,7 @@ test "offers that always hang don't keep the others from going out" {
 
 test "an award isn't sent until it's saved" {
   with_services(() => {
-    _ = start_worker()
+    _ = start_worker("--stage 1m --patience 2m")
     expect is_reported_in(10s, "offering")
     set_disk_fault(:full)
     Peers.accept("r1", "ann")
@@ -581,8 +588,9 @@ test "an award isn't sent until it's saved" {
 }
 
 test "a withdrawal calls off the visit even if the disk is full, and is final once it's saved" {
+  options = "--stage 1m --patience 2m"
   with_services(() => {
-    var process = start_worker()
+    process = start_worker(options)
     expect is_reported_in(10s, "offering")
     Peers.accept("r1", "ann")
     expect is_reported_in(10s, "assigned")
@@ -591,7 +599,12 @@ test "a withdrawal calls off the visit even if the disk is full, and is final on
     expect is_told_in(10s, "ann canceled, bo canceled")
 
     // That loses the withdrawal, until it's read again.
-    if each(false, true) { act(:kill, edit process) }
+    if each(false, true) {
+      process.signal(:kill)
+      expect process.wait_for_exit(15s) is not none
+      _ = start_worker(options)
+    }
+
     Peers.acknowledge("r1", "ann")
     expect consistently(40s, () => Peers.status("r1") == "assigned")
     set_disk_fault(:ok)
@@ -603,7 +616,7 @@ test "a damaged file or a bad id is logged, and doesn't hold up other repairs" {
   with_services(() => {
     for id in ["broken", "../escape"] { Peers.approve(id) }
     write_file("state/open/broken.json", "\{")
-    process = start_worker()
+    process = start_worker("--stage 1m --patience 2m")
     wait(3s)
     expect Peers.told("r1") == "ann offered, bo offered" and Peers.told("broken") == ""
     expect read_file("state/open/broken.json") == "\{"
@@ -616,7 +629,7 @@ test "a listed entry that isn't a string is logged and skipped" {
   with_services(() => {
     Peers.listing = `{"open": [1042, null, "r1", {"id": "r2"}]}`
     since = checkpoint()
-    process = start_worker()
+    process = start_worker("--stage 1m --patience 2m")
     wait(4s)
     expect Peers.told("r1") == "ann offered, bo offered"
     expect process.stderr().count(": invalid id") == 3
@@ -630,7 +643,7 @@ test "whatever else is listed, a sound repair is offered" (odd: json.Sample, is_
   entries.insert(if is_first { 0 } else { 1 }, json.encode(odd.tree()))
   with_services(() => {
     Peers.listing = json.object().raw_list("open", entries).finish()
-    _ = start_worker()
+    _ = start_worker("--stage 1m --patience 2m")
     expect is_told_in(10s, "ann offered, bo offered")
   })
 }
@@ -638,7 +651,7 @@ test "whatever else is listed, a sound repair is offered" (odd: json.Sample, is_
 test "a listing that isn't a list is a failed call" {
   with_services(() => {
     Peers.listing = each(`{"open": "r1"}`, `{"open": null}`, `{}`)
-    process = start_worker()
+    process = start_worker("--stage 1m --patience 2m")
     wait(5s)
     expect Peers.told("r1") == "" and process.stderr().count("all repairs: will retry") > 1
 
@@ -650,7 +663,7 @@ test "a listing that isn't a list is a failed call" {
 test "an electrician with a bad id doesn't keep a burst pipe from the plumbers" {
   with_services(() => {
     Peers.repairs["r1"].contractors.push(`{"id": "Volt & Co", "trades": ["electrical"], "tier": 1}`)
-    process = start_worker()
+    process = start_worker("--stage 1m --patience 2m")
     expect is_told_in(10s, "ann offered, bo offered")
     expect process.stderr().contains("repair r1: skipped a contractor")
   })
@@ -659,7 +672,7 @@ test "an electrician with a bad id doesn't keep a burst pipe from the plumbers" 
 test "the manager is told of a repair that can't be read" {
   with_services(() => {
     Peers.repairs["r1"].is_readable = false
-    _ = start_worker()
+    _ = start_worker("--stage 1m --patience 2m")
     expect next_alert(155s) == "cannot_read" and Peers.status("r1") == ""
   })
 }
@@ -693,7 +706,7 @@ test "whatever keeps a new repair from everyone, it's flagged after a while, unt
   blocker = each(Blocker.all)
   with_services(() => {
     Peers.repairs.clear()
-    _ = start_worker()
+    _ = start_worker("--stage 1m --patience 2m")
     wait(1s)
     Peers.approve("r1")
     set_blocker(blocker, true)
@@ -710,34 +723,36 @@ test "whatever keeps a new repair from everyone, it's flagged after a while, unt
 }
 
 // Runs the worker for a while, as a supervisor would, and then stops it.
-fn work_for(time: Duration) {
-  process = start_worker()
+fn work_for(time: Duration, options: Str) {
+  process = start_worker(options)
   wait(time)
   process.signal(:term)
   expect process.wait_for_exit(15s) is not none
 }
 
 test "whatever fails, one of two who accept together gets the job" {
+  options = "--stage 1m --patience 2m"
   with_services(() => {
-    work_for(1s)
+    work_for(1s, options)
     Peers.accept("r1", "bo")
     Peers.accept("r1", "ann")
-    simulate(() => work_for(2s))
+    simulate(() => work_for(2s, options))
 
-    work_for(7s)
+    work_for(7s, options)
     expect Peers.told("r1") == "ann canceled, bo awarded" and Peers.status("r1") == "assigned"
   })
 }
 
 test "whatever fails while offers go out, a withdrawal cancels them all" {
+  options = "--stage 1m --patience 2m"
   with_services(() => {
     simulate(() => {
-      work_for(2s)
+      work_for(2s, options)
       Peers.withdraw("r1")
-      work_for(7s)
+      work_for(7s, options)
     })
 
-    work_for(7s)
+    work_for(7s, options)
     expect Peers.status("r1") == "canceled"
     expect Peers.told("r1") is "" | "ann canceled, bo canceled"
     expect read_file("state/open/r1.json") is none
@@ -746,33 +761,30 @@ test "whatever fails while offers go out, a withdrawal cancels them all" {
 }
 
 test "whatever fails, an accepted visit is canceled only once that's acknowledged" {
+  options = "--stage 1m --patience 2m"
   with_services(() => {
-    work_for(1s)
+    work_for(1s, options)
     Peers.send_acceptance("r1", "ann")
     Peers.withdraw("r1")
     simulate(() => {
-      work_for(2s)
+      work_for(2s, options)
       Peers.receive_acceptance("r1", "ann")
-      work_for(2s)
+      work_for(2s, options)
     })
 
-    work_for(7s)
+    work_for(7s, options)
     expect Peers.status("r1") == "canceling"
     Peers.acknowledge("r1", "ann")
-    work_for(1s)
+    work_for(1s, options)
     expect Peers.status("r1") == "canceled"
   })
 }
 
 // ## When the worker can't keep track of a repair
 
-fn start_quick_worker() -> HostProcess {
-  start_command("--state state --stage 1m --patience 2m --poll 1s")
-}
-
 // Starts the worker, and waits until r1 is assigned to ann and nothing more is due.
-fn start_and_assign() -> HostProcess {
-  process = start_quick_worker()
+fn start_and_assign(options: Str) -> HostProcess {
+  process = start_worker(options)
   expect is_reported_in(10s, "offering")
   Peers.accept("r1", "ann")
   expect is_reported_in(10s, "assigned")
@@ -795,7 +807,7 @@ fn next_alert(time: Duration) -> Text? {
 
 test "the manager is alerted for as long as a full disk holds up an award" {
   with_services(() => {
-    _ = start_quick_worker()
+    _ = start_worker("--stage 1m --patience 2m --poll 1s")
     expect is_reported_in(10s, "offering")
     report = Peers.repairs["r1"].report
     set_disk_fault(:full)
@@ -812,7 +824,7 @@ test "the manager is alerted for as long as a full disk holds up an award" {
 
 test "the manager is alerted when a full disk hides a winner's silence" {
   with_services(() => {
-    _ = start_and_assign()
+    _ = start_and_assign("--stage 1m --patience 2m --poll 1s")
     set_disk_fault(:full)
     Peers.withdraw("r1")
     wait(5s)
@@ -827,15 +839,16 @@ test "the manager is alerted when a full disk hides a winner's silence" {
 
 test "the manager is alerted until an assigned repair's damaged file is put back" {
   is_withdrawn = each(false, true)
+  options = "--stage 1m --patience 2m --poll 1s"
   with_services(() => {
-    stop(start_and_assign())
+    stop(start_and_assign(options))
     whole = read_file("state/open/r1.json") else panic("r1 was saved")
     write_file("state/open/r1.json", whole[..40])
     if is_withdrawn { Peers.withdraw("r1") }
     Peers.approve("r2")
 
     since = checkpoint()
-    _ = start_quick_worker()
+    _ = start_worker(options)
     expect becomes_true(1s, () => Peers.told("r2") == "ann offered, bo offered")
     expect has_no_alert_for(2m - 1s) and next_alert(40s) == "cannot_load"
     expect read_file("state/open/r1.json") == whole[..40]
@@ -854,10 +867,11 @@ test "the manager is alerted until an assigned repair's damaged file is put back
 }
 
 test "moving a damaged file to done/, as README.md advises, ends the alerts and sends nothing" {
+  options = "--stage 1m --patience 2m --poll 1s"
   with_services(() => {
-    stop(start_and_assign())
+    stop(start_and_assign(options))
     write_file("state/open/r1.json", "\{")
-    _ = start_quick_worker()
+    _ = start_worker(options)
     expect next_alert(160s) == "cannot_load"
 
     since = checkpoint()
@@ -872,7 +886,7 @@ test "a repair that can't be read gets alerts and no report, and its reports the
   with_services(() => {
     Peers.repairs["r1"].details_status = 500
     since = checkpoint()
-    _ = start_quick_worker()
+    _ = start_worker("--stage 1m --patience 2m --poll 1s")
     expect has_no_alert_for(2m) and next_alert(40s) == "cannot_read"
     expect since.outgoing_calls("PUT /repairs/r1/report").is_empty()
 
@@ -887,7 +901,7 @@ test "problems in a mix count as one stretch, and each alert names the latest" {
   (read_fails_for, first_problem) = each((80s, "cannot_save"), (3m, "cannot_read"))
   with_services(() => {
     Peers.repairs.clear()
-    _ = start_quick_worker()
+    _ = start_worker("--stage 1m --patience 2m --poll 1s")
     wait(1s)
     set_disk_fault(:full)
     Peers.approve("r1")
@@ -904,7 +918,7 @@ test "problems in a mix count as one stretch, and each alert names the latest" {
 
 test "two short spells of a full disk raise no alert" {
   with_services(() => {
-    _ = start_quick_worker()
+    _ = start_worker("--stage 1m --patience 2m --poll 1s")
     expect is_reported_in(10s, "offering")
     set_disk_fault(:full)
     Peers.accept("r1", "ann")
@@ -925,8 +939,9 @@ type Break = good_turn | failed_call | restart
 
 test "after a try that meets no problem, or a restart, trouble waits a whole patience again" {
   interruption = each(Break.all)
+  options = "--stage 1m --patience 2m --poll 1s"
   with_services(() => {
-    process = start_quick_worker()
+    process = start_worker(options)
     expect is_reported_in(10s, "offering")
     set_disk_fault(:full)
     Peers.accept("r1", "ann")
@@ -934,7 +949,7 @@ test "after a try that meets no problem, or a restart, trouble waits a whole pat
 
     if interruption is :restart {
       stop(process)
-      _ = start_quick_worker()
+      _ = start_worker(options)
     } else {
       if interruption is :failed_call { set_call(:notices, :status(500)) }
       set_disk_fault(:ok)
@@ -950,7 +965,7 @@ test "after a try that meets no problem, or a restart, trouble waits a whole pat
 test "an outage of the offers service is reported as stalled, and raises no alert" {
   with_services(() => {
     set_peer("offers", :status(503))
-    _ = start_quick_worker()
+    _ = start_worker("--stage 1m --patience 2m --poll 1s")
     expect is_reported_in(155s, "stalled")
     wait(8m)
     expect Peers.status("r1") == "stalled" and Peers.alert_count("r1") == 0
@@ -961,14 +976,14 @@ test "a failed call to the approvals service raises no alert, unless it's for th
   call: Call = each(:approval, :report)
   with_services(() => {
     set_call(call, :status(500))
-    _ = start_quick_worker()
+    _ = start_worker("--stage 1m --patience 2m --poll 1s")
     expect has_no_alert_for(4m)
   })
 }
 
 test "an alert that fails is logged and sent again, and doesn't hold up a withdrawal" {
   with_services(() => {
-    process = start_quick_worker()
+    process = start_worker("--stage 1m --patience 2m --poll 1s")
     expect is_reported_in(10s, "offering")
     set_disk_fault(:full)
     set_call(:alert, :status(500))
@@ -993,7 +1008,7 @@ test "an alert that fails is logged and sent again, and doesn't hold up a withdr
 
 test "an alert that hangs delays neither a retry nor a stop" {
   with_services(() => {
-    process = start_command("--state state --patience 1ms --poll 1s")
+    process = start_worker("--patience 1ms --poll 1s")
     expect is_reported_in(10s, "offering")
     set_disk_fault(:full)
     set_call(:alert, :stall)
@@ -1009,7 +1024,7 @@ test "an alert that hangs delays neither a retry nor a stop" {
 test "many alerts that hang hold up no repair's retries, and another's alert still gets through" {
   set_time_limit(120s)
   with_services(() => {
-    _ = start_and_assign()
+    _ = start_and_assign("--stage 1m --patience 2m --poll 1s")
     set_disk_fault(:full)
     Peers.complete("r1")
     for n in 0..150 {
@@ -1038,17 +1053,17 @@ table Fault       | problem: Str  | needs_restart: Bool {
   file_denied     | "cannot_load" | true
 }
 
-fn work_up_to(step: Step) -> HostProcess {
-  if step is :withdrawn | :completed { return start_and_assign() }
+fn work_up_to(step: Step, options: Str) -> HostProcess {
+  if step is :withdrawn | :completed { return start_and_assign(options) }
   if step is :acknowledged {
-    process = start_and_assign()
+    process = start_and_assign(options)
     Peers.withdraw("r1")
     wait(3s)
     return process
   }
 
   if step is :first_seen { Peers.repairs.clear() }
-  process = start_quick_worker()
+  process = start_worker(options)
   wait(3s)
   process
 }
@@ -1086,8 +1101,9 @@ fn deny(paths: List<Text>) {
 test "however far a repair has got, trouble with its file is alerted until that's over" {
   set_time_limit(120s)
   (step, fault) = (each(Step.all), each(Fault.all))
+  options = "--stage 1m --patience 2m --poll 1s"
   with_services(() => {
-    process = work_up_to(step)
+    process = work_up_to(step, options)
     if fault.needs_restart { stop(process) }
     whole = read_file("state/open/r1.json")
     match fault {
@@ -1099,7 +1115,7 @@ test "however far a repair has got, trouble with its file is alerted until that'
 
     status = bring_news(step)
     report = Peers.repairs["r1"].report
-    if fault.needs_restart { _ = start_quick_worker() }
+    if fault.needs_restart { _ = start_worker(options) }
     expect has_no_alert_for(2m) and next_alert(40s) == fault.problem
     expect next_alert(35s) == fault.problem and Peers.repairs["r1"].report == report
 
@@ -1117,7 +1133,7 @@ test "however far a repair has got, trouble with its file is alerted until that'
 test "a done/ folder that can't be used is alerted too, for a new repair or a finished one" {
   (step, problem) = each((Step.first_seen, "cannot_load"), (Step.completed, "cannot_save"))
   with_services(() => {
-    _ = work_up_to(step)
+    _ = work_up_to(step, "--stage 1m --patience 2m --poll 1s")
     deny(["state/done/r1.json"])
     status = bring_news(step)
     expect has_no_alert_for(2m) and next_alert(40s) == problem
@@ -1131,7 +1147,7 @@ test "a done/ folder that can't be used is alerted too, for a new repair or a fi
 test "no other call's failure hides a full disk" {
   call: Call = each(:approval, :events, :notices)
   with_services(() => {
-    _ = start_and_assign()
+    _ = start_and_assign("--stage 1m --patience 2m --poll 1s")
     set_disk_fault(:full)
     Peers.withdraw("r1")
     set_call(:notices, :status(500))
@@ -1145,7 +1161,7 @@ test "no other call's failure hides a full disk" {
 
 test "a winner who backs out is flagged, isn't replaced, and has to acknowledge a withdrawal" {
   with_services(() => {
-    _ = start_quick_worker()
+    _ = start_worker("--stage 1m --patience 2m --poll 1s")
     expect is_reported_in(10s, "offering")
     for who in ["ann", "bo"] { Peers.accept("r1", who) }
     expect is_reported_in(10s, "assigned")
@@ -1169,12 +1185,12 @@ test "a winner who backs out is flagged, isn't replaced, and has to acknowledge 
 test "someone who backs out before a winner is chosen counts as having declined" {
   does_bo_accept = each(true, false)
   with_services(() => {
-    work_for(5s)
+    work_for(5s, "--stage 1m --patience 2m")
     Peers.accept("r1", "ann")
     if does_bo_accept { Peers.accept("r1", "bo") } else { Peers.decline("r1", "bo") }
     Peers.back_out("r1", "ann")
     wait(10s)
-    _ = start_quick_worker()
+    _ = start_worker("--stage 1m --patience 2m --poll 1s")
     wait(2s)
     if not does_bo_accept {
       expect Peers.told("r1") == "ann offered, bo offered, cy offered"
@@ -1190,7 +1206,7 @@ test "someone who backs out before a winner is chosen counts as having declined"
 
 test "a withdrawal after the winner has arrived needs the manager at once, until they acknowledge" {
   with_services(() => {
-    _ = start_and_assign()
+    _ = start_and_assign("--stage 1m --patience 2m --poll 1s")
     wait(10m)
     Peers.arrive("r1", "ann")
     expect is_reported_in(2s, "on_site")
@@ -1208,7 +1224,7 @@ test "a withdrawal after the winner has arrived needs the manager at once, until
 
 test "an arrival that can't be read until after the completion is still reported" {
   with_services(() => {
-    _ = start_and_assign()
+    _ = start_and_assign("--stage 1m --patience 2m --poll 1s")
     set_call(:events, :status(503))
     Peers.arrive("r1", "ann")
     Peers.complete("r1")
@@ -1221,8 +1237,8 @@ test "an arrival that can't be read until after the completion is still reported
 }
 
 // Lets the award reach ann, and kills the worker before the reply.
-fn kill_during_award() {
-  process = start_quick_worker()
+fn kill_during_award(options: Str) {
+  process = start_worker(options)
   expect is_reported_in(10s, "offering")
   set_call(:notices_to("ann"), :slow(3s))
   Peers.accept("r1", "ann")
@@ -1233,12 +1249,13 @@ fn kill_during_award() {
 }
 
 test "a winner who did the work isn't sent a cancellation because the award's reply was lost" {
+  options = "--stage 1m --patience 2m --poll 1s"
   with_services(() => {
-    kill_during_award()
+    kill_during_award(options)
     Peers.arrive("r1", "ann")
     Peers.complete("r1")
     set_call(:events, :status(503))
-    _ = start_quick_worker()
+    _ = start_worker(options)
     wait(1m)
     set_call(:events, :ok)
     expect is_reported_in(35s, "completed") and Peers.told("r1") == "ann awarded, bo canceled"
@@ -1247,10 +1264,11 @@ test "a winner who did the work isn't sent a cancellation because the award's re
 }
 
 test "an arrival confirms the award even if it and the completion come between a turn's two reads" {
+  options = "--stage 1m --patience 2m --poll 1s"
   with_services(() => {
-    kill_during_award()
+    kill_during_award(options)
     set_call(:approval, :slow(2s))
-    _ = start_quick_worker()
+    _ = start_worker(options)
     wait(1s)
     Peers.arrive("r1", "ann")
     Peers.complete("r1")
@@ -1265,14 +1283,10 @@ fn today_at(time_of_day: Str) -> Moment {
 fn set_clock(time_of_day: Str) { move_clock(today_at(time_of_day) - Clock.now()) }
 fn wait_until(time_of_day: Str) { wait(today_at(time_of_day) - Clock.now()) }
 
-fn start_watching(arrival: Str = "30m") -> HostProcess {
-  start_command("--state state --stage 1m --patience 2m --poll 1s --arrival {arrival}")
-}
-
 // Starts the worker, and has ann accept so that her award goes out at 12:00:00.
-fn accept_at_noon() -> HostProcess {
+fn accept_at_noon(options: Str) -> HostProcess {
   set_clock("11:59:55")
-  process = start_watching()
+  process = start_worker(options)
   wait_until("11:59:59.5")
   Peers.accept("r1", "ann")
   wait_until("12:00:01.5")
@@ -1294,7 +1308,7 @@ fn expect_late_from(time_of_day: Str) {
 
 test "a winner who arrives in time is on site until the repair is completed" {
   with_services(() => {
-    _ = accept_at_noon()
+    _ = accept_at_noon("--stage 1m --patience 2m --poll 1s --arrival 30m")
     expect is_due("assigned", "12:30:00") and not Peers.report_has("r1", "arrived")
     wait_until("12:20:00")
     Peers.arrive("r1", "ann")
@@ -1310,12 +1324,12 @@ test "a winner who arrives in time is on site until the repair is completed" {
 
 test "a silent winner is late at the due time, which a stop and a new option don't move" {
   with_services(() => {
-    process = accept_at_noon()
+    process = accept_at_noon("--stage 1m --patience 2m --poll 1s --arrival 30m")
     since = checkpoint()
     wait_until("12:10:00")
     stop(process)
     wait_until("12:25:00")
-    _ = start_watching("2h")
+    _ = start_worker("--stage 1m --patience 2m --poll 1s --arrival 2h")
     expect_late_from("12:30:00")
 
     wait_until("12:40:00")
@@ -1326,15 +1340,16 @@ test "a silent winner is late at the due time, which a stop and a new option don
 }
 
 test "delays put off the due time once each, and by one allowance at most" {
+  options = "--stage 1m --patience 2m --poll 1s --arrival 30m"
   with_services(() => {
     Peers.repairs["r1"].arrival_minutes = "10"
-    process = accept_at_noon()
+    process = accept_at_noon(options)
     expect is_due("assigned", "12:10:00")
     wait_until("12:05:00")
     Peers.delay("r1", "ann", 4)
     expect becomes_true(2s, () => is_due("assigned", "12:14:00"))
     stop(process)
-    _ = start_watching()
+    _ = start_worker(options)
     expect_late_from("12:14:00")
 
     wait_until("12:15:00")
@@ -1350,7 +1365,7 @@ test "delays put off the due time once each, and by one allowance at most" {
 test "a winner is late even while the events or the approval can't be read" {
   call: Call = each(:events, :approval)
   with_services(() => {
-    _ = accept_at_noon()
+    _ = accept_at_noon("--stage 1m --patience 2m --poll 1s --arrival 30m")
     set_call(call, :status(503))
     wait_until("12:29:00")
     expect is_reported_in(91s, "late") and is_due("late", "12:30:00")
@@ -1358,8 +1373,9 @@ test "a winner is late even while the events or the approval can't be read" {
 }
 
 test "a winner is timed from the award's own reply, and not from their choice or another's reply" {
+  options = "--stage 1m --patience 2m --poll 1s --arrival 30m"
   with_services(() => {
-    process = start_watching()
+    process = start_worker(options)
     expect is_reported_in(10s, "offering")
     set_call(:notices, :status(503))
     Peers.accept("r1", "ann")
@@ -1369,7 +1385,7 @@ test "a winner is timed from the award's own reply, and not from their choice or
     set_call(:notices, :ok)
     set_call(:notices_to("bo"), :stall)
     set_clock("12:00:00")
-    _ = start_watching()
+    _ = start_worker(options)
     expect is_reported_in(15s, "assigned") and Peers.report_has("r1", "T12:30:00Z")
   })
 }
@@ -1381,12 +1397,13 @@ test "a confirmation that's lost before it's saved puts off the due time by one 
   // A kill loses a reply while the turn waits for another. A clean stop only loses one that's to
   // come.
   (slow, is_killed) = each(("bo", true), ("ann", true), ("ann", false))
+  options = "--stage 1m --patience 2m --poll 1s --arrival 30m"
   with_services(() => {
-    work_for(1s)
+    work_for(1s, "--stage 1m --patience 2m")
     for who in ["ann", "bo"] { Peers.accept("r1", who) }
     set_call(:notices_to(slow), :slow(3s))
     set_clock("12:00:00")
-    process = start_watching()
+    process = start_worker(options)
     wait(1s)
     process.signal(if is_killed { :kill } else { :term })
     expect process.wait_for_exit(1s) is not none and is_told_in(10s, "ann awarded, bo canceled")
@@ -1394,7 +1411,7 @@ test "a confirmation that's lost before it's saved puts off the due time by one 
     Peers.acknowledge("r1", "bo")
     set_call(:notices_to(slow), :ok)
     set_clock(restart_at)
-    _ = start_watching()
+    _ = start_worker(options)
     expect becomes_true(2s, () => is_due(status, due))
     Peers.delay("r1", "ann", 30)
     expect becomes_true(2s, () => is_due(status, "13:00:00"))
@@ -1403,7 +1420,7 @@ test "a confirmation that's lost before it's saved puts off the due time by one 
 
 test "an award that a full disk held up for hours still gives the winner their whole allowance" {
   with_services(() => {
-    _ = start_watching()
+    _ = start_worker("--stage 1m --patience 2m --poll 1s --arrival 30m")
     expect is_reported_in(10s, "offering")
     set_disk_fault(:full)
     Peers.accept("r1", "ann")
@@ -1417,16 +1434,17 @@ test "an award that a full disk held up for hours still gives the winner their w
 test "by default a winner has 2 hours, and one who is due far in the future can be resumed" {
   (option, due) =
     each(("", "2027-01-06T14:00:00Z"), ("--arrival 300000000h", "9999-12-31T23:59:59"))
+  options = "--stage 1m --patience 2m"
   with_services(() => {
-    work_for(1s)
+    work_for(1s, options)
     Peers.accept("r1", "ann")
     set_clock("12:00:00")
-    process = start_command("--state state {option}")
+    process = start_worker(option)
     expect is_reported_in(10s, "assigned") and Peers.report_has("r1", due)
     stop(process)
 
     Peers.arrive("r1", "ann")
-    _ = start_worker()
+    _ = start_worker(options)
     expect is_reported_in(10s, "on_site")
   })
 }
@@ -1448,14 +1466,14 @@ test "a repair that an older worker assigned is timed from when its winner was c
   with_services(() => {
     write_file("state/open/r1.json", assigned_by_older_worker)
     set_clock("12:10:00")
-    process = start_watching()
+    process = start_worker("--stage 1m --patience 2m --poll 1s --arrival 30m")
     expect is_reported_in(2s, "assigned") and is_due("assigned", "12:30:00")
     Peers.repairs["r1"].events.push(("bo", "arrived"))
     Peers.delay("r1", "ann", -5)
     wait(3s)
     stop(process)
 
-    _ = start_watching("2h")
+    _ = start_worker("--stage 1m --patience 2m --poll 1s --arrival 2h")
     wait(3s)
     expect Peers.repairs["r1"].revision == 4 and is_due("assigned", "12:30:00")
   })
@@ -1465,7 +1483,7 @@ test "a repair's own allowance is used if it's valid, and otherwise logged" {
   (minutes, due) = each(("10", "12:10:00"), (`"soon"`, "12:30:00"))
   with_services(() => {
     Peers.repairs["r1"].arrival_minutes = minutes
-    process = accept_at_noon()
+    process = accept_at_noon("--stage 1m --patience 2m --poll 1s --arrival 30m")
     expect is_due("assigned", due)
     expect process.stderr().contains("repair r1: ignored arrival_minutes") == (minutes != "10")
   })
@@ -1475,16 +1493,17 @@ test "a repair's own allowance is used if it's valid, and otherwise logged" {
 
 test "an award that was confirmed just before a clean stop stands, and times the winner" {
   is_completed = each(true, false)
+  options = "--stage 1m --patience 2m"
   with_services(() => {
-    work_for(1s)
+    work_for(1s, options)
     set_call(:notices_to("bo"), :slow(3s))
     Peers.accept("r1", "ann")
     set_clock("12:00:00")
-    work_for(2s)
+    work_for(2s, options)
 
     if is_completed { Peers.complete("r1") }
     wait(30m)
-    _ = start_worker()
+    _ = start_worker(options)
     wait(15s)
     expect Peers.told("r1") == "ann awarded, bo canceled" and Peers.repairs["r1"].chosen == "ann"
     expect if is_completed {
@@ -1496,13 +1515,14 @@ test "an award that was confirmed just before a clean stop stands, and times the
 }
 
 test "a stage whose first offer was confirmed just before a clean stop doesn't begin again" {
+  options = "--stage 2m"
   with_services(() => {
     set_call(:notices_to("bo"), :slow(3s))
-    process = start_command("--state state --stage 2m")
+    process = start_worker(options)
     wait(2s)
     stop(process)
     wait(150s)
-    _ = start_command("--state state --stage 2m")
+    _ = start_worker(options)
     expect is_told_in(10s, "ann offered, bo offered, cy offered")
   })
 }
@@ -1518,8 +1538,9 @@ test "whenever a clean stop comes, and whatever is under way, a confirmation is 
   (notice, has_accepted) =
     each(("offered", false), ("awarded", true), ("canceled", true), ("canceled", false))
   lag = each(Lag.all)
+  options = "--stage 1m --patience 2m --poll 1s --arrival 30m"
   with_services(() => {
-    if notice != "offered" { work_for(1s) }
+    if notice != "offered" { work_for(1s, "--stage 1m --patience 2m") }
     if has_accepted {
       for who in ["ann", "bo"] { Peers.accept("r1", who) }
     }
@@ -1536,7 +1557,7 @@ test "whenever a clean stop comes, and whatever is under way, a confirmation is 
     })
 
     set_clock("11:59:59")
-    process = start_watching()
+    process = start_worker(options)
     wait(800ms)
     if lag is :disk_is_full { set_disk_fault(:full) }
     wait(500ms + 100ms * tenths)
@@ -1547,7 +1568,7 @@ test "whenever a clean stop comes, and whatever is under way, a confirmation is 
     since = checkpoint()
     set_call(:notices_to("bo"), :ok)
     set_clock(if lag is :disk_is_full { "12:00:56" } else { "12:00:57" })
-    _ = start_watching()
+    _ = start_worker(options)
     wait(2500ms)
     if notice == "awarded" { expect is_due("assigned", "12:30:00") }
     expect not Peers.told("r1").contains("cy")
@@ -1559,15 +1580,11 @@ test "whenever a clean stop comes, and whatever is under way, a confirmation is 
 
 // ## Held-up repairs
 
-fn start_impatient_worker() -> HostProcess {
-  start_command("--state state --stage 2m --patience 5s --poll 100ms")
-}
-
 test "a stage with no confirmed offer is stalled after --patience, until it has one" {
   response = PeerResponse.status(each(503, 429, 500))
   with_services(() => {
     set_call(:notices, response)
-    _ = start_impatient_worker()
+    _ = start_worker("--stage 2m --patience 5s --poll 100ms")
     wait(5s)
     expect not Peers.is_flagged("r1")
     wait(35s)
@@ -1583,7 +1600,7 @@ test "a stage with no confirmed offer is stalled after --patience, until it has 
 test "a stage with one confirmed offer isn't held up" {
   with_services(() => {
     set_call(:notices_to("bo"), :status(503))
-    _ = start_impatient_worker()
+    _ = start_worker("--stage 2m --patience 5s --poll 100ms")
     wait(95s)
     expect Peers.status("r1") == "offering" and Peers.repairs["r1"].revision == 1
   })
@@ -1592,7 +1609,7 @@ test "a stage with one confirmed offer isn't held up" {
 test "an acceptance that waits for an unreadable approval is stalled, unless that's brief" {
   is_brief = each(false, true)
   with_services(() => {
-    process = start_impatient_worker()
+    process = start_worker("--stage 2m --patience 5s --poll 100ms")
     expect is_reported_in(10s, "offering")
     set_call(:approval, :status(500))
     Peers.accept("r1", "ann")
@@ -1615,7 +1632,7 @@ test "a last stage that has reached nobody is stalled and not unfilled, and then
   with_services(() => {
     Peers.approve_for_crowd("r1", 2)
     set_call(:notices, response)
-    process = start_command("--state state --stage 5s --patience 10m --poll 100ms")
+    process = start_worker("--stage 5s --patience 10m --poll 100ms")
     wait(40s)
     expect consistently(20s, () => Peers.status("r1") == "stalled")
     expect not process.stderr().contains("unfilled")
@@ -1649,7 +1666,7 @@ test "whatever mix of failures keeps a repair from a contractor, it's flagged on
 ) {
   set_time_limit(120s)
   with_services(() => {
-    _ = start_command("--state state --stage 1h --patience 2m --poll 1s")
+    _ = start_worker("--stage 1h --patience 2m --poll 1s")
     if has_accepted {
       wait(500ms)
       Peers.accept("r1", "ann")
@@ -1681,7 +1698,7 @@ test "whatever mix of failures keeps a repair from a contractor, it's flagged on
 
 test "a loser's cancellation that's overdue stays flagged when the award's hold-up ends" {
   with_services(() => {
-    _ = start_quick_worker()
+    _ = start_worker("--stage 1m --patience 2m --poll 1s")
     expect is_reported_in(10s, "offering")
     for who in ["ann", "bo"] { set_call(:notices_to(who), :stall) }
     Peers.accept("r1", "ann")
@@ -1723,7 +1740,7 @@ test "ten awards or cancellations don't wait for crowds whose notices are slow" 
   ids = List.filled_by(10, n => "r{n}")
   with_services(() => {
     for id in ids { approve_with_crowd(id, size) }
-    _ = start_command("--state state")
+    _ = start_worker()
     wait(11s)
     for id in ids {
       expect is_crowd_told(id, size, "offered")
@@ -1757,7 +1774,7 @@ test "however and whenever she's owed a notice, one who accepted has it within a
   response = each(PeerResponse.stall, PeerResponse.slow(9s), PeerResponse.status(500))
   with_services(() => {
     approve_with_crowd("r1", 20)
-    _ = start_quick_worker()
+    _ = start_worker("--stage 1m --patience 2m --poll 1s")
     wait(500ms)
     set_crowds_notices("r1", response)
     Peers.send_acceptance("r1", "ann")
@@ -1791,7 +1808,7 @@ test "the others get their cancellations even if notices to those who accepted k
   response = each(PeerResponse.stall, PeerResponse.status(500))
   with_services(() => {
     approve_with_crowd("r1", 20)
-    _ = start_worker()
+    _ = start_worker("--stage 1m --patience 2m")
     wait(1s)
     set_crowds_notices("r1", response)
     for n in 0..20 { Peers.accept("r1", "p{n}") }
@@ -1860,7 +1877,7 @@ test "whatever the limit and the old repairs, a new one gets its contractor, and
       Peers.repairs[id].is_accepted_at_once = backlog is :assigned | :canceling
     }
 
-    _ = start_command("--state state")
+    _ = start_worker()
     wait(7s)
     if backlog is :canceling {
       for id in old_ids { Peers.withdraw(id) }
@@ -1887,7 +1904,7 @@ test "whatever the limit and the old repairs, a new one gets its contractor, and
 fn start_with_assigned(count: Size, options: Str = "") {
   Peers.repairs.clear()
   for n in 0..count { approve_for_eager("old{n}") }
-  _ = start_command("--state state {options}")
+  _ = start_worker(options)
   wait(7s)
 }
 
@@ -1945,10 +1962,6 @@ test "no alert waits in line" {
 
 const day = 24h
 
-fn start_clearing(keep: Str = "30d") -> HostProcess {
-  start_command("--state state --poll 1s --keep {keep}")
-}
-
 fn set_age(name: Str, age: Duration) {
   main_host().run_function(() => {
     state = io.Folder.open_to_edit("state")
@@ -1966,7 +1979,7 @@ fn finish_three_repairs() {
     Peers.withdraw(id)
   }
 
-  process = start_and_assign()
+  process = start_and_assign("--stage 1m --patience 2m --poll 1s")
   Peers.complete("r1")
   expect becomes_true(5s, () => is_kept("r1"))
   stop(process)
@@ -1977,7 +1990,7 @@ test "files that are older than --keep are cleared out at the start, and logged 
   with_services(() => {
     finish_three_repairs()
     youngest = read_file("state/done/r3.json") else panic("r3 was finished")
-    process = start_clearing()
+    process = start_worker("--poll 1s --keep 30d")
     expect becomes_true(5s, () => not is_kept("r1") and not is_kept("r2"))
     wait(3m)
     stop(process)
@@ -1996,16 +2009,17 @@ test "nothing is cleared out without --keep, or with one that's refused" {
       expect refused.exit_code == 2 and refused.stderr.contains("--keep")
     }
 
-    _ = start_quick_worker()
+    _ = start_worker("--stage 1m --patience 2m --poll 1s")
     wait(1h)
     expect ["r1", "r2", "r3"].all(is_kept)
   })
 }
 
 test "a file ages from when it was written to done/, even while the worker is stopped" {
+  options = "--poll 1s --keep 1h"
   with_services(() => {
     set_clock("09:00:00")
-    process = start_clearing("1h")
+    process = start_worker(options)
     expect is_reported_in(10s, "offering")
     Peers.accept("r1", "ann")
     expect is_reported_in(10s, "assigned")
@@ -2016,7 +2030,7 @@ test "a file ages from when it was written to done/, even while the worker is st
     stop(process)
 
     wait_until("12:40:00")
-    _ = start_clearing("1h")
+    _ = start_worker(options)
     wait_until("12:59:59")
     expect is_kept("r1")
     wait_until("13:01:05")
@@ -2026,7 +2040,7 @@ test "a file ages from when it was written to done/, even while the worker is st
 
 test "clearing out leaves open repairs, other things in done/ and a file from the future" {
   with_services(() => {
-    process = start_quick_worker()
+    process = start_worker("--stage 1m --patience 2m --poll 1s")
     expect is_reported_in(4m, "unfilled")
     stop(process)
     others = ["done/notes.txt", "done/r2.json.bak", "done/R3.json", "done/r5.json"]
@@ -2036,7 +2050,7 @@ test "clearing out leaves open repairs, other things in done/ and a file from th
     for name in ["open/r1.json", "done/r4.json"] { set_age(name, day * 40) }
     set_age("done/r5.json", day * -365)
 
-    clearer = start_clearing()
+    clearer = start_worker("--poll 1s --keep 30d")
     wait(1h)
     expect others.all(name => read_file("state/{name}") is not none)
     expect main_host().edit_disk(disk => disk.is_folder("state/done/r4.json"))
@@ -2050,7 +2064,7 @@ test "a file that can't be deleted is logged and tried again, and holds up nothi
   with_services(() => {
     finish_three_repairs()
     deny(["state/done/r1.json"])
-    process = start_clearing()
+    process = start_worker("--poll 1s --keep 30d")
     expect becomes_true(5s, () => not is_kept("r2"))
     wait(20m)
     Peers.approve("r4")
@@ -2074,7 +2088,7 @@ test "a done/ folder that can't be listed or changed is logged and tried again, 
   with_services(() => {
     finish_three_repairs()
     set_done_mode(mode)
-    process = start_clearing()
+    process = start_worker("--poll 1s --keep 30d")
     wait(20m)
     expect process.stderr().contains("{subject}: will retry: clearing out: ")
     expect not process.stderr().contains("cleared out")
@@ -2096,13 +2110,13 @@ test "a file that was set aside stays until its repair has a final report, so th
   is_damaged = each(true, false)
   response = each(PeerResponse.ok, PeerResponse.status(503), PeerResponse.stall)
   with_services(() => {
-    stop(start_and_assign())
+    stop(start_and_assign("--stage 1m --patience 2m --poll 1s"))
     whole = read_file("state/open/r1.json") else panic("r1 was saved")
     set_aside(if is_damaged { whole[..40] } else { whole[..] })
 
     since = checkpoint()
     set_peer("approvals", response)
-    process = start_clearing()
+    process = start_worker("--poll 1s --keep 30d")
     wait(70s)
     set_peer("approvals", :ok)
     wait(70s)
@@ -2117,9 +2131,9 @@ test "a file that was set aside stays until its repair has a final report, so th
 test "a repair that's finished by hand between two of its retries doesn't start over" {
   pause = 3s * each(0..10)
   with_services(() => {
-    stop(start_and_assign())
+    stop(start_and_assign("--stage 1m --patience 2m --poll 1s"))
     write_file("state/open/r1.json", "\{")
-    _ = start_clearing()
+    _ = start_worker("--poll 1s --keep 30d")
     wait(1m + pause)
 
     since = checkpoint()
@@ -2134,7 +2148,7 @@ test "a finished repair's file stays while its id is listed as open again" {
   with_services(() => {
     finish_three_repairs()
     Peers.approve("r1")
-    _ = start_clearing()
+    _ = start_worker("--poll 1s --keep 30d")
     wait(70s)
     expect Peers.told("r1") == "" and is_kept("r1") and not is_kept("r2")
   })
@@ -2145,7 +2159,7 @@ test "finished repairs are cleared out even if the approvals service is down" {
   with_services(() => {
     finish_three_repairs()
     set_peer("approvals", response)
-    _ = start_clearing()
+    _ = start_worker("--poll 1s --keep 30d")
     expect becomes_true(5s, () => not is_kept("r1") and not is_kept("r2"))
   })
 }
@@ -2153,10 +2167,11 @@ test "finished repairs are cleared out even if the approvals service is down" {
 // test/run.py has 20,000 files, but a real disk can clear those before anything is kept waiting.
 test "no cancellation, offer, award or stop waits for a backlog, even if syncs are slow" {
   set_time_limit(120s)
+  options = "--poll 1s --keep 30d"
   with_services(() => {
     finish_three_repairs()
     Peers.approve("r4")
-    process = start_quick_worker()
+    process = start_worker("--stage 1m --patience 2m --poll 1s")
     wait(1s)
     Peers.accept("r4", "ann")
     wait(2s)
@@ -2169,7 +2184,7 @@ test "no cancellation, offer, award or stop waits for a backlog, even if syncs a
     Peers.withdraw("r4")
     Peers.approve("r5")
     set_disk_fault(:slow(20ms))
-    clearer = start_clearing()
+    clearer = start_worker(options)
     expect becomes_true(1s, () => Peers.told("r4") == "ann canceled, bo canceled")
     expect becomes_true(1s, () => Peers.told("r5") == "ann offered, bo offered")
     Peers.accept("r5", "bo")
@@ -2177,31 +2192,35 @@ test "no cancellation, offer, award or stop waits for a backlog, even if syncs a
     stop(clearer)
     expect 0 < backlog.count(id => is_kept(id)) < backlog.size
 
-    _ = start_clearing()
+    _ = start_worker(options)
     wait(20s)
     expect not backlog.any(id => is_kept(id))
   })
 }
 
 test "whatever fails, the old files go in the end, and no others do" {
+  options = "--poll 1s --keep 30d"
   with_services(() => {
     finish_three_repairs()
     Peers.approve("r1")
     set_aside("\{")
     simulate(() => {
-      process = start_clearing()
+      process = start_worker(options)
       wait(3s)
       process.signal(:term)
       expect process.wait_for_exit(15s) is not none
     })
 
-    _ = start_clearing()
+    _ = start_worker(options)
     wait(5s)
     expect is_kept("r1") and not is_kept("r2") and is_kept("r3") and Peers.told("r1") == ""
   })
 }
 
 // ## Generated stories
+
+// The pauses, and the waits at the end of a story, go by these.
+const story_options = "--stage 1m --patience 2m"
 
 type Plumber = ann | bo | cy | di
 
@@ -2278,11 +2297,11 @@ fn act(action: Action, edit process: HostProcess) {
     :stop | :kill => {
       process.signal(if action is :stop { :term } else { :kill })
       expect process.wait_for_exit(15s) is not none
-      process = start_worker()
+      process = start_worker(story_options)
     }
     :cut_power => {
       power_loss()
-      process = start_worker()
+      process = start_worker(story_options)
     }
     :set_approvals(health) => set_peer("approvals", health.response, optional: true)
     :set_offers(health) => set_peer("offers", health.response, optional: true)
@@ -2339,7 +2358,7 @@ fn expect_fair_ending(is_past_due: Bool) {
 
 fn play(story: [(Action, Pause)]) {
   with_services(() => {
-    var process = start_worker()
+    var process = start_worker(story_options)
     expect is_reported_in(10s, "offering")
     for (action, pause) in story {
       act(action, edit process)

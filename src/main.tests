@@ -1,19 +1,23 @@
-// These tests run the real main against the fake services, on a simulated network, disk and clock.
+// These tests, and those in scenes/, run the real main against the fake services, on a simulated
+// network, disk and clock.
 import file_details
 import json
 import system { FileTime }
-import time
 import server/scenarios {
-  Behavior, HostProcess, PeerResponse, Peers, becomes_true, checkpoint, consistently, main_host,
-  move_clock, peer_address, power_loss, read_file, remove_file, run_command, set_disk_fault,
-  set_peer, set_peer_behavior, start_command, wait, write_file,
+  HostProcess, PeerResponse, Peers, becomes_true, checkpoint, consistently, main_host, move_clock,
+  peer_address, power_loss, read_file, remove_file, run_command, set_disk_fault, set_peer, wait,
+  write_file,
 }
 import ./fake_services { RateLimit, Services }
+import ./scenes/helpers {
+  Call, Tenths, deny, has_no_alert_for, is_due, is_reported_in, is_told_in, next_alert, set_call,
+  set_clock, start_and_assign, start_worker, stop, today_at, wait_until, work_for,
+}
 
 with scenarios, Peers = Services {}
 
 // Runs a scene in which the repair r1 has been approved.
-fn with_services(scene: fn()) {
+pub fn with_services(scene: fn()) {
   settings: [Str] = [
     "APPROVALS_URL={peer_address("approvals")}",
     "APPROVALS_TOKEN=approvals-token",
@@ -22,40 +26,6 @@ fn with_services(scene: fn()) {
   ]
   Peers.approve("r1")
   scenarios.run(main, autostart: false, settings: settings, scene)
-}
-
-fn start_worker(options: Str = "") -> HostProcess { start_command("--state state {options}") }
-
-fn stop(process: HostProcess) {
-  process.signal(:term)
-  expect process.wait_for_exit(1s) == 0
-}
-
-// One of the worker's calls about a repair.
-type Call = details | approval | report | alert | events | notices | notices_to(Text)
-
-// Sets how the services respond to this call from now on. The scene fails if no call gets the
-// response, unless it's `optional`.
-fn set_call(call: Call, response: PeerResponse, id: Str = "r1", optional: Bool = false) {
-  (service, path): (Str, Text) = match call {
-    :details => ("approvals", "/repairs/{id}")  // A path covers those below it too.
-    :approval => ("approvals", "/repairs/{id}/approval")
-    :report => ("approvals", "/repairs/{id}/report")
-    :alert => ("approvals", "/repairs/{id}/alert")
-    :events => ("offers", "/repairs/{id}/events")
-    :notices => ("offers", "/repairs/{id}/offers")
-    :notices_to(contractor) => ("offers", "/repairs/{id}/offers/{contractor}")
-  }
-
-  set_peer_behavior(service, Behavior { path, response }, optional)
-}
-
-fn is_told_in(time: Duration, notices: Str) -> Bool {
-  becomes_true(time, () => Peers.told("r1") == notices)
-}
-
-fn is_reported_in(time: Duration, status: Str) -> Bool {
-  becomes_true(time, () => Peers.status("r1") == status)
 }
 
 test "a repair goes through its stages, is assigned and is completed" {
@@ -258,8 +228,6 @@ test "more repairs than there are turns all run at once, each to its own end" {
     }
   })
 }
-
-// ## When things fail
 
 test "an award whose replies are lost goes to nobody else, even after a power cut" {
   options = "--stage 1m --patience 2m"
@@ -722,14 +690,6 @@ test "whatever keeps a new repair from everyone, it's flagged after a while, unt
   })
 }
 
-// Runs the worker for a while, as a supervisor would, and then stops it.
-fn work_for(time: Duration, options: Str) {
-  process = start_worker(options)
-  wait(time)
-  process.signal(:term)
-  expect process.wait_for_exit(15s) is not none
-}
-
 test "whatever fails, one of two who accept together gets the job" {
   options = "--stage 1m --patience 2m"
   with_services(() => {
@@ -778,31 +738,6 @@ test "whatever fails, an accepted visit is canceled only once that's acknowledge
     work_for(1s, options)
     expect Peers.status("r1") == "canceled"
   })
-}
-
-// ## When the worker can't keep track of a repair
-
-// Starts the worker, and waits until r1 is assigned to ann and nothing more is due.
-fn start_and_assign(options: Str) -> HostProcess {
-  process = start_worker(options)
-  expect is_reported_in(10s, "offering")
-  Peers.accept("r1", "ann")
-  expect is_reported_in(10s, "assigned")
-  wait(3s)
-  process
-}
-
-fn has_no_alert_for(time: Duration) -> Bool {
-  count = Peers.alert_count("r1")
-  wait(time)
-  Peers.alert_count("r1") == count
-}
-
-// Returns the problem in r1's next alert, or none if that doesn't come in time.
-fn next_alert(time: Duration) -> Text? {
-  count = Peers.alert_count("r1")
-  if not becomes_true(time, () => Peers.alert_count("r1") > count) { return none }
-  Peers.repairs["r1"].alerts[count]
 }
 
 test "the manager is alerted for as long as a full disk holds up an award" {
@@ -1094,10 +1029,6 @@ fn bring_news(step: Step) -> Str {
   }
 }
 
-fn deny(paths: List<Text>) {
-  main_host().edit_disk(disk => { disk.denied = paths })
-}
-
 test "however far a repair has got, trouble with its file is alerted until that's over" {
   set_time_limit(120s)
   (step, fault) = (each(Step.all), each(Fault.all))
@@ -1156,8 +1087,6 @@ test "no other call's failure hides a full disk" {
     expect has_no_alert_for(2m - 2s) and next_alert(40s) == "cannot_save"
   })
 }
-
-// ## Watching the winner
 
 test "a winner who backs out is flagged, isn't replaced, and has to acknowledge a withdrawal" {
   with_services(() => {
@@ -1276,13 +1205,6 @@ test "an arrival confirms the award even if it and the completion come between a
   })
 }
 
-fn today_at(time_of_day: Str) -> Moment {
-  time.parse("2027-01-06T{time_of_day}Z") else panic("not a time of day")
-}
-
-fn set_clock(time_of_day: Str) { move_clock(today_at(time_of_day) - Clock.now()) }
-fn wait_until(time_of_day: Str) { wait(today_at(time_of_day) - Clock.now()) }
-
 // Starts the worker, and has ann accept so that her award goes out at 12:00:00.
 fn accept_at_noon(options: Str) -> HostProcess {
   set_clock("11:59:55")
@@ -1291,12 +1213,6 @@ fn accept_at_noon(options: Str) -> HostProcess {
   Peers.accept("r1", "ann")
   wait_until("12:00:01.5")
   process
-}
-
-fn is_due(status: Str, time_of_day: Str) -> Bool {
-  Peers.status("r1") == status
-    and Peers.report_has("r1", `"due":"2027-01-06T` + time_of_day + `Z"`)
-    and Peers.is_flagged("r1") == (status == "late")
 }
 
 fn expect_late_from(time_of_day: Str) {
@@ -1489,8 +1405,6 @@ test "a repair's own allowance is used if it's valid, and otherwise logged" {
   })
 }
 
-// ## Stopping in the middle of a turn
-
 test "an award that was confirmed just before a clean stop stands, and times the winner" {
   is_completed = each(true, false)
   options = "--stage 1m --patience 2m"
@@ -1529,7 +1443,6 @@ test "a stage whose first offer was confirmed just before a clean stop doesn't b
 
 // What keeps the worker from saving a confirmation straight away.
 type Lag = other_is_slow | other_hangs | other_fails | disk_is_full
-type Tenths = Int where 0 <= it <= 200
 
 test "whenever a clean stop comes, and whatever is under way, a confirmation is kept" (
   tenths: Tenths,
@@ -1577,8 +1490,6 @@ test "whenever a clean stop comes, and whatever is under way, a confirmation is 
     expect since.outgoing_calls("PUT /repairs/r1/offers/ann").is_empty()
   })
 }
-
-// ## Held-up repairs
 
 test "a stage with no confirmed offer is stalled after --patience, until it has one" {
   response = PeerResponse.status(each(503, 429, 500))
@@ -1713,8 +1624,6 @@ test "a loser's cancellation that's overdue stays flagged when the award's hold-
   })
 }
 
-// ## Someone who has accepted doesn't wait for the others
-
 // Approves a repair whose only stage has ann and this many others.
 fn approve_with_crowd(id: Str, size: Size) {
   Peers.approve_for_crowd(id, size)
@@ -1816,8 +1725,6 @@ test "the others get their cancellations even if notices to those who accepted k
   })
 }
 
-// ## Under a rate limit
-
 // Approves a repair whose one contractor accepts at once.
 fn approve_for_eager(id: Str) {
   Peers.approve_for_crowd(id, 1)
@@ -1860,7 +1767,9 @@ test "under a rate limit, new repairs and cancellations come first, and old ones
 }
 
 type Backlog = offering | unfilled | assigned | canceling
+
 type CallsPerSecond = Int where 1 <= it <= 2
+
 type Bucket = Int where 1 <= it <= 10
 
 test "whatever the limit and the old repairs, a new one gets its contractor, and all are read" (
@@ -1957,8 +1866,6 @@ test "no alert waits in line" {
     expect becomes_true(30s, () => Peers.alert_count("old0") > count)
   })
 }
-
-// ## Clearing out
 
 const day = 24h
 
@@ -2216,8 +2123,6 @@ test "whatever fails, the old files go in the end, and no others do" {
     expect is_kept("r1") and not is_kept("r2") and is_kept("r3") and Peers.told("r1") == ""
   })
 }
-
-// ## Generated stories
 
 // The pauses, and the waits at the end of a story, go by these.
 const story_options = "--stage 1m --patience 2m"

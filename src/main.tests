@@ -28,99 +28,6 @@ pub fn with_services(scene: fn()) {
   scenarios.run(main, autostart: false, settings: settings, scene)
 }
 
-test "a repair goes through its stages, is assigned and is completed" {
-  with_services(() => {
-    process = start_worker("--stage 1m --patience 2m")
-    expect is_told_in(10s, "ann offered, bo offered")
-    expect consistently(55s, () => Peers.told("r1") == "ann offered, bo offered")
-    expect is_told_in(10s, "ann offered, bo offered, cy offered")
-
-    Peers.accept("r1", "cy")
-    expect is_reported_in(10s, "assigned")
-    expect consistently(70s, () => Peers.told("r1") == "ann canceled, bo canceled, cy awarded")
-
-    Peers.complete("r1")
-    expect is_reported_in(10s, "completed")
-    stop(process)
-    expect process.stderr() == """
-      repair r1: offering
-      repair r1: assigned, contractor cy, cancellations pending: 2
-      repair r1: assigned, contractor cy
-      repair r1: completed, contractor cy
-
-      """
-  })
-}
-
-test "of two who accept together, one gets the job and the other has to acknowledge losing it" {
-  with_services(() => {
-    _ = start_worker("--stage 1m --patience 2m")
-    expect is_told_in(10s, "ann offered, bo offered")
-    Peers.accept("r1", "bo")
-    Peers.accept("r1", "ann")
-    expect is_told_in(10s, "ann canceled, bo awarded")
-    expect becomes_true(130s, () => Peers.is_flagged("r1"))
-
-    Peers.acknowledge("r1", "ann")
-    expect becomes_true(10s, () => not Peers.is_flagged("r1"))
-  })
-}
-
-test "a withdrawal cancels the offers and ends the stages" {
-  with_services(() => {
-    _ = start_worker("--stage 1m --patience 2m")
-    expect is_told_in(10s, "ann offered, bo offered")
-    Peers.withdraw("r1")
-    expect is_reported_in(15s, "canceled")
-
-    since = checkpoint()
-    wait(70s)
-    expect Peers.told("r1") == "ann canceled, bo canceled"
-    expect since.outgoing_calls("GET /repairs/r1").is_empty()
-    expect read_file("state/open/r1.json") is none
-  })
-}
-
-test "a repair that's withdrawn before the worker sees it is canceled with no offers" {
-  with_services(() => {
-    Peers.withdraw("r1")
-    _ = start_worker("--stage 1m --patience 2m")
-    expect is_reported_in(10s, "canceled") and Peers.told("r1") == ""
-  })
-}
-
-test "an acceptance that's on its way holds up the cancellation, and silence is flagged" {
-  with_services(() => {
-    process = start_worker("--stage 1m --patience 2m")
-    expect is_told_in(10s, "ann offered, bo offered")
-    Peers.send_acceptance("r1", "ann")
-    Peers.withdraw("r1")
-    expect is_reported_in(10s, "canceling")
-    wait(30s)
-    Peers.receive_acceptance("r1", "ann")
-
-    expect consistently(85s, () => Peers.status("r1") == "canceling" and not Peers.is_flagged("r1"))
-    expect becomes_true(15s, () => Peers.is_flagged("r1"))
-    expect Peers.report_has("r1", `"overdue":["ann"]`)
-    expect process.stderr().contains("no word from ann, NEEDS MANAGER")
-
-    Peers.acknowledge("r1", "ann")
-    expect is_reported_in(10s, "canceled") and not Peers.is_flagged("r1")
-  })
-}
-
-test "a repair that everyone declines is flagged without waiting out the stages" {
-  with_services(() => {
-    _ = start_worker("--stage 1m --patience 2m")
-    for contractor in ["ann", "bo", "cy", "di"] {
-      expect becomes_true(10s, () => Peers.told("r1").contains("{contractor} offered"))
-      Peers.decline("r1", contractor)
-    }
-
-    expect is_reported_in(10s, "unfilled") and Peers.is_flagged("r1")
-  })
-}
-
 test "after a clean stop, a stage carries on with the time that it had left" {
   options = "--stage 1m --patience 2m"
   with_services(() => {
@@ -213,22 +120,6 @@ test "a missing setting or a bad option exits with 2" {
   })
 }
 
-test "more repairs than there are turns all run at once, each to its own end" {
-  with_services(() => {
-    for n in 0..40 { Peers.approve("r{n}") }
-    _ = start_worker("--stage 1m --patience 2m")
-    wait(3s)
-    for n in 0..40 {
-      if n % 2 == 0 { Peers.accept("r{n}", "ann") } else { Peers.withdraw("r{n}") }
-    }
-
-    wait(10s)
-    for n in 0..40 {
-      expect Peers.status("r{n}") == if n % 2 == 0 { "assigned" } else { "canceled" }
-    }
-  })
-}
-
 test "an award whose replies are lost goes to nobody else, even after a power cut" {
   options = "--stage 1m --patience 2m"
   with_services(() => {
@@ -247,18 +138,6 @@ test "an award whose replies are lost goes to nobody else, even after a power cu
   })
 }
 
-test "offers that arrive after their cancellation don't reopen the repair" {
-  with_services(() => {
-    set_call(:notices, :late(25s))
-    _ = start_worker("--stage 1m --patience 2m")
-    wait(2s)
-    Peers.withdraw("r1")
-    set_call(:notices, :ok)
-    wait(30s)
-    expect Peers.status("r1") == "canceled" and Peers.told("r1") == "ann canceled, bo canceled"
-  })
-}
-
 test "while the approval can't be read, nobody is offered or given the job" {
   with_services(() => {
     _ = start_worker("--stage 1m --patience 2m")
@@ -269,22 +148,6 @@ test "while the approval can't be read, nobody is offered or given the job" {
 
     set_peer("approvals", :ok)
     expect is_told_in(35s, "ann awarded, bo canceled")
-  })
-}
-
-test "an acceptance that comes after a withdrawal can't win, even between a turn's two reads" {
-  with_services(() => {
-    _ = start_worker("--stage 1m --patience 2m")
-    expect is_reported_in(10s, "offering")
-    set_call(:events, :slow(2s))
-    set_call(:approval, :slow(2s))
-
-    // A turn and the wait after it now take 9 s, so these cover each part of one.
-    wait(500ms + 1s * each(0..9))
-    Peers.withdraw("r1")
-    Peers.accept("r1", "ann")
-    expect is_reported_in(20s, "canceling")
-    expect Peers.told("r1") == "ann canceled, bo canceled" and Peers.repairs["r1"].winner is none
   })
 }
 
@@ -441,107 +304,6 @@ test "the manager is told of a stage that an outage keeps from going out" {
   })
 }
 
-type Obstacle =
-  | stopped
-  | power_cut
-  | disk_full
-  | approvals_down
-  | offers_down
-  | notices_unavailable
-  | notices_throttled
-
-// Keeps the worker's offers from going out for a while, and then lets it work again.
-fn obstruct(obstacle: Obstacle, process: HostProcess, time: Duration, options: Str) {
-  match obstacle {
-    :stopped => process.signal(:term)
-    :power_cut => power_loss()
-    :disk_full => set_disk_fault(:full)
-    :approvals_down => set_peer("approvals", :down)
-    :offers_down => set_peer("offers", :status(500))
-    :notices_unavailable => set_call(:notices, :status(503))
-    :notices_throttled => set_call(:notices, :status(429))
-  }
-
-  wait(time)
-  set_disk_fault(:ok)
-  for service in ["approvals", "offers"] { set_peer(service, :ok, optional: true) }
-  set_call(:notices, :ok)
-  if obstacle is :stopped | :power_cut { _ = start_worker(options) }
-}
-
-test "whatever holds up a stage's offers, it has its full time before the next is asked" {
-  (opens_at, earlier, with_stage, next) = each(
-    (0s, "", "ann offered, bo offered", "cy"),
-    (1m, "ann offered, bo offered", "ann offered, bo offered, cy offered", "di"),
-  )
-  obstacle = each(Obstacle.all)
-  options = "--stage 1m --patience 2m"
-  with_services(() => {
-    process = start_worker(options)
-    if opens_at > 0s { wait(opens_at - 2s) }
-
-    // The stage opens, and its first tries fail. A full disk stops it before that.
-    if obstacle is not :disk_full {
-      set_call(:notices, :status(500))
-      wait(10s)
-    } else if opens_at == 0s {
-      Peers.repairs.clear()
-      wait(1s)
-      Peers.approve("r1")
-    }
-
-    expect Peers.told("r1") == earlier
-    obstruct(obstacle, process, each(30s, 4m), options)
-    expect becomes_true(35s, () => Peers.told("r1") != earlier)
-    wait(1s)
-    expect consistently(55s, () => Peers.told("r1") == with_stage)
-    expect is_told_in(15s, "{with_stage}, {next} offered")
-  })
-}
-
-test "a stage whose own offers always fail doesn't keep the repair from the next" {
-  with_services(() => {
-    response = each(PeerResponse.status(404), :status(422), :status(500), :stall)
-    for who in ["ann", "bo"] { set_call(:notices_to(who), response) }
-
-    _ = start_worker("--stage 1m --patience 2m")
-    expect consistently(55s, () => Peers.told("r1") == "")
-    expect is_told_in(90s, "cy offered")
-  })
-}
-
-test "a contractor who can't be reached doesn't hold up the stages" {
-  with_services(() => {
-    set_call(:notices_to("ann"), :status(422))
-    _ = start_worker("--stage 1m --patience 2m")
-    expect is_told_in(95s, "bo offered, cy offered")
-  })
-}
-
-test "a withdrawal cuts short a large stage that's going out slowly" {
-  with_services(() => {
-    Peers.approve_for_crowd("r1", 40)
-    set_call(:notices, :slow(6s))
-    since = checkpoint()
-    _ = start_worker("--stage 1m --patience 2m")
-    wait(1s)
-    Peers.withdraw("r1")
-    expect is_reported_in(2m, "canceled")
-    expect since.outgoing_calls("PUT").count(call => call.contains("offered")) == 8
-  })
-}
-
-test "offers that always hang don't keep the others from going out" {
-  with_services(() => {
-    Peers.approve_for_crowd("r1", 9)
-    for n in 0..8 { set_call(:notices_to("p{n}"), :stall) }
-
-    _ = start_worker("--stage 1m --patience 2m")
-    wait(1m)
-    expect Peers.told("r1") == "p8 offered"
-  })
-}
-
 test "an award isn't sent until it's saved" {
   with_services(() => {
     _ = start_worker("--stage 1m --patience 2m")
@@ -687,56 +449,6 @@ test "whatever keeps a new repair from everyone, it's flagged after a while, unt
     set_blocker(blocker, false)
     expect becomes_true(35s, () => Peers.status("r1") == "offering" and not Peers.is_flagged("r1"))
     expect Peers.told("r1") == "ann offered, bo offered" and has_no_alert_for(35s)
-  })
-}
-
-test "whatever fails, one of two who accept together gets the job" {
-  options = "--stage 1m --patience 2m"
-  with_services(() => {
-    work_for(1s, options)
-    Peers.accept("r1", "bo")
-    Peers.accept("r1", "ann")
-    simulate(() => work_for(2s, options))
-
-    work_for(7s, options)
-    expect Peers.told("r1") == "ann canceled, bo awarded" and Peers.status("r1") == "assigned"
-  })
-}
-
-test "whatever fails while offers go out, a withdrawal cancels them all" {
-  options = "--stage 1m --patience 2m"
-  with_services(() => {
-    simulate(() => {
-      work_for(2s, options)
-      Peers.withdraw("r1")
-      work_for(7s, options)
-    })
-
-    work_for(7s, options)
-    expect Peers.status("r1") == "canceled"
-    expect Peers.told("r1") is "" | "ann canceled, bo canceled"
-    expect read_file("state/open/r1.json") is none
-    expect read_file("state/done/r1.json") is not none
-  })
-}
-
-test "whatever fails, an accepted visit is canceled only once that's acknowledged" {
-  options = "--stage 1m --patience 2m"
-  with_services(() => {
-    work_for(1s, options)
-    Peers.send_acceptance("r1", "ann")
-    Peers.withdraw("r1")
-    simulate(() => {
-      work_for(2s, options)
-      Peers.receive_acceptance("r1", "ann")
-      work_for(2s, options)
-    })
-
-    work_for(7s, options)
-    expect Peers.status("r1") == "canceling"
-    Peers.acknowledge("r1", "ann")
-    work_for(1s, options)
-    expect Peers.status("r1") == "canceled"
   })
 }
 

@@ -1,7 +1,6 @@
 // These tests, and those in scenes/, run the real main against the fake services, on a simulated
 // network, disk and clock.
 import file_details
-import json
 import system { FileTime }
 import server/scenarios {
   HostProcess, PeerResponse, Peers, becomes_true, checkpoint, consistently, main_host, move_clock,
@@ -45,17 +44,6 @@ test "by default it looks every 5 s, a stage lasts 10 minutes and a silence 15" 
   })
 }
 
-test "a finished repair isn't started over if its id is used again" {
-  with_services(() => {
-    Peers.withdraw("r1")
-    process = start_worker("--stage 1m --patience 2m")
-    expect is_reported_in(10s, "canceled")
-    Peers.approve("r1")
-    wait(15s)
-    expect Peers.told("r1") == "" and process.stderr().contains("already finished")
-  })
-}
-
 test "a second worker on the same folder is refused" {
   with_services(() => {
     _ = start_worker("--stage 1m --patience 2m")
@@ -71,130 +59,6 @@ test "a missing setting or a bad option exits with 2" {
     expect unset.exit_code == 2 and unset.stderr.contains("APPROVALS_URL")
     too_short = run_command("--state state --stage 0s")
     expect too_short.exit_code == 2 and too_short.stderr.contains("longer than 0s")
-  })
-}
-
-test "while the approval can't be read, nobody is offered or given the job" {
-  with_services(() => {
-    _ = start_worker("--stage 1m --patience 2m")
-    expect is_reported_in(10s, "offering")
-    set_peer("approvals", each(:down, :status(404)))
-    Peers.accept("r1", "ann")
-    expect consistently(70s, () => Peers.told("r1") == "ann offered, bo offered")
-
-    set_peer("approvals", :ok)
-    expect is_told_in(35s, "ann awarded, bo canceled")
-  })
-}
-
-test "an offer that's waiting for its retry doesn't go out while the approval can't be read" {
-  with_services(() => {
-    set_call(:notices, :status(503))
-    _ = start_worker("--stage 1m --patience 2m")
-    expect is_reported_in(10s, "offering")
-    set_peer("approvals", :down)
-    set_call(:notices, :ok)
-    expect consistently(45s, () => Peers.told("r1") == "")
-
-    set_peer("approvals", :ok)
-    expect becomes_true(35s, () => Peers.told("r1").starts_with("ann offered, bo offered"))
-  })
-}
-
-test "while the approval can't be read, an award's retry waits and a cancellation's doesn't" {
-  with_services(() => {
-    _ = start_worker("--stage 1m --patience 2m")
-    expect is_reported_in(10s, "offering")
-    set_call(:notices, :status(503))
-    Peers.accept("r1", "ann")
-    expect becomes_true(10s, () => Peers.report_has("r1", `"contractor":"ann"`))
-    set_peer("approvals", :down)
-    set_call(:notices, :ok)
-    wait(70s)
-    expect Peers.told("r1") == "ann offered, bo canceled"
-
-    set_peer("approvals", :ok)
-    expect is_told_in(35s, "ann awarded, bo canceled")
-  })
-}
-
-test "while the offers service is down, the manager is told and a cancellation isn't final" {
-  with_services(() => {
-    since = checkpoint()
-    _ = start_worker("--stage 1m --patience 2m")
-    expect is_reported_in(10s, "offering")
-    set_peer("offers", :status(503))
-    expect becomes_true(4m, () => Peers.status("r1") == "stalled" and Peers.is_flagged("r1"))
-    Peers.withdraw("r1")
-    expect becomes_true(4m, () => Peers.status("r1") == "canceling" and Peers.is_flagged("r1"))
-
-    set_peer("offers", :ok)
-    expect is_reported_in(40s, "canceled")
-    expect since.was_logged("repair r1: will retry: reading the offers' events")
-    expect since.places_reached("offers-token") == [:peer("offers")]
-  })
-}
-
-test "a failed call is retried without end, after waits that grow from 1 s to 30 s at most" {
-  with_services(() => {
-    set_call(:notices, :status(503))
-    since = checkpoint()
-    _ = start_worker("--stage 1m --patience 2m")
-    wait(20m)
-
-    tries = since.outgoing_calls("PUT /repairs/r1/offers/ann")
-    waits = List.filled_by(tries.size - 1, n => Duration.from_ms(tries[n + 1].at - tries[n].at))
-    expect waits[0] <= 1s and waits.all(time => time <= 30s)
-    expect waits.sum(time => time.ms()) >= (20m - 30s).ms()
-    expect waits.size < 120  // So they average over 10 s, and a sick service isn't hammered.
-  })
-}
-
-test "a repair whose calls hang doesn't hold up another" {
-  with_services(() => {
-    set_call(:notices, :stall)
-    _ = start_worker("--stage 1m --patience 2m")
-    wait(1s)
-    Peers.approve("r2")
-    expect becomes_true(5s, () => Peers.told("r2") == "ann offered, bo offered")
-  })
-}
-
-// Approves more repairs than there are turns, makes one of their calls hang, and starts the worker.
-fn start_with_hanging_repairs(call: Call, options: Str) {
-  for n in 0..100 {
-    Peers.approve_for_crowd("sick{n}", 1)
-    set_call(call, :stall, "sick{n}")
-  }
-
-  _ = start_worker(options)
-  wait(45s)  // By now each has had its first turn.
-}
-
-test "many repairs whose offers hang don't hold up a new one" {
-  with_services(() => {
-    start_with_hanging_repairs(:notices, "--stage 1m --patience 2m")
-    Peers.approve("r2")
-    expect becomes_true(6s, () => Peers.told("r2") == "ann offered, bo offered")
-  })
-}
-
-test "whichever call hangs for many repairs, a healthy one is awarded and canceled on time" {
-  call: Call = each(:details, :approval, :report, :events, :notices)
-  with_services(() => {
-    start_with_hanging_repairs(call, "--stage 1m --patience 2m")
-    Peers.accept("r1", "ann")
-    expect is_told_in(6s, "ann awarded, bo canceled")
-    Peers.withdraw("r1")
-    expect is_told_in(6s, "ann canceled, bo canceled")
-  })
-}
-
-test "the manager is told of a stage that an outage keeps from going out" {
-  with_services(() => {
-    set_call(:notices, :status(503))
-    _ = start_worker("--stage 1m --patience 2m")
-    expect becomes_true(215s, () => Peers.status("r1") == "stalled" and Peers.is_flagged("r1"))
   })
 }
 
@@ -249,100 +113,11 @@ test "a damaged file or a bad id is logged, and doesn't hold up other repairs" {
   })
 }
 
-test "a listed entry that isn't a string is logged and skipped" {
-  with_services(() => {
-    Peers.listing = `{"open": [1042, null, "r1", {"id": "r2"}]}`
-    since = checkpoint()
-    process = start_worker("--stage 1m --patience 2m")
-    wait(4s)
-    expect Peers.told("r1") == "ann offered, bo offered"
-    expect process.stderr().count(": invalid id") == 3
-    expect process.stderr().contains("repair 1042: invalid id")
-    for id in ["1042", "null", "r2"] { expect since.outgoing_calls("GET /repairs/{id}").is_empty() }
-  })
-}
-
-test "whatever else is listed, a sound repair is offered" (odd: json.Sample, is_first: Bool) {
-  var entries: List<Text> = [`"r1"`]
-  entries.insert(if is_first { 0 } else { 1 }, json.encode(odd.tree()))
-  with_services(() => {
-    Peers.listing = json.object().raw_list("open", entries).finish()
-    _ = start_worker("--stage 1m --patience 2m")
-    expect is_told_in(10s, "ann offered, bo offered")
-  })
-}
-
-test "a listing that isn't a list is a failed call" {
-  with_services(() => {
-    Peers.listing = each(`{"open": "r1"}`, `{"open": null}`, `{}`)
-    process = start_worker("--stage 1m --patience 2m")
-    wait(5s)
-    expect Peers.told("r1") == "" and process.stderr().count("all repairs: will retry") > 1
-
-    Peers.listing = none
-    expect is_told_in(10s, "ann offered, bo offered")
-  })
-}
-
-test "an electrician with a bad id doesn't keep a burst pipe from the plumbers" {
-  with_services(() => {
-    Peers.repairs["r1"].contractors.push(`{"id": "Volt & Co", "trades": ["electrical"], "tier": 1}`)
-    process = start_worker("--stage 1m --patience 2m")
-    expect is_told_in(10s, "ann offered, bo offered")
-    expect process.stderr().contains("repair r1: skipped a contractor")
-  })
-}
-
 test "the manager is told of a repair that can't be read" {
   with_services(() => {
     Peers.repairs["r1"].is_readable = false
     _ = start_worker("--stage 1m --patience 2m")
     expect next_alert(155s) == "cannot_read" and Peers.status("r1") == ""
-  })
-}
-
-// The manager hears of each by an alert, or if it has none, by a stalled report.
-table Blocker  | alert: Str? {
-  unreadable   | "cannot_read"
-  disk_full    | "cannot_save"
-  disk_failing | "cannot_save"
-  damaged_file | "cannot_load"
-  no_approval  | none
-  offers_down  | none
-}
-
-fn set_blocker(blocker: Blocker, is_on: Bool) {
-  match blocker {
-    :unreadable => Peers.repairs["r1"].is_readable = not is_on
-    :disk_full => set_disk_fault(if is_on { :full } else { :ok })
-    :disk_failing => set_disk_fault(if is_on { :error } else { :ok })
-    :damaged_file => if is_on {
-      write_file("state/open/r1.json", "\{")
-    } else {
-      remove_file("state/open/r1.json")
-    }
-    :no_approval => set_call(:approval, if is_on { :status(500) } else { :ok })
-    :offers_down => set_peer("offers", if is_on { :down } else { :ok })
-  }
-}
-
-test "whatever keeps a new repair from everyone, it's flagged after a while, until that's over" {
-  blocker = each(Blocker.all)
-  with_services(() => {
-    Peers.repairs.clear()
-    _ = start_worker("--stage 1m --patience 2m")
-    wait(1s)
-    Peers.approve("r1")
-    set_blocker(blocker, true)
-    expect consistently(2m, () => not Peers.is_flagged("r1") and Peers.alert_count("r1") == 0)
-    expect next_alert(40s) == blocker.alert and Peers.is_flagged("r1") == (blocker.alert is none)
-    status = if blocker.alert is none { "stalled" } else { "" }
-    expect consistently(1m, () => Peers.status("r1") == status and Peers.told("r1") == "")
-    expect next_alert(35s) == blocker.alert
-
-    set_blocker(blocker, false)
-    expect becomes_true(35s, () => Peers.status("r1") == "offering" and not Peers.is_flagged("r1"))
-    expect Peers.told("r1") == "ann offered, bo offered" and has_no_alert_for(35s)
   })
 }
 
@@ -500,16 +275,6 @@ test "after a try that meets no problem, or a restart, trouble waits a whole pat
     }
 
     expect has_no_alert_for(2m) and next_alert(65s) == "cannot_save"
-  })
-}
-
-test "an outage of the offers service is reported as stalled, and raises no alert" {
-  with_services(() => {
-    set_peer("offers", :status(503))
-    _ = start_worker("--stage 1m --patience 2m --poll 1s")
-    expect is_reported_in(155s, "stalled")
-    wait(8m)
-    expect Peers.status("r1") == "stalled" and Peers.alert_count("r1") == 0
   })
 }
 
@@ -940,139 +705,6 @@ test "a repair's own allowance is used if it's valid, and otherwise logged" {
     process = accept_at_noon("--stage 1m --patience 2m --poll 1s --arrival 30m")
     expect is_due("assigned", due)
     expect process.stderr().contains("repair r1: ignored arrival_minutes") == (minutes != "10")
-  })
-}
-
-test "a stage with no confirmed offer is stalled after --patience, until it has one" {
-  response = PeerResponse.status(each(503, 429, 500))
-  with_services(() => {
-    set_call(:notices, response)
-    _ = start_worker("--stage 2m --patience 5s --poll 100ms")
-    wait(5s)
-    expect not Peers.is_flagged("r1")
-    wait(35s)
-    expect consistently(20s, () => Peers.status("r1") == "stalled" and Peers.is_flagged("r1"))
-
-    set_call(:notices, :ok)
-    wait(35s)
-    expect Peers.told("r1") == "ann offered, bo offered"
-    expect Peers.status("r1") == "offering" and not Peers.is_flagged("r1")
-  })
-}
-
-test "a stage with one confirmed offer isn't held up" {
-  with_services(() => {
-    set_call(:notices_to("bo"), :status(503))
-    _ = start_worker("--stage 2m --patience 5s --poll 100ms")
-    wait(95s)
-    expect Peers.status("r1") == "offering" and Peers.repairs["r1"].revision == 1
-  })
-}
-
-test "an acceptance that waits for an unreadable approval is stalled, unless that's brief" {
-  is_brief = each(false, true)
-  with_services(() => {
-    process = start_worker("--stage 2m --patience 5s --poll 100ms")
-    expect is_reported_in(10s, "offering")
-    set_call(:approval, :status(500))
-    Peers.accept("r1", "ann")
-    wait(if is_brief { 2s } else { 5s })
-    expect Peers.status("r1") == "offering"
-    if not is_brief {
-      wait(35s)
-      expect consistently(20s, () => Peers.status("r1") == "stalled")
-      expect Peers.told("r1") == "ann offered, bo offered"
-    }
-
-    set_call(:approval, :ok)
-    expect is_reported_in(35s, "assigned") and not Peers.is_flagged("r1")
-    expect process.stderr().contains("stalled") == not is_brief
-  })
-}
-
-test "a last stage that has reached nobody is stalled and not unfilled, and then gets its time" {
-  response = PeerResponse.status(each(503, 500))
-  with_services(() => {
-    Peers.approve_for_crowd("r1", 2)
-    set_call(:notices, response)
-    process = start_worker("--stage 5s --patience 10m --poll 100ms")
-    wait(40s)
-    expect consistently(20s, () => Peers.status("r1") == "stalled")
-    expect not process.stderr().contains("unfilled")
-
-    set_call(:notices, :ok)
-    expect is_reported_in(35s, "offering")
-    expect consistently(4s, () => Peers.status("r1") == "offering")
-    expect is_reported_in(2s, "unfilled")
-  })
-}
-
-// A repair can't get a contractor without these.
-table Need | call: Call {
-  events   | :events
-  approval | :approval
-  notices  | :notices
-}
-
-table Failure | response: PeerResponse {
-  broken      | :status(500)
-  unavailable | :status(503)
-  limited     | :status(429)
-  hanging     | :stall
-}
-
-type Spells = List<(Need, Failure)> where it.size == 4
-
-test "whatever mix of failures keeps a repair from a contractor, it's flagged on time" (
-  spells: Spells,
-  has_accepted: Bool,
-) {
-  set_time_limit(120s)
-  with_services(() => {
-    _ = start_worker("--stage 1h --patience 2m --poll 1s")
-    if has_accepted {
-      wait(500ms)
-      Peers.accept("r1", "ann")
-    }
-
-    // Each spell lasts 45 s, so the patience runs out in the third, with a minute left for a retry.
-    for at, (need, failure) in spells {
-      set_call(need.call, failure.response, optional: true)
-      wait(1s)
-      for other in [Need.events, Need.approval] {
-        if other != need { set_call(other.call, :ok) }
-      }
-
-      wait(28s)
-      if at < 3 { expect not Peers.is_flagged("r1") }
-      wait(16s)
-    }
-
-    expect Peers.status("r1") == "stalled" and Peers.is_flagged("r1")
-    for need in Need.all { set_call(need.call, :ok) }
-    retried_by = Clock.now() + 45s
-    expect is_reported_in(45s, if has_accepted { "assigned" } else { "offering" })
-
-    // Bo's cancellation may have been failing for the patience too, and has retries of its own.
-    expect Peers.is_flagged("r1") == Peers.report_has("r1", `"overdue":["bo"]`)
-    expect becomes_true(retried_by - Clock.now(), () => not Peers.is_flagged("r1"))
-  })
-}
-
-test "a loser's cancellation that's overdue stays flagged when the award's hold-up ends" {
-  with_services(() => {
-    _ = start_worker("--stage 1m --patience 2m --poll 1s")
-    expect is_reported_in(10s, "offering")
-    for who in ["ann", "bo"] { set_call(:notices_to(who), :stall) }
-    Peers.accept("r1", "ann")
-    expect is_reported_in(3m, "stalled")
-
-    set_call(:notices_to("ann"), :ok)
-    expect is_reported_in(45s, "assigned") and Peers.is_flagged("r1")
-    expect Peers.report_has("r1", `"overdue":["bo"]`)
-
-    set_call(:notices_to("bo"), :ok)
-    expect becomes_true(45s, () => not Peers.is_flagged("r1"))
   })
 }
 

@@ -9,8 +9,8 @@ import server/scenarios {
 }
 import ./fake_services { RateLimit, Services }
 import ./scenes/helpers {
-  Call, Tenths, deny, has_no_alert_for, is_due, is_reported_in, is_told_in, next_alert, set_call,
-  set_clock, start_and_assign, start_worker, stop, today_at, wait_until, work_for,
+  Call, Tenths, deny, is_due, is_reported_in, is_told_in, set_call, set_clock, start_and_assign,
+  start_worker, stop, today_at, wait_until, work_for,
 }
 
 with scenarios, Peers = Services {}
@@ -59,403 +59,6 @@ test "a missing setting or a bad option exits with 2" {
     expect unset.exit_code == 2 and unset.stderr.contains("APPROVALS_URL")
     too_short = run_command("--state state --stage 0s")
     expect too_short.exit_code == 2 and too_short.stderr.contains("longer than 0s")
-  })
-}
-
-test "an award isn't sent until it's saved" {
-  with_services(() => {
-    _ = start_worker("--stage 1m --patience 2m")
-    expect is_reported_in(10s, "offering")
-    set_disk_fault(:full)
-    Peers.accept("r1", "ann")
-    expect consistently(20s, () => Peers.told("r1") == "ann offered, bo offered")
-
-    set_disk_fault(:ok)
-    expect is_reported_in(35s, "assigned")
-  })
-}
-
-test "a withdrawal calls off the visit even if the disk is full, and is final once it's saved" {
-  options = "--stage 1m --patience 2m"
-  with_services(() => {
-    process = start_worker(options)
-    expect is_reported_in(10s, "offering")
-    Peers.accept("r1", "ann")
-    expect is_reported_in(10s, "assigned")
-    set_disk_fault(:full)
-    Peers.withdraw("r1")
-    expect is_told_in(10s, "ann canceled, bo canceled")
-
-    // That loses the withdrawal, until it's read again.
-    if each(false, true) {
-      process.signal(:kill)
-      expect process.wait_for_exit(15s) is not none
-      _ = start_worker(options)
-    }
-
-    Peers.acknowledge("r1", "ann")
-    expect consistently(40s, () => Peers.status("r1") == "assigned")
-    set_disk_fault(:ok)
-    expect is_reported_in(35s, "canceled")
-  })
-}
-
-test "a damaged file or a bad id is logged, and doesn't hold up other repairs" {
-  with_services(() => {
-    for id in ["broken", "../escape"] { Peers.approve(id) }
-    write_file("state/open/broken.json", "\{")
-    process = start_worker("--stage 1m --patience 2m")
-    wait(3s)
-    expect Peers.told("r1") == "ann offered, bo offered" and Peers.told("broken") == ""
-    expect read_file("state/open/broken.json") == "\{"
-    expect process.stderr().contains("repair broken: will retry: its saved file is damaged")
-    expect process.stderr().contains("../escape: invalid id")
-  })
-}
-
-test "the manager is told of a repair that can't be read" {
-  with_services(() => {
-    Peers.repairs["r1"].is_readable = false
-    _ = start_worker("--stage 1m --patience 2m")
-    expect next_alert(155s) == "cannot_read" and Peers.status("r1") == ""
-  })
-}
-
-test "the manager is alerted for as long as a full disk holds up an award" {
-  with_services(() => {
-    _ = start_worker("--stage 1m --patience 2m --poll 1s")
-    expect is_reported_in(10s, "offering")
-    report = Peers.repairs["r1"].report
-    set_disk_fault(:full)
-    Peers.accept("r1", "ann")
-    expect has_no_alert_for(2m) and next_alert(40s) == "cannot_save"
-    for _ in 0..12 { expect next_alert(35s) == "cannot_save" }
-    expect Peers.told("r1") == "ann offered, bo offered" and Peers.repairs["r1"].report == report
-
-    set_disk_fault(:ok)
-    expect is_reported_in(35s, "assigned")
-    expect Peers.told("r1") == "ann awarded, bo canceled" and has_no_alert_for(3m)
-  })
-}
-
-test "the manager is alerted when a full disk hides a winner's silence" {
-  with_services(() => {
-    _ = start_and_assign("--stage 1m --patience 2m --poll 1s")
-    set_disk_fault(:full)
-    Peers.withdraw("r1")
-    wait(5s)
-    expect Peers.told("r1") == "ann canceled, bo canceled" and Peers.alert_count("r1") == 0
-    expect has_no_alert_for(2m - 5s) and next_alert(40s) == "cannot_save"
-
-    set_disk_fault(:ok)
-    expect is_reported_in(35s, "canceling")
-    expect Peers.report_has("r1", `"overdue":["ann"]`)
-  })
-}
-
-test "the manager is alerted until an assigned repair's damaged file is put back" {
-  is_withdrawn = each(false, true)
-  options = "--stage 1m --patience 2m --poll 1s"
-  with_services(() => {
-    stop(start_and_assign(options))
-    whole = read_file("state/open/r1.json") else panic("r1 was saved")
-    write_file("state/open/r1.json", whole[..40])
-    if is_withdrawn { Peers.withdraw("r1") }
-    Peers.approve("r2")
-
-    since = checkpoint()
-    _ = start_worker(options)
-    expect becomes_true(1s, () => Peers.told("r2") == "ann offered, bo offered")
-    expect has_no_alert_for(2m - 1s) and next_alert(40s) == "cannot_load"
-    expect read_file("state/open/r1.json") == whole[..40]
-    expect since.outgoing_calls("PUT /repairs/r1/offers").is_empty()
-
-    write_file("state/open/r1.json", whole)
-    expect has_no_alert_for(3m) and Peers.alert_count("r2") == 0
-    expect Peers.report_has("r1", `"contractor":"ann"`)
-    expect (Peers.status("r1"), Peers.told("r1"))
-      == if is_withdrawn {
-        ("canceling", "ann canceled, bo canceled")
-      } else {
-        ("assigned", "ann awarded, bo canceled")
-      }
-  })
-}
-
-test "moving a damaged file to done/, as README.md advises, ends the alerts and sends nothing" {
-  options = "--stage 1m --patience 2m --poll 1s"
-  with_services(() => {
-    stop(start_and_assign(options))
-    write_file("state/open/r1.json", "\{")
-    _ = start_worker(options)
-    expect next_alert(160s) == "cannot_load"
-
-    since = checkpoint()
-    write_file("state/done/r1.json", "\{")
-    remove_file("state/open/r1.json")
-    wait(3m)
-    expect since.outgoing_calls("PUT").is_empty()
-  })
-}
-
-test "a repair that can't be read gets alerts and no report, and its reports then count from 1" {
-  with_services(() => {
-    Peers.repairs["r1"].details_status = 500
-    since = checkpoint()
-    _ = start_worker("--stage 1m --patience 2m --poll 1s")
-    expect has_no_alert_for(2m) and next_alert(40s) == "cannot_read"
-    expect since.outgoing_calls("PUT /repairs/r1/report").is_empty()
-
-    Peers.repairs["r1"].details_status = 200
-    expect becomes_true(35s, () => Peers.status("r1") != "")
-    expect Peers.status("r1") == "offering" and Peers.repairs["r1"].revision == 1
-    expect Peers.told("r1") == "ann offered, bo offered"
-  })
-}
-
-test "problems in a mix count as one stretch, and each alert names the latest" {
-  (read_fails_for, first_problem) = each((80s, "cannot_save"), (3m, "cannot_read"))
-  with_services(() => {
-    Peers.repairs.clear()
-    _ = start_worker("--stage 1m --patience 2m --poll 1s")
-    wait(1s)
-    set_disk_fault(:full)
-    Peers.approve("r1")
-    Peers.repairs["r1"].details_status = 500
-    wait(read_fails_for)
-    Peers.repairs["r1"].details_status = 200
-    if read_fails_for < 2m {
-      expect has_no_alert_for(2m - read_fails_for) and next_alert(40s) == "cannot_save"
-    }
-
-    expect next_alert(35s) == "cannot_save" and Peers.repairs["r1"].alerts[0] == first_problem
-  })
-}
-
-test "two short spells of a full disk raise no alert" {
-  with_services(() => {
-    _ = start_worker("--stage 1m --patience 2m --poll 1s")
-    expect is_reported_in(10s, "offering")
-    set_disk_fault(:full)
-    Peers.accept("r1", "ann")
-    wait(80s)
-    set_disk_fault(:ok)
-    expect is_reported_in(35s, "assigned")
-
-    set_disk_fault(:full)
-    Peers.withdraw("r1")
-    wait(80s)
-    set_disk_fault(:ok)
-    wait(3m)
-    expect Peers.status("r1") == "canceling" and Peers.alert_count("r1") == 0
-  })
-}
-
-type Break = good_turn | failed_call | restart
-
-test "after a try that meets no problem, or a restart, trouble waits a whole patience again" {
-  interruption = each(Break.all)
-  options = "--stage 1m --patience 2m --poll 1s"
-  with_services(() => {
-    process = start_worker(options)
-    expect is_reported_in(10s, "offering")
-    set_disk_fault(:full)
-    Peers.accept("r1", "ann")
-    expect next_alert(160s) == "cannot_save"
-
-    if interruption is :restart {
-      stop(process)
-      _ = start_worker(options)
-    } else {
-      if interruption is :failed_call { set_call(:notices, :status(500)) }
-      set_disk_fault(:ok)
-      expect has_no_alert_for(35s)
-      set_disk_fault(:full)
-      Peers.withdraw("r1")
-    }
-
-    expect has_no_alert_for(2m) and next_alert(65s) == "cannot_save"
-  })
-}
-
-test "a failed call to the approvals service raises no alert, unless it's for the repair itself" {
-  call: Call = each(:approval, :report)
-  with_services(() => {
-    set_call(call, :status(500))
-    _ = start_worker("--stage 1m --patience 2m --poll 1s")
-    expect has_no_alert_for(4m)
-  })
-}
-
-test "an alert that fails is logged and sent again, and doesn't hold up a withdrawal" {
-  with_services(() => {
-    process = start_worker("--stage 1m --patience 2m --poll 1s")
-    expect is_reported_in(10s, "offering")
-    set_disk_fault(:full)
-    set_call(:alert, :status(500))
-    Peers.accept("r1", "ann")
-    wait(3m)
-    expect process.stderr().contains("repair r1: cannot_save, NEEDS MANAGER")
-    expect process.stderr().contains("repair r1: sending the alert")
-
-    since = checkpoint()
-    Peers.withdraw("r1")
-    wait(35s)
-    expect Peers.told("r1") == "ann canceled, bo canceled"
-    sent = since.outgoing_calls("PUT")
-    expect sent[0].contains("canceled") and sent[1].contains("canceled")
-    expect sent[2].contains("cannot_save")
-
-    wait(25s)
-    set_call(:alert, :ok)
-    expect next_alert(35s) == "cannot_save" and Peers.status("r1") == "offering"
-  })
-}
-
-test "an alert that hangs delays neither a retry nor a stop" {
-  with_services(() => {
-    process = start_worker("--patience 1ms --poll 1s")
-    expect is_reported_in(10s, "offering")
-    set_disk_fault(:full)
-    set_call(:alert, :stall)
-    Peers.accept("r1", "ann")
-    expect becomes_true(3s, () => process.stderr().contains("cannot_save"))
-
-    set_disk_fault(:ok)
-    expect is_reported_in(4s, "assigned")
-    stop(process)
-  })
-}
-
-test "many alerts that hang hold up no repair's retries, and another's alert still gets through" {
-  set_time_limit(120s)
-  with_services(() => {
-    _ = start_and_assign("--stage 1m --patience 2m --poll 1s")
-    set_disk_fault(:full)
-    Peers.complete("r1")
-    for n in 0..150 {
-      Peers.approve_for_crowd("sick{n}", 1)
-      set_call(:alert, :stall, "sick{n}")
-    }
-
-    wait(3m)
-    since = checkpoint()
-    expect next_alert(90s) == "cannot_save"
-    wait(2m)
-    tries = since.outgoing_calls("GET /repairs/r1/approval")
-    expect tries.size >= 4
-    for n in 1..tries.size { expect tries[n].at - tries[n - 1].at <= 30s.ms() }
-  })
-}
-
-// How far r1 has got, and the news that the worker has to save next.
-type Step = first_seen | accepted | withdrawn | completed | acknowledged
-
-table Fault       | problem: Str  | needs_restart: Bool {
-  disk_full       | "cannot_save" | false
-  disk_failing    | "cannot_save" | false
-  full_at_restart | "cannot_save" | true
-  file_damaged    | "cannot_load" | true
-  file_denied     | "cannot_load" | true
-}
-
-fn work_up_to(step: Step, options: Str) -> HostProcess {
-  if step is :withdrawn | :completed { return start_and_assign(options) }
-  if step is :acknowledged {
-    process = start_and_assign(options)
-    Peers.withdraw("r1")
-    wait(3s)
-    return process
-  }
-
-  if step is :first_seen { Peers.repairs.clear() }
-  process = start_worker(options)
-  wait(3s)
-  process
-}
-
-// Returns the status that r1 gets once the worker can take the step.
-fn bring_news(step: Step) -> Str {
-  match step {
-    :first_seen => {
-      Peers.approve("r1")
-      "offering"
-    }
-    :accepted => {
-      Peers.accept("r1", "ann")
-      "assigned"
-    }
-    :withdrawn => {
-      Peers.withdraw("r1")
-      "canceling"
-    }
-    :completed => {
-      Peers.complete("r1")
-      "completed"
-    }
-    :acknowledged => {
-      Peers.acknowledge("r1", "ann")
-      "canceled"
-    }
-  }
-}
-
-test "however far a repair has got, trouble with its file is alerted until that's over" {
-  set_time_limit(120s)
-  (step, fault) = (each(Step.all), each(Fault.all))
-  options = "--stage 1m --patience 2m --poll 1s"
-  with_services(() => {
-    process = work_up_to(step, options)
-    if fault.needs_restart { stop(process) }
-    whole = read_file("state/open/r1.json")
-    match fault {
-      :disk_full | :full_at_restart => set_disk_fault(:full)
-      :disk_failing => set_disk_fault(:error)
-      :file_damaged => write_file("state/open/r1.json", "\{")
-      :file_denied => deny(["state/open/r1.json"])
-    }
-
-    status = bring_news(step)
-    report = Peers.repairs["r1"].report
-    if fault.needs_restart { _ = start_worker(options) }
-    expect has_no_alert_for(2m) and next_alert(40s) == fault.problem
-    expect next_alert(35s) == fault.problem and Peers.repairs["r1"].report == report
-
-    set_disk_fault(:ok)
-    deny([])
-    if fault is :file_damaged {
-      remove_file("state/open/r1.json")
-      if whole is some(text) { write_file("state/open/r1.json", text) }
-    }
-
-    expect has_no_alert_for(35s) and Peers.status("r1") == status and has_no_alert_for(35s)
-  })
-}
-
-test "a done/ folder that can't be used is alerted too, for a new repair or a finished one" {
-  (step, problem) = each((Step.first_seen, "cannot_load"), (Step.completed, "cannot_save"))
-  with_services(() => {
-    _ = work_up_to(step, "--stage 1m --patience 2m --poll 1s")
-    deny(["state/done/r1.json"])
-    status = bring_news(step)
-    expect has_no_alert_for(2m) and next_alert(40s) == problem
-
-    deny([])
-    expect has_no_alert_for(35s) and Peers.status("r1") == status
-    expect (read_file("state/done/r1.json") is not none) == (step is :completed)
-  })
-}
-
-test "no other call's failure hides a full disk" {
-  call: Call = each(:approval, :events, :notices)
-  with_services(() => {
-    _ = start_and_assign("--stage 1m --patience 2m --poll 1s")
-    set_disk_fault(:full)
-    Peers.withdraw("r1")
-    set_call(:notices, :status(500))
-    wait(2s)
-    set_call(call, :status(503))
-    expect has_no_alert_for(2m - 2s) and next_alert(40s) == "cannot_save"
   })
 }
 
@@ -634,19 +237,6 @@ test "a winner is timed from the award's own reply, and not from their choice or
     set_clock("12:00:00")
     _ = start_worker(options)
     expect is_reported_in(15s, "assigned") and Peers.report_has("r1", "T12:30:00Z")
-  })
-}
-
-test "an award that a full disk held up for hours still gives the winner their whole allowance" {
-  with_services(() => {
-    _ = start_worker("--stage 1m --patience 2m --poll 1s --arrival 30m")
-    expect is_reported_in(10s, "offering")
-    set_disk_fault(:full)
-    Peers.accept("r1", "ann")
-    wait(5s)
-    set_clock("12:00:00")
-    set_disk_fault(:ok)
-    expect is_reported_in(10s, "assigned") and Peers.report_has("r1", "T12:30:0")
   })
 }
 

@@ -202,6 +202,13 @@ pub fn Services.approve(edit self, id: Str) {
 pub fn Services.withdraw(edit self, id: Str) { @repairs[id].approval = "withdrawn" }
 pub fn Services.complete(edit self, id: Str) { @repairs[id].approval = "completed" }
 
+// Replaces the repair's contractors with these, each an id and a tier.
+pub fn Services.list_plumbers(edit self, id: Str, plumbers: [(Str, Int)]) {
+  @repairs[id].contractors = plumbers.map(((who, tier)) => {
+    json.object().put("id", who).raw("trades", `["plumbing"]`).put("tier", tier).finish()
+  })
+}
+
 // Approves a repair whose only stage has this many plumbers, named p0 and up.
 pub fn Services.approve_for_crowd(edit self, id: Str, size: Size) {
   plumbers =

@@ -1,6 +1,8 @@
 // These tests, and those in scenes/, run the real main against the fake services, on a simulated
 // network, disk and clock.
-import server/scenarios { Peers, becomes_true, checkpoint, peer_address, run_command, wait }
+import server/scenarios {
+  Peers, becomes_true, checkpoint, peer_address, read_file, run_command, wait, write_file,
+}
 import ./fake_services { Services }
 import ./scenes/helpers { is_told_in, start_worker }
 
@@ -41,6 +43,18 @@ test "a second worker on the same folder is refused" {
     wait(1s)
     second = run_command("--state state")
     expect second.exit_code == 1 and second.stderr.contains("another worker is using")
+  })
+}
+
+test "a --state that's a plain file is refused, and left as it was" {
+  with_services(() => {
+    write_file("state", "my notes")
+    since = checkpoint()
+    refused = run_command("--state state")
+    expect refused.exit_code == 1
+    expect refused.stderr == "repair-dispatch: \"state/open\": it isn't a folder\n"
+    expect since.outgoing_calls("GET").is_empty() and since.outgoing_calls("PUT").is_empty()
+    expect read_file("state") == "my notes"
   })
 }
 

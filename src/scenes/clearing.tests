@@ -1,7 +1,6 @@
 // Clearing out old files, with --keep.
 import file_details
 import io
-import json
 import system { FileTime }
 import server/scenarios {
   PeerResponse, Peers, becomes_true, checkpoint, main_host, move_clock, read_file, remove_file,

@@ -5,7 +5,9 @@ import server/scenarios {
 }
 import /src/fake_services { Services }
 import /src/main { with_services }
-import ./helpers { Call, has_no_alert_for, is_reported_in, next_alert, set_call, start_worker }
+import ./helpers {
+  Call, has_no_alert_for, is_reported_in, is_told_in, next_alert, set_call, start_worker, stop,
+}
 
 with scenarios, Peers = Services {}
 
@@ -146,6 +148,31 @@ test "a loser's cancellation that's overdue stays flagged when the award's hold-
 
     set_call(:notices_to("bo"), :ok)
     expect becomes_true(45s, () => not Peers.is_flagged("r1"))
+  })
+}
+
+test "a hold-up is timed from the start of a read that hangs" {
+  with_services(() => {
+    _ = start_worker("--patience 8s --poll 100ms")
+    expect is_told_in(1s, "ann offered, bo offered")
+    set_call(:events, :stall)
+    expect is_reported_in(12s, "stalled") and Peers.is_flagged("r1")
+  })
+}
+
+test "a restart begins a hold-up's count again, which clears the flag meanwhile" {
+  options = "--patience 20s --poll 100ms"
+  with_services(() => {
+    process = start_worker(options)
+    expect is_told_in(1s, "ann offered, bo offered")
+    set_call(:approval, :status(500))
+    expect is_reported_in(55s, "stalled")
+    stop(process)
+
+    _ = start_worker(options)
+    wait(1s)
+    expect consistently(19s, () => Peers.status("r1") == "offering" and not Peers.is_flagged("r1"))
+    expect is_reported_in(35s, "stalled") and Peers.is_flagged("r1")
   })
 }
 

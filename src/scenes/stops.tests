@@ -133,6 +133,65 @@ test "a stage whose first offer was confirmed just before a clean stop doesn't b
   })
 }
 
+test "cancellations that were confirmed between two turns are saved by a clean stop" {
+  with_services(() => {
+    process = start_worker()
+    wait(1s)
+    expect Peers.told("r1") == "ann offered, bo offered"
+    set_call(:notices, :slow(1s))
+    Peers.withdraw("r1")
+
+    // The turn at 5 s hands them to the courier, they're confirmed at 6 s, and the next is at 10 s.
+    wait(6s)
+    expect Peers.told("r1") == "ann canceled, bo canceled" and Peers.status("r1") == "canceling"
+    stop(process)
+
+    since = checkpoint()
+    _ = start_worker()
+    expect is_reported_in(2s, "canceled")
+    expect since.outgoing_calls("PUT /repairs/r1/offers").is_empty()
+  })
+}
+
+test "a clean stop that can't save logs that, and the next run sends the offers again" {
+  with_services(() => {
+    set_call(:notices_to("bo"), :slow(3s))
+    process = start_worker()
+    wait(100ms)
+    expect Peers.told("r1") == "ann offered"
+    set_disk_fault(:full)
+    wait(1s)
+    stop(process)
+    expect process.stderr()
+      .lines()
+      .any(line => line.starts_with("repair r1: not saved at the stop: "))
+
+    set_disk_fault(:ok)
+    since = checkpoint()
+    _ = start_worker()
+    wait(5s)
+    for (who, count) in [("ann", 1), ("bo", 1), ("cy", 0)] {
+      sent = since.outgoing_calls("PUT /repairs/r1/offers/{who}")
+      expect sent.size == count and sent.all(call => call.contains(`"notice":"offered"`))
+    }
+  })
+}
+
+test "a repair is resumed with the contractors that it began with" {
+  options = "--stage 5s --poll 100ms"
+  with_services(() => {
+    Peers.list_plumbers("r1", [("ann", 1), ("bo", 1), ("cy", 2)])
+    process = start_worker(options)
+    expect is_told_in(1s, "ann offered, bo offered")
+    Peers.list_plumbers("r1", [("ann", 1), ("bo", 1), ("di", 2)])
+    stop(process)
+
+    _ = start_worker(options)
+    expect is_reported_in(15s, "unfilled")
+    expect consistently(15s, () => Peers.told("r1") == "ann offered, bo offered, cy offered")
+  })
+}
+
 test "whenever a clean stop comes, and whatever is under way, a confirmation is kept" (
   tenths: Tenths,
 ) {

@@ -55,7 +55,7 @@ pub fn Active.join_line(edit self, now: Moment) -> Line {
 
   job = @progress.job
   if job.outbox(:approved).any(message => not is_for_courier(job, message)) { return :sending }
-  if job.award is not none or job.withdrawn_at is not none { return :watching }
+  if job.award is not none or job.called_off_at is not none { return :watching }
   if not job.is_stage_over(now) { return :seeking }
   if job.waiting().is_empty() { :watching } else { :sending }
 }
@@ -163,9 +163,10 @@ pub fn Dispatcher.take_turn(self, edit active: Active) -> Bool {
   }
 
   // A withdrawal that's read is acted on, whatever else fails.
-  claim Approvals.approval never returned :withdrawn or active.progress.job.withdrawn_at is not none
-  claim if active.progress.job.withdrawn_at is not none {
-    any Dispatcher.deliver(_, _, job, _) returned _ { job.withdrawn_at is not none }
+  claim Approvals.approval never returned :withdrawn
+    or active.progress.job.called_off_at is not none
+  claim if active.progress.job.called_off_at is not none {
+    any Dispatcher.deliver(_, _, job, _) returned _ { job.called_off_at is not none }
   }
 
   // No offer or award goes out, even as a retry, unless this turn read that the repair is approved.
@@ -178,7 +179,7 @@ pub fn Dispatcher.take_turn(self, edit active: Active) -> Bool {
   claim before Dispatcher.deliver(_, id, job, _) {
     id == old active.id
       and (is_on_disk(old active, Progress { ..old active.progress, job })
-        or (job.withdrawn_at is not none
+        or (job.called_off_at is not none
           and job.repair == old active.progress.job.repair
           and every contractor, _ in old active.progress.job.offers { job.offers.has(contractor) }))
   }
@@ -270,7 +271,7 @@ pub fn Dispatcher.take_turn(self, edit active: Active) -> Bool {
   spec was = old active.progress.job
   claim active.id == old active.id and active.progress.job.repair == was.repair
   claim was.award is none or active.progress.job.award == was.award
-  claim was.withdrawn_at is none or active.progress.job.withdrawn_at == was.withdrawn_at
+  claim was.called_off_at is none or active.progress.job.called_off_at == was.called_off_at
   claim every contractor, _ in was.offers { active.progress.job.offers.has(contractor) }
   claim was.deadline is none or active.progress.job.deadline == was.deadline
   claim every contractor, offer in was.offers {
@@ -311,7 +312,7 @@ pub fn Dispatcher.take_turn(self, edit active: Active) -> Bool {
   // The approvals service remembers a withdrawal, so its cancellations needn't wait for the disk.
   // The save is tried again before the report.
   @save(edit active) catch e {
-    if active.progress.job.withdrawn_at is none {
+    if active.progress.job.called_off_at is none {
       active.progress.job.set_award_sent_at(active.unanswered_award)
       active.time_hold_up(unread_at, decided_at)
       fail e
@@ -328,7 +329,7 @@ pub fn Dispatcher.take_turn(self, edit active: Active) -> Bool {
       :delivered(message, at) => {
         active.progress.job.mark_delivered(message)
         if message.notice is :awarded { confirmed_at = at }
-        if active.progress.job.unreached.has(message.contractor) {
+        if active.progress.job.next_stage_waits_for.has(message.contractor) {
           reached_at = min(at, reached_at else at)
         }
       }
@@ -383,7 +384,7 @@ pub fn Dispatcher.is_flag_due(self, active: Active) -> Bool {
 // it.
 pub fn Dispatcher.has_just_ended(self, active: Active) -> Bool {
   job = active.progress.job
-  job.withdrawn_at is none and not job.is_completed and @approvals.approval(active.id) != :approved
+  job.called_off_at is none and not job.is_completed and @approvals.approval(active.id) != :approved
 }
 
 // Saves what would otherwise be lost with this run, even though its task has been canceled.
@@ -456,7 +457,7 @@ fn Dispatcher.deliver(self, id: Id, job: Job, approval: Approval?) -> List<Deliv
     every contractor: Id {
       others.has(contractor)
         == (job.offers.get(contractor) is some(offer)
-          and job.is_called_off(contractor)
+          and job.is_offer_called_off(contractor)
           and not offer.is_accepted
           and offer.delivered != :canceled)
     }
@@ -464,7 +465,7 @@ fn Dispatcher.deliver(self, id: Id, job: Job, approval: Approval?) -> List<Deliv
 
   // So once the job is given or withdrawn, a turn only sends to those who accepted.
   claim before Offers.send(_, _, _, message) {
-    (job.award is none and job.withdrawn_at is none) or job.has_accepted(message.contractor)
+    (job.award is none and job.called_off_at is none) or job.has_accepted(message.contractor)
   }
 
   outbox = job.outbox(approval)

@@ -22,6 +22,15 @@ test "a job reads back as it was saved, until it's finished" {
   expect store.unfinished().is_empty() and store.is_finished("r1")
 }
 
+test "a file keeps the field names that every earlier worker wrote" {
+  var progress = Progress { job: started() }
+  step(edit progress.job, 1, [], :withdrawn)
+  saved = json.encode(progress)
+  expect saved.contains(`"unreached":["ann","bo"],`)
+  expect saved.contains(`"withdrawn_at":"1970-01-01T00:01:00.000Z"`)
+  expect json.decode_saved<Progress>(saved) == progress
+}
+
 test "a damaged file isn't taken for a missing one" {
   store = Store.open("state")
   saved = json.encode(assigned())

@@ -41,19 +41,19 @@ spec fn is_cleared(offer: Offer) -> Bool {
 pub fn report_on(job: Job, now: Moment, patience: Duration, held_up_since: Moment?) -> Report {
   // A repair is called canceled exactly when nobody who was asked might still turn up.
   claim (result.status is :canceled)
-    == (job.withdrawn_at is not none and every _, offer in job.offers { is_cleared(offer) })
+    == (job.called_off_at is not none and every _, offer in job.offers { is_cleared(offer) })
 
   // It's called completed exactly when the landlord has said so, and only the winner might.
   claim (result.status is :completed)
     == (job.is_completed
-      and job.withdrawn_at is none
+      and job.called_off_at is none
       and every contractor, offer in job.offers { job.has_won(contractor) or is_cleared(offer) })
 
   // It's assigned only once the offers service has confirmed the award, and it names the winner.
   claim result.contractor == job.award?.contractor
   spec is_assigned = job.award is some(award) and job.offers[award.contractor].delivered == :awarded
   spec has_left = job.award is some(award) and job.offers[award.contractor].has_backed_out
-  spec is_under_way = job.withdrawn_at is none and result.status is not :completed
+  spec is_under_way = job.called_off_at is none and result.status is not :completed
   spec has_come = job.award is some(award) and job.offers[award.contractor].has_arrived
   spec is_past_due = not job.is_completed
     and job.deadline is some(deadline)
@@ -63,7 +63,7 @@ pub fn report_on(job: Job, now: Moment, patience: Duration, held_up_since: Momen
   claim (result.status is :late) == (is_under_way and is_past_due and not has_left and not has_come)
   claim (result.status is :on_site) == (is_under_way and has_come and not has_left)
   claim (result.status is :abandoned) == (is_under_way and has_left)
-  claim (result.status is :canceling | :canceled) == (job.withdrawn_at is not none)
+  claim (result.status is :canceling | :canceled) == (job.called_off_at is not none)
 
   claim if result.status is :assigned | :late and job.deadline is some(deadline) {
     result.due == time.Timestamp.of(min(deadline.base + job.delay, deadline.latest).round_down(1s))
@@ -73,7 +73,7 @@ pub fn report_on(job: Job, now: Moment, patience: Duration, held_up_since: Momen
 
   // However much a winner is delayed, a tenant isn't left waiting past the latest time, or for one
   // who has backed out, with the manager none the wiser.
-  claim if job.withdrawn_at is none
+  claim if job.called_off_at is none
       and not job.is_completed
       and (has_left
         or (not has_come and job.deadline is some(deadline) and now >= deadline.latest)) {
@@ -85,7 +85,7 @@ pub fn report_on(job: Job, now: Moment, patience: Duration, held_up_since: Momen
 
   // It's unfilled exactly when everyone in the trade has had their chance.
   spec is_last_stage = job.award is none
-    and job.withdrawn_at is none
+    and job.called_off_at is none
     and every listed in job.repair.contractors {
       job.offers.has(listed.id) or not listed.trades.has(job.repair.trade)
     }
@@ -109,7 +109,7 @@ pub fn report_on(job: Job, now: Moment, patience: Duration, held_up_since: Momen
   claim if is_held_up
       and not is_assigned
       and not has_come
-      and job.withdrawn_at is none
+      and job.called_off_at is none
       and not job.is_completed {
     result.needs_manager
   }
@@ -119,18 +119,19 @@ pub fn report_on(job: Job, now: Moment, patience: Duration, held_up_since: Momen
   // A loser's silence is timed from the award, and anyone else's from the withdrawal.
   claim every contractor, offer in job.offers {
     since = if job.award is none or job.has_won(contractor) {
-      job.withdrawn_at
+      job.called_off_at
     } else {
       job.award?.at
     }
 
-    result.awaiting.has(contractor) == (job.is_called_off(contractor) and not is_cleared(offer))
+    result.awaiting.has(contractor)
+        == (job.is_offer_called_off(contractor) and not is_cleared(offer))
       and result.overdue.has(contractor)
         == (not is_cleared(offer) and since is some(at) and now >= at + patience)
   }
 
   claim every contractor in result.awaiting + result.overdue { job.offers.has(contractor) }
-  spec is_unpaid = job.withdrawn_at is not none
+  spec is_unpaid = job.called_off_at is not none
     and has_come
     and not has_left
     and job.award is some(award)
@@ -159,7 +160,7 @@ pub fn report_on(job: Job, now: Moment, patience: Duration, held_up_since: Momen
 }
 
 fn may_be_working_unpaid(job: Job) -> Bool {
-  job.withdrawn_at is not none
+  job.called_off_at is not none
     and job.winning_offer() is some(offer)
     and offer.has_arrived
     and not offer.is_acknowledged
@@ -168,7 +169,7 @@ fn may_be_working_unpaid(job: Job) -> Bool {
 
 fn status_of(job: Job, now: Moment, patience: Duration, held_up_since: Moment?) -> Status {
   is_settled = job.unsettled().is_empty()
-  if job.withdrawn_at is not none {
+  if job.called_off_at is not none {
     return if is_settled { :canceled } else { :canceling }
   }
 
@@ -178,7 +179,7 @@ fn status_of(job: Job, now: Moment, patience: Duration, held_up_since: Moment?) 
   if job.due() is some(due) and now >= due and not job.is_completed { return :late }
   if job.is_award_delivered() { return :assigned }
   if job.award is none and job.waiting().is_empty() and job.is_stage_over(now) {
-    return if job.has_everyone_declined() or not job.is_stage_unconfirmed() {
+    return if job.has_everyone_declined_or_backed_out() or not job.is_stage_unconfirmed() {
       :unfilled
     } else {
       :stalled

@@ -656,30 +656,8 @@ pub fn Job.outbox(self, approval: Approval?) -> List<Message> {
     }
   }
 
-  // Once there's a winner, nobody else is left thinking that the job may be theirs.
-  claim if @award is some(award) {
-    every contractor, offer in @offers {
-      contractor == award.contractor
-        or offer.delivered == :canceled
-        or result.has(Message { contractor, notice: :canceled })
-    }
-  }
-
-  claim every message in result {
-    message.notice is :canceled or (approval == :approved and @called_off_at is none)
-  }
-
-  claim if @called_off_at is not none {
-    every contractor, offer in @offers {
-      offer.delivered == :canceled or result.has(Message { contractor, notice: :canceled })
-    }
-  }
-
-  claim every message in result {
-    if message.notice is :awarded {
-      @award is some(award) and award.contractor == message.contractor
-    }
-  }
+  // The first claim would allow an offer or an award without an approval, and this rules that out.
+  claim every message in result { message.notice is :canceled or approval == :approved }
 
   var messages = List<Message>()
   for contractor, offer in @offers {

@@ -19,15 +19,20 @@ const max_alerts_at_once = 32
 const first_retry_delay = 1s
 const max_retry_delay = 30s
 
+// Under a rate limit, a withdrawal or a completion waits in line for this long at most.
+const max_ending_wait = 30s
+
 // Clearing out starts without a listing if none has come by then.
 const first_listing_wait = 2s
 const listing_read = tasks.Notify.new()
 
+// Each of these is a pool of permits, for work that may be under way at once.
 shared port Turns = semaphore.Semaphore
-shared port Retries = semaphore.Semaphore
+shared port TurnRetries = semaphore.Semaphore
 shared port Rounds = semaphore.Semaphore
 shared port RoundRetries = semaphore.Semaphore
 shared port Alerts = semaphore.Semaphore
+
 shared port Followed = FollowedRepairs { add, remove, set_listed, has_listing, is_open }
 
 // The repairs that have a task. None ever has two, so a job needs no lock.
@@ -53,7 +58,7 @@ unique type Following { id: Id } cleanup Followed.remove(id)
 pub fn run(dispatcher: Dispatcher, keep: Duration?) {
   unfinished = dispatcher.store.unfinished()
   with Turns = semaphore.Semaphore.new(max_turns_at_once),
-      Retries = semaphore.Semaphore.new(max_retries_at_once),
+      TurnRetries = semaphore.Semaphore.new(max_retries_at_once),
       Rounds = semaphore.Semaphore.new(max_rounds_at_once),
       RoundRetries = semaphore.Semaphore.new(max_retries_at_once),
       Alerts = semaphore.Semaphore.new(max_alerts_at_once),
@@ -96,7 +101,7 @@ fn follow(dispatcher: Dispatcher, id: Id) {
   var streak = Streak()
 
   // Alerts go out from a task of their own, so that no turn ever waits for one. `due` holds the
-  // latest try's alert until there's a place for it.
+  // latest try's alert until there's a permit for it.
   queue.Queue<Problem>.new(1).with_handle(due => {
     tasks.cancel_when(
       () => work_on(dispatcher, id, problem => {
@@ -127,7 +132,7 @@ fn send_alerts(
 // Takes turns until the job is finished, and tells `after_try` what problem each try met, if any.
 fn work_on(dispatcher: Dispatcher, id: Id, after_try: fn(Problem?)) {
   // Picking a job up doesn't end a streak, since the try goes on to the job's first save.
-  picked_up = with_retries("repair {id}", is_retry => when_free(is_retry, () => {
+  picked_up = with_retries("repair {id}", is_retry => when_free(:turn, is_retry, () => {
     dispatcher.pick_up(id) catch e {
       after_try(e.problem)
       fail e
@@ -145,14 +150,12 @@ fn work_on(dispatcher: Dispatcher, id: Id, after_try: fn(Problem?)) {
   }
 }
 
-// Runs until it's canceled. Rounds have two lines of their own, so that they take no turn's place.
+// Runs until it's canceled.
 fn make_rounds(dispatcher: Dispatcher, id: Id, repair: Repair) {
   while courier.wait_for_work() {
-    with_retries("repair {id}", is_retry => if is_retry {
-      semaphore.with_permit(RoundRetries, () => dispatcher.make_round(id, repair))
-    } else {
-      semaphore.with_permit(Rounds, () => dispatcher.make_round(id, repair))
-    }) else return
+    with_retries("repair {id}", is_retry => when_free(:round, is_retry, () => {
+      dispatcher.make_round(id, repair)
+    })) else return
   }
 }
 
@@ -164,7 +167,7 @@ fn take_turns(dispatcher: Dispatcher, id: Id, edit active: Active, after_try: fn
       // Alerts follow tries, so a repair that has a problem doesn't wait.
       if problem is none { keep_pace(dispatcher, id, edit active) }
 
-      when_free(is_retry, () => dispatcher.take_turn(edit active) catch e {
+      when_free(:turn, is_retry, () => dispatcher.take_turn(edit active) catch e {
         problem = if e is Trouble(trouble) { trouble.problem } else { none }
         after_try(problem)
         fail e
@@ -189,14 +192,14 @@ fn keep_pace(dispatcher: Dispatcher, id: Id, edit active: Active) {
     () => wait_for_flag(dispatcher, active),
   )
   if has_ended and not has_room {
-    _ = tasks.limit_waits(max_retry_delay, () => pace.wait_in(:sending))
+    _ = tasks.limit_waits(max_ending_wait, () => pace.wait_in(:sending))
   }
 }
 
 // Returns false if the task is canceled first.
 fn wait_for_ending(dispatcher: Dispatcher, id: Id, active: Active) -> Bool {
   while tasks.sleep(dispatcher.timing.poll) is :woke {
-    has_ended = with_retries("repair {id}", is_retry => when_free(is_retry, () => {
+    has_ended = with_retries("repair {id}", is_retry => when_free(:turn, is_retry, () => {
       dispatcher.has_just_ended(active)
     }))
 
@@ -212,9 +215,17 @@ fn wait_for_flag(dispatcher: Dispatcher, active: Active) {
   }
 }
 
-// Retries wait in a line of their own, so that repairs whose calls hang can't crowd out the others.
-fn when_free<T, E>(is_retry: Bool, work: fn() -> T fails E) -> T {
-  if is_retry { semaphore.with_permit(Retries, work) } else { semaphore.with_permit(Turns, work) }
+type Work = turn | round
+
+// The courier's rounds have their own pools, so that they take no turn's permit. So do retries, so
+// that repairs whose calls hang can't crowd out the others.
+fn when_free<T, E>(kind: Work, is_retry: Bool, work: fn() -> T fails E) -> T {
+  match (kind, is_retry) {
+    (:turn, false) => semaphore.with_permit(Turns, work)
+    (:turn, true) => semaphore.with_permit(TurnRetries, work)
+    (:round, false) => semaphore.with_permit(Rounds, work)
+    (:round, true) => semaphore.with_permit(RoundRetries, work)
+  }
 }
 
 // Repeats the attempt until it succeeds, and tells it whether it's a retry. Returns none only if

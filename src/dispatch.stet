@@ -7,7 +7,7 @@ import ./approvals { Approvals }
 import ./courier { Courier }
 import ./jobs { Job, Message, News }
 import ./offers { Offers }
-import ./pace { Line, Pace }
+import ./pace { Line }
 import ./progress { Progress, Store }
 import ./repairs { Approval, Id, Repair }
 import ./reports
@@ -403,9 +403,7 @@ pub fn Dispatcher.put_down(self, edit active: Active) {
 }
 
 fn Dispatcher.read_events(self, id: Id, edit failures: List<error.Error>) -> List<jobs.Event>? {
-  asked_at = Clock.monotonic()
-  @offers.events(id) catch e {
-    if offers.is_rate_limit(e) { Pace.slow_down(asked_at, Clock.monotonic()) }
+  pace.heed_limit(() => @offers.events(id)) catch e {
     failures.push(e)
     none
   }
@@ -483,7 +481,7 @@ fn Dispatcher.deliver(self, id: Id, job: Job, approval: Approval?) -> List<Deliv
   deadline = Clock.monotonic() + send_window
   deliveries = tasks.map(messages, max_tasks: max_sends_at_once, message => {
     time_left = deadline - Clock.monotonic()
-    if time_left <= 0s or not tasks.limit_waits(time_left, pace.wait_at_front) {
+    if time_left <= 0s or not tasks.limit_waits(time_left, pace.wait_for_next_call) {
       return Delivery.postponed
     }
 
@@ -529,9 +527,7 @@ pub fn Dispatcher.make_round(self, id: Id, repair: Repair) {
 }
 
 fn Dispatcher.send(self, id: Id, repair: Repair, message: Message) -> Delivery {
-  asked_at = Clock.monotonic()
-  @offers.send(id, repair, message) catch e {
-    if offers.is_rate_limit(e) { Pace.slow_down(asked_at, Clock.monotonic()) }
+  pace.heed_limit(() => @offers.send(id, repair, message)) catch e {
     return if tasks.is_canceled() {
       :cut_short(message.notice)
     } else {

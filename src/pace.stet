@@ -1,7 +1,9 @@
 // Spaces out the calls to the offers service once it has answered 429, and decides whose go first.
 // The limit isn't known, so each 429 halves the pace, and each call quickens it a little.
+import error
 import semaphore { Request, Response, Semaphore }
 import tasks
+import ./offers
 
 // These are in calls a minute. At the slowest, a read and its notice are over a second apart.
 const first_pace = 6000
@@ -28,15 +30,17 @@ type Limit { pace: PerMinute, slowed_at: MonotonicTime, called_at: MonotonicTime
 pub type Pacer {
   limit: Limit? = none,
   lines: List<Semaphore>,
-  front_place: Semaphore,
-  next_place: Semaphore,
+  // Only one caller from all the lines competes for the next call at a time. So a notice that skips
+  // the lines waits behind one of them, and not behind all who have a place.
+  front_of_lines: Semaphore,
+  next_call: Semaphore,  // Whoever has this is waiting out the gap after the last call.
 }
 
 pub fn Pacer.new() -> Pacer {
   Pacer {
     lines: Line.all.map(line => Semaphore.new(line.places)),
-    front_place: Semaphore.new(1),
-    next_place: Semaphore.new(1),
+    front_of_lines: Semaphore.new(1),
+    next_call: Semaphore.new(1),
   }
 }
 
@@ -45,8 +49,8 @@ fn Pacer.line(edit self, line: Line, request: Request) -> Response {
   places.handle(request)
 }
 
-fn Pacer.front(edit self, request: Request) -> Response { @front_place.handle(request) }
-fn Pacer.next(edit self, request: Request) -> Response { @next_place.handle(request) }
+fn Pacer.front(edit self, request: Request) -> Response { @front_of_lines.handle(request) }
+fn Pacer.next(edit self, request: Request) -> Response { @next_call.handle(request) }
 
 fn Pacer.is_limited(self, now: MonotonicTime) -> Bool {
   @limit is some(limit) and now - limit.slowed_at < limit_lasts
@@ -75,21 +79,29 @@ fn Pacer.count_call(edit self, now: MonotonicTime) {
   limit.called_at = now
 }
 
+// Makes a call to the offers service, and slows the pace if the answer is a 429.
+pub fn heed_limit<T>(call: fn() -> T fails error.Error) -> T {
+  asked_at = Clock.monotonic()
+  call() catch e {
+    if offers.is_rate_limit(e) { Pace.slow_down(asked_at, Clock.monotonic()) }
+    fail e
+  }
+}
+
 // Waits for a call's time, by way of this line. Returns false if the task is canceled first.
 pub fn wait_in(line: Line) -> Bool {
   semaphore.with_permit_from(
     request => Pace.line(line, request),
     () => {
-      semaphore.with_permit_from(request => Pace.front(request), wait_at_front)
+      semaphore.with_permit_from(request => Pace.front(request), wait_for_next_call)
     },
   ) catch tasks.CancelReason(_) {
     false
   }
 }
 
-// Does the same ahead of all the lines, for the notices of a turn that has already been through
-// one.
-pub fn wait_at_front() -> Bool {
+// Does the same without joining a line, as the notices of a turn that has been through one do.
+pub fn wait_for_next_call() -> Bool {
   if not Pace.is_limited(Clock.monotonic()) { return true }
 
   semaphore.with_permit_from(

@@ -1,6 +1,5 @@
 // One turn of one job: read the services, decide, save, and only then send.
 import error
-import random
 import tasks
 import ./alerts { Problem, Trouble }
 import ./approvals { Approvals }
@@ -11,12 +10,7 @@ import ./pace { Line }
 import ./progress { Progress, Store }
 import ./repairs { Approval, Id, Repair }
 import ./reports
-
-const max_sends_at_once = 8
-
-// A turn starts no send after this long, so a slow service can't delay the next look at the
-// approval.
-const send_window = 5s
+import ./sending { Delivery }
 
 pub const max_stop_time = 10s
 
@@ -54,7 +48,7 @@ pub fn Active.join_line(edit self, now: Moment) -> Line {
   @held_up_since = @held_up_since else now
 
   job = @progress.job
-  if job.outbox(:approved).any(message => not is_for_courier(job, message)) { return :sending }
+  if job.outbox(:approved).any(message => not courier.carries(job, message)) { return :sending }
   if job.award is not none or job.called_off_at is not none { return :watching }
   if not job.is_stage_over(now) { return :seeking }
   if job.waiting().is_empty() { :watching } else { :sending }
@@ -421,12 +415,6 @@ fn Dispatcher.save(self, edit active: Active) {
   active.has_unsaved_answers = false
 }
 
-type Delivery =
-  | delivered(Message, at: Moment)
-  | failed(contractor: Id, error.Error)
-  | cut_short(jobs.Notice)  // The worker is stopping, and the notice may have got through.
-  | postponed
-
 fn Dispatcher.deliver(self, id: Id, job: Job, approval: Approval?) -> List<Delivery> {
   // A contractor is only told what's true of this job.
   claim before Offers.send(_, sent_id, repair, message) {
@@ -469,79 +457,18 @@ fn Dispatcher.deliver(self, id: Id, job: Job, approval: Approval?) -> List<Deliv
   outbox = job.outbox(approval)
   was_done = Courier.is_done()
   Courier.set_unconfirmed(
-    outbox.filter(each => is_for_courier(job, each)).map(each => each.contractor)
+    outbox.filter(each => courier.carries(job, each)).map(each => each.contractor)
   )
 
-  var messages = outbox.filter(each => not is_for_courier(job, each))
-  shuffle(edit messages)
-  if messages.find_where(each => job.award?.contractor == each.contractor) is some(winner) {
-    messages.swap(0, winner)
-  }
+  messages = outbox.filter(each => not courier.carries(job, each))
+  deliveries = sending.send_batch(messages, job.award?.contractor, (message, time_left) => {
+    if not tasks.limit_waits(time_left, pace.wait_for_next_call) { return Delivery.postponed }
 
-  deadline = Clock.monotonic() + send_window
-  deliveries = tasks.map(messages, max_tasks: max_sends_at_once, message => {
-    time_left = deadline - Clock.monotonic()
-    if time_left <= 0s or not tasks.limit_waits(time_left, pace.wait_for_next_call) {
-      return Delivery.postponed
-    }
-
-    @send(id, job.repair, message)
+    sending.send(@offers, id, job.repair, message)
   })
 
   if was_done { courier.give_head_start() }
   deliveries
-}
-
-fn is_for_courier(job: Job, message: Message) -> Bool {
-  message.notice is :canceled and not job.has_accepted(message.contractor)
-}
-
-// Sends as many of the courier's cancellations as there's time for, and then fails if any did.
-pub fn Dispatcher.make_round(self, id: Id, repair: Repair) {
-  claim before Offers.send(_, sent_id, sent_repair, message) {
-    sent_id == id
-      and sent_repair == repair
-      and message.notice is :canceled
-      and any Courier.unconfirmed() returned given { given.has(message.contractor) }
-  }
-
-  claim before Courier.confirm(contractor) {
-    any Offers.send(_, _, _, sent) returned _ { sent == Message { contractor, notice: :canceled } }
-  }
-
-  var contractors = Courier.unconfirmed()
-  shuffle(edit contractors)
-
-  deadline = Clock.monotonic() + send_window
-  deliveries = tasks.map(contractors, max_tasks: max_sends_at_once, contractor => {
-    if Clock.monotonic() >= deadline or not pace.wait_in(:courier) { return Delivery.postponed }
-
-    delivery = @send(id, repair, Message { contractor, notice: :canceled })
-    if delivery is :delivered(_, _) { Courier.confirm(contractor) }
-    delivery
-  })
-
-  for delivery in deliveries {
-    if delivery is :failed(_, e) { fail e }
-  }
-}
-
-fn Dispatcher.send(self, id: Id, repair: Repair, message: Message) -> Delivery {
-  pace.heed_limit(() => @offers.send(id, repair, message)) catch e {
-    return if tasks.is_canceled() {
-      :cut_short(message.notice)
-    } else {
-      :failed(message.contractor, e)
-    }
-  }
-
-  :delivered(message, Clock.now())
-}
-
-// In a fixed order, the same few notices that hang could use up every turn or round.
-fn shuffle<T>(edit items: List<T>) {
-  var rng = random.new(Random.below(1 << 32))
-  rng.shuffle(edit items)
 }
 
 fn log_report(id: Id, report: reports.Report) {

@@ -58,9 +58,9 @@ claim never uses files except [
 ]
 
 claim never uses Store.remove_finished except [clearing.clear_out]
-claim never uses Offers.send except [Dispatcher.take_turn, Dispatcher.make_round]
+claim never uses Offers.send except [Dispatcher.take_turn, courier.make_round]
 claim never uses Courier.set_unconfirmed except [Dispatcher.take_turn]
-claim never uses Courier.confirm except [Dispatcher.make_round]
+claim never uses Courier.confirm except [courier.make_round]
 claim never uses Approvals.send_report except [Dispatcher.take_turn]
 claim never uses Approvals.send_alert except [Dispatcher.alert]
 claim never uses Store.save except [Dispatcher.take_turn, Dispatcher.put_down]

@@ -154,7 +154,7 @@ fn work_on(dispatcher: Dispatcher, id: Id, after_try: fn(Problem?)) {
 fn make_rounds(dispatcher: Dispatcher, id: Id, repair: Repair) {
   while courier.wait_for_work() {
     with_retries("repair {id}", is_retry => when_free(:round, is_retry, () => {
-      dispatcher.make_round(id, repair)
+      courier.make_round(dispatcher.offers, id, repair)
     })) else return
   }
 }

@@ -6,9 +6,9 @@ import ./approvals { Approvals }
 import ./courier { Courier }
 import ./jobs { Job, Message, News }
 import ./offers { Offers }
-import ./pace { Line }
+import ./pace
 import ./progress { Progress, Store }
-import ./repairs { Approval, Id, Repair }
+import ./repairs { Approval, Id }
 import ./reports
 import ./sending { Delivery }
 
@@ -21,7 +21,7 @@ pub data Dispatcher { approvals: Approvals, offers: Offers, store: Store, timing
 // A job that this run is working on.
 pub type Active {
   id: Id,
-  progress: Progress,
+  pub readonly progress: Progress,
   // This is none even for a job that was loaded, since a killed run may not have synced its file.
   saved: Progress? = none,
   reported_revision: Int = 0,
@@ -40,19 +40,8 @@ fn Active.collect_from_courier(edit self) {
   }
 }
 
-pub fn Active.repair(self) -> Repair { @progress.job.repair }
-
-// Returns the line for the job's next turn, under a rate limit. Its events can't be read while it
-// waits there, so that time is part of any hold-up that the turn meets.
-pub fn Active.join_line(edit self, now: Moment) -> Line {
-  @held_up_since = @held_up_since else now
-
-  job = @progress.job
-  if job.outbox(:approved).any(message => not courier.carries(job, message)) { return :sending }
-  if job.award is not none or job.called_off_at is not none { return :watching }
-  if not job.is_stage_over(now) { return :seeking }
-  if job.waiting().is_empty() { :watching } else { :sending }
-}
+// Counts the time from now as part of any hold-up that the next turn meets.
+pub fn Active.begin_waiting(edit self, now: Moment) { @held_up_since = @held_up_since else now }
 
 // `unread_at` is when the turn's first failed read began, and `decided_at` when its notices were
 // due.

@@ -7,7 +7,8 @@ import ./alerts { Problem, Streak, Trouble }
 import ./clearing
 import ./courier { Courier }
 import ./dispatch { Active, Dispatcher }
-import ./pace { Pace }
+import ./jobs { Job }
+import ./pace { Line, Pace }
 import ./repairs { Id, Repair }
 
 // These bound the connections and files that are open, and not the number of repairs.
@@ -140,7 +141,7 @@ fn work_on(dispatcher: Dispatcher, id: Id, after_try: fn(Problem?)) {
   })) else return
 
   var active = picked_up else return
-  repair = active.repair()
+  repair = active.progress.job.repair
   with Courier = courier.Bag() {
     tasks.cancel_when(
       () => take_turns(dispatcher, id, edit active, after_try),
@@ -185,7 +186,10 @@ fn take_turns(dispatcher: Dispatcher, id: Id, edit active: Active, after_try: fn
 fn keep_pace(dispatcher: Dispatcher, id: Id, edit active: Active) {
   if not Pace.is_limited(Clock.monotonic()) { return }
 
-  line = active.join_line(Clock.now())
+  // The job's events can't be read while it's in line.
+  now = Clock.now()
+  active.begin_waiting(now)
+  line = line_for(active.progress.job, now)
   (has_room, has_ended, _) = tasks.race(
     () => pace.wait_in(line),
     () => wait_for_ending(dispatcher, id, active),
@@ -194,6 +198,13 @@ fn keep_pace(dispatcher: Dispatcher, id: Id, edit active: Active) {
   if has_ended and not has_room {
     _ = tasks.limit_waits(max_ending_wait, () => pace.wait_in(:sending))
   }
+}
+
+fn line_for(job: Job, now: Moment) -> Line {
+  if job.outbox(:approved).any(message => not courier.carries(job, message)) { return :sending }
+  if job.award is not none or job.called_off_at is not none { return :watching }
+  if not job.is_stage_over(now) { return :seeking }
+  if job.waiting().is_empty() { :watching } else { :sending }
 }
 
 // Returns false if the task is canceled first.

@@ -25,8 +25,6 @@ pub type Active {
   // This is none even for a job that was loaded, since a killed run may not have synced its file.
   saved: Progress? = none,
   reported_revision: Int = 0,
-  // This is when an earlier run sent an award, if it stopped before it saved the answer.
-  unanswered_award: Moment? = none,
   // Unlike the services' news, the answers to notices can't be read again.
   has_unsaved_answers: Bool = false,
   // This is when failures began to keep the job from a contractor, if every turn since has met one.
@@ -35,6 +33,8 @@ pub type Active {
 
 fn Active.collect_from_courier(edit self) {
   for contractor in Courier.take_confirmed() {
+    invariant (old @progress.job).is_award_delivered() or not @progress.job.is_award_delivered()
+
     @progress.job.mark_delivered(Message { contractor, notice: :canceled })
     @has_unsaved_answers = true
   }
@@ -67,6 +67,13 @@ spec fn is_from_courier(message: Message) -> Bool {
     and any Courier.take_confirmed() returned told { told.has(message.contractor) }
 }
 
+// Says whether a stop came while the turn's award was waiting for its answer.
+spec fn was_award_cut_short() -> Bool {
+  any Dispatcher.deliver(_, _, _, _) returned deliveries {
+    any delivery in deliveries { delivery is :cut_short(:awarded) }
+  }
+}
+
 // Resumes the repair's job, or starts one. Returns none if it was finished earlier.
 pub fn Dispatcher.pick_up(self, id: Id) -> Active? {
   // A job that was saved is resumed as it was, and never started over.
@@ -78,7 +85,6 @@ pub fn Dispatcher.pick_up(self, id: Id) -> Active? {
     active.id == id
       and active.saved is none
       and active.reported_revision == 0
-      and active.unanswered_award == active.progress.job.award_sent_at
       and every Store.load(_, _) returned loaded { loaded is none or loaded == active.progress }
   }
 
@@ -89,9 +95,7 @@ pub fn Dispatcher.pick_up(self, id: Id) -> Active? {
   claim never fails Trouble { problem: :cannot_save, .. }
 
   saved = @store.load(id) catch e { fail Trouble { problem: :cannot_load, cause: "{e}" } }
-  if saved is some(loaded) {
-    return Active { id, unanswered_award: loaded.job.award_sent_at, progress: loaded }
-  }
+  if saved is some(progress) { return Active { id, progress } }
 
   is_finished = @store.is_finished(id) catch e {
     fail Trouble { problem: :cannot_load, cause: "{e}" }
@@ -121,6 +125,8 @@ pub fn Dispatcher.alert(self, id: Id, problem: Problem) {
 // Returns whether the job is finished. If a call fails, the turn does what it can without it before
 // it fails, so that trouble at one service doesn't hold up a cancellation or a report at the other.
 pub fn Dispatcher.take_turn(self, edit active: Active) -> Bool {
+  spec was = old active.progress.job
+
   // The approval is read last, so an acceptance that came after a withdrawal can never win. Only a
   // completion, after which nobody wins, can have the events read again.
   claim before Offers.events(_, _) {
@@ -186,7 +192,7 @@ pub fn Dispatcher.take_turn(self, edit active: Active) -> Bool {
 
   // No award goes out unless the job, which is on the disk by then, says that one has.
   claim before Dispatcher.deliver(_, _, job, approval) {
-    (old active.unanswered_award is none or job.award_sent_at == old active.unanswered_award)
+    (was.award_sent_at is none or job.award_sent_at == was.award_sent_at)
       and every contractor, offer in job.offers {
         if approval == :approved and job.bears_out(Message { contractor, notice: :awarded }) {
           offer.is_confirmed(:awarded) or job.award_sent_at is not none
@@ -194,9 +200,18 @@ pub fn Dispatcher.take_turn(self, edit active: Active) -> Bool {
       }
   }
 
-  // The winner is timed by any award that an earlier run left unanswered, and no report is made on
-  // a delivered award that has no due time.
-  claim before Job.time_arrival(job, _, _) { job.award_sent_at == old active.unanswered_award }
+  // Only a stop makes a turn leave a note of its own, so any that a turn finds is an earlier run's.
+  claim active.progress.job.award_sent_at == was.award_sent_at
+    or (was.award_sent_at is none and was_award_cut_short())
+
+  // The winner is timed by that note, and no report is made on a delivered award that has no due
+  // time.
+  claim before Job.time_arrival(job, _, _) {
+    if job.award is some(award) and job.offers[award.contractor].delivered == :awarded {
+      job.award_sent_at == was.award_sent_at
+    }
+  }
+
   claim before reports.report_on(job, _, _, _) {
     if job.award is some(award) and job.offers[award.contractor].delivered == :awarded {
       job.deadline is not none
@@ -251,7 +266,6 @@ pub fn Dispatcher.take_turn(self, edit active: Active) -> Bool {
   claim fails Trouble { .. } or is_on_disk(old active, active.progress)
 
   // Whether or not it fails, a turn goes back on no decision and forgets no offer.
-  spec was = old active.progress.job
   claim active.id == old active.id and active.progress.job.repair == was.repair
   claim was.award is none or active.progress.job.award == was.award
   claim was.called_off_at is none or active.progress.job.called_off_at == was.called_off_at
@@ -260,8 +274,6 @@ pub fn Dispatcher.take_turn(self, edit active: Active) -> Bool {
   claim every contractor, offer in was.offers {
     if offer.has_arrived { active.progress.job.offers[contractor].has_arrived }
   }
-
-  claim active.unanswered_award == old active.unanswered_award
 
   var failures = List<error.Error>()
 
@@ -286,52 +298,23 @@ pub fn Dispatcher.take_turn(self, edit active: Active) -> Bool {
   decided_at = Clock.now()
   active.progress.job.advance(News { events, approval }, decided_at, @timing.stage)
 
-  // A stop can lose the award's confirmation, and the next run would get a later one. So the time
-  // is saved before the award goes out, and forgotten only once this turn has the answer.
-  is_awarding = approval == :approved and active.progress.job.is_award_pending()
-  sent_at: Moment? = if is_awarding { decided_at } else { none }
-  active.progress.job.set_award_sent_at(active.unanswered_award else sent_at)
-
-  // The approvals service remembers a withdrawal, so its cancellations needn't wait for the disk.
-  // The save is tried again before the report.
-  @save(edit active) catch e {
-    if active.progress.job.called_off_at is none {
-      active.progress.job.set_award_sent_at(active.unanswered_award)
-      active.time_hold_up(unread_at, decided_at)
-      fail e
-    }
+  deliveries = @save_and_send(edit active, approval, decided_at) catch e {
+    active.time_hold_up(unread_at, decided_at)
+    fail e
   }
 
-  var unreachable = List<Id>()
-  var reached_at: Moment? = none
-  var confirmed_at: Moment? = none
-  var is_award_cut_short = false
-  for delivery in @deliver(active.id, active.progress.job, approval) {
-    active.has_unsaved_answers = true
-    match delivery {
-      :delivered(message, at) => {
-        active.progress.job.mark_delivered(message)
-        if message.notice is :awarded { confirmed_at = at }
-        if active.progress.job.next_stage_waits_for.has(message.contractor) {
-          reached_at = min(at, reached_at else at)
-        }
-      }
-      :failed(contractor, e) => {
-        if events is not none and not offers.is_outage(e) { unreachable.push(contractor) }
-        failures.push(e)
-      }
-      :cut_short(notice) => if notice is :awarded { is_award_cut_short = true }
-      :postponed => {}
-    }
-  }
-
+  if sending.first_failure(deliveries) is some(e) { failures.push(e) }
   active.collect_from_courier()
-  active.progress.job.time_stage(unreachable, reached_at else Clock.now(), @timing.stage)
-  active.progress.job.set_award_sent_at(active.unanswered_award)
-  active.progress.job.time_arrival(confirmed_at, @timing.arrival)
-  if is_award_cut_short {
-    active.progress.job.set_award_sent_at(active.unanswered_award else sent_at)
-  }
+
+  edit job = active.progress.job
+  blamed = if events is none { List<Id>() } else { sending.unreachable(deliveries) }
+  reached_at = sending.first_confirmed_at(
+    deliveries,
+    message => job.next_stage_waits_for.has(message.contractor),
+  )
+  job.time_stage(blamed, reached_at else Clock.now(), @timing.stage)
+  awarded_at = sending.first_confirmed_at(deliveries, message => message.notice is :awarded)
+  job.time_arrival(awarded_at, @timing.arrival)
 
   active.time_hold_up(unread_at, decided_at)
   report =
@@ -352,6 +335,37 @@ pub fn Dispatcher.take_turn(self, edit active: Active) -> Bool {
   }
 
   report.status.is_final
+}
+
+// Saves the job, sends its notices and marks those that are confirmed. Only a failed save fails it.
+fn Dispatcher.save_and_send(
+  self,
+  edit active: Active,
+  approval: Approval?,
+  now: Moment,
+) -> List<Delivery> {
+  is_noted = approval == :approved and active.progress.job.note_award(now)
+
+  // The approvals service remembers a withdrawal, so its cancellations needn't wait for the disk.
+  // The save is tried again before the report.
+  @save(edit active) catch e {
+    if active.progress.job.called_off_at is none {
+      if is_noted { active.progress.job.drop_award_note() }
+      fail e
+    }
+  }
+
+  deliveries = @deliver(active.id, active.progress.job, approval)
+  for delivery in deliveries {
+    active.has_unsaved_answers = true
+    if delivery is :delivered(message, _) { active.progress.job.mark_delivered(message) }
+  }
+
+  // The note is only left for the next run if a stop came before the award's answer.
+  is_unanswered =
+    active.progress.job.is_award_pending() and deliveries.any(each => each is :cut_short(:awarded))
+  if is_noted and not is_unanswered { active.progress.job.drop_award_note() }
+  deliveries
 }
 
 // Says whether a turn that got no news would have a flag to tell the manager of.

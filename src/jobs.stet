@@ -110,7 +110,7 @@ pub type Job {
   claim every method { @repair == old @repair }
 
   // Only news can decide anything, or change what a contractor is taken to have said.
-  claim every pub method except [advance, time_stage, set_award_sent_at, time_arrival] {
+  claim every pub method except [advance, time_stage, note_award, drop_award_note, time_arrival] {
     identical(self, Job { ..old self, offers: @offers }) and every id, offer in @offers {
       (old @offers).get(id) is some(was) and offer == Offer { ..was, delivered: offer.delivered }
     }
@@ -563,10 +563,27 @@ pub fn Job.time_stage(edit self, unreachable: [Id], answered_at: Moment, stage_l
   }
 }
 
-pub fn Job.set_award_sent_at(edit self, at: Moment?) {
-  claim identical(self, Job { ..old self, award_sent_at: at })
+// Notes that a pending award is going out, and returns whether it made a note. If the worker stops
+// before it has saved the answer, the next run sends the award again, and the note keeps that later
+// confirmation from putting off the winner's latest time. So an earlier run's note is never
+// replaced.
+pub fn Job.note_award(edit self, now: Moment) -> Bool {
+  claim result == (old @award_sent_at is none and (old self).is_award_pending())
+  claim identical(self, Job {
+    ..old self,
+    award_sent_at: if result { now } else { old @award_sent_at },
+  })
 
-  @award_sent_at = at
+  if @award_sent_at is not none or not @is_award_pending() { return false }
+  @award_sent_at = now
+  true
+}
+
+// Takes back a note whose award has had its answer, or didn't go out.
+pub fn Job.drop_award_note(edit self) {
+  claim identical(self, Job { ..old self, award_sent_at: none })
+
+  @award_sent_at = none
 }
 
 // Sets the deadline, once the award is delivered. `confirmed_at` is when that happened, if it was

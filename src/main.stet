@@ -68,7 +68,8 @@ claim never uses Store.finish except [Dispatcher.take_turn]
 claim never uses Job.advance except [Dispatcher.take_turn]
 claim never uses Job.mark_delivered except [Dispatcher.take_turn, Dispatcher.put_down]
 claim never uses Job.time_stage except [Dispatcher.take_turn]
-claim never uses Job.set_award_sent_at except [Dispatcher.take_turn]
+claim never uses Job.note_award except [Dispatcher.take_turn]
+claim never uses Job.drop_award_note except [Dispatcher.take_turn]
 claim never uses Job.time_arrival except [Dispatcher.take_turn]
 claim never uses Job.new except [Dispatcher.pick_up]
 

@@ -57,3 +57,23 @@ pub fn first_failure(deliveries: [Delivery]) -> error.Error? {
 
   none
 }
+
+// Returns when the first of the notices that `is_wanted` picks was confirmed, if any was.
+pub fn first_confirmed_at(deliveries: [Delivery], is_wanted: fn(Message) -> Bool) -> Moment? {
+  deliveries
+    .filter_map(each => if each is :delivered(message, at) and is_wanted(message) {
+      at
+    } else {
+      none
+    })
+    .min()
+}
+
+// Returns the contractors whose notices failed, other than for an outage of the whole service.
+pub fn unreachable(deliveries: [Delivery]) -> List<Id> {
+  deliveries.filter_map(each => if each is :failed(contractor, e) and not offers.is_outage(e) {
+    contractor
+  } else {
+    none
+  })
+}

@@ -9,7 +9,7 @@ import ./offers { Offers }
 import ./pace
 import ./progress { Progress, Store }
 import ./repairs { Approval, Id }
-import ./reports
+import ./reports { Report, Status }
 import ./sending { Delivery }
 
 pub const max_stop_time = 10s
@@ -275,6 +275,32 @@ pub fn Dispatcher.take_turn(self, edit active: Active) -> Bool {
     if offer.has_arrived { active.progress.job.offers[contractor].has_arrived }
   }
 
+  reading = @read_services(active)
+  decided_at = Clock.now()
+  active.progress.job.advance(reading.news, decided_at, @timing.stage)
+
+  deliveries = @save_and_send(edit active, reading.news.approval, decided_at) catch e {
+    active.time_hold_up(reading.unread_at, decided_at)
+    fail e
+  }
+
+  active.collect_from_courier()
+  @time_by_answers(edit active.progress.job, reading.news, deliveries)
+  active.time_hold_up(reading.unread_at, decided_at)
+
+  status = @save_and_report(edit active)
+  if (reading.failure else sending.first_failure(deliveries)) is some(e) { fail e }
+  if status.is_final { @finish(active) }
+  status.is_final
+}
+
+type Reading {
+  news: News,
+  unread_at: Moment?,     // This is when the first read that failed began.
+  failure: error.Error?,  // This is why it failed.
+}
+
+fn Dispatcher.read_services(self, active: Active) -> Reading {
   var failures = List<error.Error>()
 
   events_asked_at = Clock.now()
@@ -294,47 +320,14 @@ pub fn Dispatcher.take_turn(self, edit active: Active) -> Bool {
   var unread_at: Moment? = none
   if approval is none { unread_at = approval_asked_at }
   if events is none { unread_at = events_asked_at }
+  Reading { news: News { events, approval }, unread_at, failure: failures.first() }
+}
 
-  decided_at = Clock.now()
-  active.progress.job.advance(News { events, approval }, decided_at, @timing.stage)
-
-  deliveries = @save_and_send(edit active, approval, decided_at) catch e {
-    active.time_hold_up(unread_at, decided_at)
-    fail e
+fn Dispatcher.read_events(self, id: Id, edit failures: List<error.Error>) -> List<jobs.Event>? {
+  pace.heed_limit(() => @offers.events(id)) catch e {
+    failures.push(e)
+    none
   }
-
-  if sending.first_failure(deliveries) is some(e) { failures.push(e) }
-  active.collect_from_courier()
-
-  edit job = active.progress.job
-  blamed = if events is none { List<Id>() } else { sending.unreachable(deliveries) }
-  reached_at = sending.first_confirmed_at(
-    deliveries,
-    message => job.next_stage_waits_for.has(message.contractor),
-  )
-  job.time_stage(blamed, reached_at else Clock.now(), @timing.stage)
-  awarded_at = sending.first_confirmed_at(deliveries, message => message.notice is :awarded)
-  job.time_arrival(awarded_at, @timing.arrival)
-
-  active.time_hold_up(unread_at, decided_at)
-  report =
-    reports.report_on(active.progress.job, Clock.now(), @timing.patience, active.held_up_since)
-  if active.progress.report != report { log_report(active.id, report) }
-  active.progress.set_report(report)
-  @save(edit active)
-  if active.reported_revision != active.progress.revision {
-    @approvals.send_report(active.id, active.progress.revision, report)
-    active.reported_revision = active.progress.revision
-  }
-
-  if failures.first() is some(e) { fail e }
-  if report.status.is_final {
-    @store.finish(active.id, active.progress) catch e {
-      fail Trouble { problem: :cannot_save, cause: "{e}" }
-    }
-  }
-
-  report.status.is_final
 }
 
 // Saves the job, sends its notices and marks those that are confirmed. Only a failed save fails it.
@@ -366,56 +359,6 @@ fn Dispatcher.save_and_send(
     active.progress.job.is_award_pending() and deliveries.any(each => each is :cut_short(:awarded))
   if is_noted and not is_unanswered { active.progress.job.drop_award_note() }
   deliveries
-}
-
-// Says whether a turn that got no news would have a flag to tell the manager of.
-pub fn Dispatcher.is_flag_due(self, active: Active) -> Bool {
-  report =
-    reports.report_on(active.progress.job, Clock.now(), @timing.patience, active.held_up_since)
-  is_reported =
-    active.progress.report == report and active.reported_revision == active.progress.revision
-  report.needs_manager and not is_reported
-}
-
-// Says whether the landlord has withdrawn or completed the repair, and the job has yet to act on
-// it.
-pub fn Dispatcher.has_just_ended(self, active: Active) -> Bool {
-  job = active.progress.job
-  job.called_off_at is none and not job.is_completed and @approvals.approval(active.id) != :approved
-}
-
-// Saves what would otherwise be lost with this run, even though its task has been canceled.
-pub fn Dispatcher.put_down(self, edit active: Active) {
-  claim if succeeds and (old active.has_unsaved_answers or active.progress != old active.progress) {
-    is_on_disk(old active, active.progress)
-  }
-
-  // It adds nothing but the courier's confirmations.
-  claim active.progress == Progress { ..old active.progress, job: active.progress.job }
-  claim before Job.mark_delivered(_, message) { is_from_courier(message) }
-  claim never uses network
-
-  active.collect_from_courier()
-  if active.has_unsaved_answers { tasks.uncanceled(max_stop_time, () => @save(edit active)) }
-}
-
-fn Dispatcher.read_events(self, id: Id, edit failures: List<error.Error>) -> List<jobs.Event>? {
-  pace.heed_limit(() => @offers.events(id)) catch e {
-    failures.push(e)
-    none
-  }
-}
-
-fn Dispatcher.save(self, edit active: Active) {
-  if active.saved == active.progress { return }
-
-  active.saved = none  // A save that fails may leave either version on the disk.
-  @store.save(active.id, active.progress) catch e {
-    fail Trouble { problem: :cannot_save, cause: "{e}" }
-  }
-
-  active.saved = active.progress
-  active.has_unsaved_answers = false
 }
 
 fn Dispatcher.deliver(self, id: Id, job: Job, approval: Approval?) -> List<Delivery> {
@@ -474,11 +417,91 @@ fn Dispatcher.deliver(self, id: Id, job: Job, approval: Approval?) -> List<Deliv
   deliveries
 }
 
-fn log_report(id: Id, report: reports.Report) {
+// Times the stage and the winner from the confirmations of their own notices.
+fn Dispatcher.time_by_answers(self, edit job: Job, news: News, deliveries: [Delivery]) {
+  // If the events couldn't be read either, it's the service that failed, and not a contractor.
+  unreachable = if news.events is none { List<Id>() } else { sending.unreachable(deliveries) }
+  reached_at = sending.first_confirmed_at(deliveries, message => {
+    job.next_stage_waits_for.has(message.contractor)
+  })
+
+  job.time_stage(unreachable, reached_at else Clock.now(), @timing.stage)
+
+  awarded_at = sending.first_confirmed_at(deliveries, message => message.notice is :awarded)
+  job.time_arrival(awarded_at, @timing.arrival)
+}
+
+// Saves the job with its report, and sends that unless it's been confirmed. Returns its status.
+fn Dispatcher.save_and_report(self, edit active: Active) -> Status {
+  report = @report_now(active)
+  if active.progress.report != report { log_report(active.id, report) }
+  active.progress.set_report(report)
+  @save(edit active)
+  if active.reported_revision != active.progress.revision {
+    @approvals.send_report(active.id, active.progress.revision, report)
+    active.reported_revision = active.progress.revision
+  }
+
+  report.status
+}
+
+fn log_report(id: Id, report: Report) {
   var line: LogLine = "repair {id}: {report.status.name}"
   if report.contractor is some(contractor) { line.add(", contractor {contractor}") }
   if not report.awaiting.is_empty() { line.add(", cancellations pending: {report.awaiting.size}") }
   for contractor in report.overdue { line.add(", no word from {contractor}") }
   if report.needs_manager { line.add(", NEEDS MANAGER") }
   Log.line(line)
+}
+
+fn Dispatcher.finish(self, active: Active) {
+  @store.finish(active.id, active.progress) catch e {
+    fail Trouble { problem: :cannot_save, cause: "{e}" }
+  }
+}
+
+fn Dispatcher.report_now(self, active: Active) -> Report {
+  reports.report_on(active.progress.job, Clock.now(), @timing.patience, active.held_up_since)
+}
+
+// Says whether a turn that got no news would have a flag to tell the manager of.
+pub fn Dispatcher.is_flag_due(self, active: Active) -> Bool {
+  report = @report_now(active)
+  is_reported =
+    active.progress.report == report and active.reported_revision == active.progress.revision
+  report.needs_manager and not is_reported
+}
+
+// Says whether the landlord has withdrawn or completed the repair, and the job has yet to act on
+// it.
+pub fn Dispatcher.has_just_ended(self, active: Active) -> Bool {
+  job = active.progress.job
+  job.called_off_at is none and not job.is_completed and @approvals.approval(active.id) != :approved
+}
+
+// Saves what would otherwise be lost with this run, even though its task has been canceled.
+pub fn Dispatcher.put_down(self, edit active: Active) {
+  claim if succeeds and (old active.has_unsaved_answers or active.progress != old active.progress) {
+    is_on_disk(old active, active.progress)
+  }
+
+  // It adds nothing but the courier's confirmations.
+  claim active.progress == Progress { ..old active.progress, job: active.progress.job }
+  claim before Job.mark_delivered(_, message) { is_from_courier(message) }
+  claim never uses network
+
+  active.collect_from_courier()
+  if active.has_unsaved_answers { tasks.uncanceled(max_stop_time, () => @save(edit active)) }
+}
+
+fn Dispatcher.save(self, edit active: Active) {
+  if active.saved == active.progress { return }
+
+  active.saved = none  // A save that fails may leave either version on the disk.
+  @store.save(active.id, active.progress) catch e {
+    fail Trouble { problem: :cannot_save, cause: "{e}" }
+  }
+
+  active.saved = active.progress
+  active.has_unsaved_answers = false
 }

@@ -30,7 +30,7 @@ None.
 ### Cancellations and completions
 - Everyone who was asked gets a cancellation, even if they declined, and even while the approval can't be read. So does someone whose offer or award crossed with a withdrawal that the worker hadn't read yet.
 - A silence is timed from when the worker decides to cancel, whether or not the notice gets through. A cancellation that the offers service doesn't confirm or close is flagged in the same way. A flag clears when its cause does.
-- Cancellations to people who haven't accepted are sent and retried on their own. The turn that decides on them pauses for 250 ms at most, after its own notices. Among those who accepted, the winner's notice goes first.
+- Cancellations to people who haven't accepted are sent and retried on their own. The turn that decides on them pauses for 250 ms at most, after its own notices.
 - If a repair is completed with its award unconfirmed, and its winner isn't known to have backed out, its ending is decided by events that are read after the completion. Once a completion stands, a backing out that's read afterwards doesn't call it off.
 
 ### Failures
@@ -41,4 +41,3 @@ None.
 - While a job can't be saved, cancellations that were already saved still go out.
 - A try counts as meeting a problem if it ends with one, so not if a withdrawn job's first save fails and its second works. A failure to look in done/ is `cannot_load`, and a failure to move a finished job there is `cannot_save`.
 - 32 alerts are sent at once, and a repair's go one at a time. One that has to wait is replaced by the next try's, or dropped if that try meets no problem.
-- A finished repair is never started again while its file is in done/, even if it's listed as open.

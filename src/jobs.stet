@@ -182,7 +182,6 @@ pub fn Job.is_stage_unconfirmed(self) -> Bool {
 
   tiers = @asked_tiers()
   latest = tiers.values().max() else return false
-  prove every _, tier in tiers { tier <= latest }
   prove every id, tier in tiers { @is_in_earlier_stage(id) == (tier != latest) }
   @offers.all((id, offer) => offer.delivered is none or tiers.get(id) != latest)
 }

@@ -118,7 +118,9 @@ pub fn Dispatcher.is_flag_due(self, active: Active) -> Bool {
 // it.
 pub fn Dispatcher.has_just_ended(self, active: Active) -> Bool {
   job = active.progress.job
-  job.called_off_at is none and not job.is_completed and @approvals.approval(active.id) != :approved
+  job.called_off_at() is none
+    and not job.is_completed
+    and @approvals.approval(active.id) != :approved
 }
 
 // Saves what would otherwise be lost with this run, even though its task has been canceled.

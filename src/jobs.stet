@@ -62,16 +62,17 @@ pub type Job {
   // An offer is here from before it's sent, so none can be out that the job doesn't know of.
   pub readonly offers: Map<Id, Offer> = Map(),
   pub readonly stage_ends: Moment,
-  // No stage opens while this has anyone. It has the latest stage's contractors until an offer to
-  // one is confirmed, or the stage is passed over. To tell which, use `is_stage_unconfirmed`.
-  pub readonly next_stage_waits_for: Set<Id> = Set(),
+  // This only holds back the next stage. It has the latest one's contractors until an offer to one
+  // is confirmed, or that stage is passed over. To tell which, use `is_stage_unconfirmed`.
+  unreached: Set<Id> = Set(),
   pub readonly award: Award? = none,
   // This is when an award went out whose answer isn't saved, and so may have been a confirmation.
   pub readonly award_sent_at: Moment? = none,
   pub readonly deadline: Deadline? = none,  // This is set once the award is delivered.
   pub readonly delay: time.Seconds = 0s,    // This is the sum of the winner's delays.
-  // A repair is called off by a withdrawal, or by a completion that doesn't stand.
-  pub readonly called_off_at: Moment? = none,
+  // Read this by `called_off_at`. It keeps the name that saved files have, since renaming a field
+  // in the Json line would stop the log from saying which rule a damaged file breaks.
+  withdrawn_at: Moment? = none,
   pub readonly is_completed: Bool = false,
 }
   // The job goes to a contractor who accepted it, and never passes to another.
@@ -89,8 +90,8 @@ pub type Job {
 
   // A job that's called off stays so, and nobody is offered or given it after that.
   claim every method {
-    if old @called_off_at is not none {
-      @called_off_at == old @called_off_at
+    if old @called_off_at() is not none {
+      @called_off_at() == old @called_off_at()
         and @award == old @award
         and every id, _ in @offers { (old @offers).has(id) }
     }
@@ -122,20 +123,22 @@ pub type Job {
     @repair.contractors.any(each => each.id == id and each.trades.has(@repair.trade))
   }
 
-// Saved files have these fields under their first names.
-pub Job is Json {
-  called_off_at as "withdrawn_at"
-  next_stage_waits_for as "unreached"
-}
+pub Job is Json
 
 pub fn Job.new(take repair: Repair, now: Moment) -> Job {
   claim result.repair == repair and result.offers.is_empty()
-  claim result.stage_ends == now and result.next_stage_waits_for.is_empty()
-  claim result.called_off_at is none and not result.is_completed
+  claim result.stage_ends == now and result.unreached.is_empty()
+  claim result.called_off_at() is none and not result.is_completed
   claim result.award_sent_at is none and result.deadline is none and result.delay == 0s
 
   Job { repair, stage_ends: now }
 }
+
+// Returns when the repair was called off, by a withdrawal or by a completion that doesn't stand.
+pub fn Job.called_off_at(self) -> Moment? { @withdrawn_at }
+
+// Says whether the next stage is waiting for a confirmed offer, and this contractor's would do.
+pub fn Job.is_next_stage_waiting_for(self, contractor: Id) -> Bool { @unreached.has(contractor) }
 
 // Returns the contractors in the right trade who haven't been offered the repair yet.
 pub fn Job.waiting(self) -> List<Contractor> {
@@ -213,7 +216,7 @@ fn Job.asked_tiers(self) -> Map<Id, Int> {
 // Says whether the job can't get a contractor until an offer or its award is confirmed.
 pub fn Job.needs_confirmation(self) -> Bool {
   claim result
-    == (@called_off_at is none
+    == (@called_off_at() is none
       and if @award is some(award) {
         not (@offers[award.contractor].is_confirmed(:awarded)
           or @offers[award.contractor].has_backed_out)
@@ -221,7 +224,7 @@ pub fn Job.needs_confirmation(self) -> Bool {
         @is_stage_unconfirmed()
       })
 
-  @is_award_pending() or (@award is none and @called_off_at is none and @is_stage_unconfirmed())
+  @is_award_pending() or (@award is none and @called_off_at() is none and @is_stage_unconfirmed())
 }
 
 // The contractor was asked, and neither earlier news nor this says that they've backed out.
@@ -234,7 +237,7 @@ spec fn Job.may_win(self, contractor: Id, news: News) -> Bool {
 // The job has no winner, and both services were read just now and say that it's still wanted.
 spec fn Job.is_seeking(self, news: News) -> Bool {
   @award is none
-    and @called_off_at is none
+    and @called_off_at() is none
     and news.approval == :approved
     and news.events is not none
 }
@@ -242,7 +245,7 @@ spec fn Job.is_seeking(self, news: News) -> Bool {
 // The stage went out, nobody who may win has accepted, and it has timed out or everyone asked has
 // declined or backed out.
 spec fn Job.has_stage_failed(self, news: News, now: Moment) -> Bool {
-  @next_stage_waits_for.is_empty()
+  @unreached.is_empty()
     and (every id, _ in @offers { not (news.tells(id, :accepted) and @may_win(id, news)) })
     and (now >= @stage_ends or every id, offer in @offers {
       offer.is_declined or news.tells(id, :declined) or not @may_win(id, news)
@@ -278,14 +281,14 @@ pub fn Job.advance(edit self, news: News, now: Moment, stage_length: Duration) {
   claim @is_completed
     == (old @is_completed
       or (news.approval == :completed
-        and old @called_off_at is none
+        and old @called_off_at() is none
         and is_confirmed
         and not has_winner_left))
 
   // Any other calls the repair off, unless unread events may hold its winner's arrival. So does a
   // withdrawal, and nothing else.
-  claim if old @called_off_at is none {
-    @called_off_at
+  claim if old @called_off_at() is none {
+    @called_off_at()
       == if news.approval == :withdrawn
           or (news.approval == :completed and not @is_completed and not may_have_come) {
             now
@@ -341,8 +344,8 @@ pub fn Job.advance(edit self, news: News, now: Moment, stage_length: Duration) {
     }
 
   claim every id: Id {
-    @next_stage_waits_for.has(id)
-      == ((old @next_stage_waits_for).has(id) or (@offers.has(id) and not (old @offers).has(id)))
+    @unreached.has(id)
+      == ((old @unreached).has(id) or (@offers.has(id) and not (old @offers).has(id)))
   }
 
   // Each of the winner's delays counts once, as far as a Duration goes, and nobody else's does.
@@ -359,7 +362,7 @@ pub fn Job.advance(edit self, news: News, now: Moment, stage_length: Duration) {
 
   // Whatever the winner does or fails to do, a repair that's still approved isn't called off.
   claim if news.approval is none or news.approval == :approved {
-    @called_off_at == old @called_off_at
+    @called_off_at() == old @called_off_at()
   }
 
   if news.events is some(events) { @hear(events) }
@@ -369,17 +372,17 @@ pub fn Job.advance(edit self, news: News, now: Moment, stage_length: Duration) {
 
 fn Job.decide(edit self, news: News, now: Moment, stage_length: Duration) {
   approval = news.approval else return
-  if @called_off_at is not none { return }
+  if @called_off_at() is not none { return }
 
   match approval {
     // Without the events, someone may have accepted already, so no stage is opened.
     :approved => if news.events is some(events) { @seek_contractor(events, now, stage_length) }
     :completed if @is_completed => {}
     // The winner may have had the award, and done the work. Only the events can tell.
-    :completed if @is_award_pending() => if news.events is not none { @called_off_at = now }
+    :completed if @is_award_pending() => if news.events is not none { @withdrawn_at = now }
     :completed if @award is not none and not @is_abandoned() => @is_completed = true
     // A repair that was completed some other way needs no visit either.
-    :completed | :withdrawn => @called_off_at = now
+    :completed | :withdrawn => @withdrawn_at = now
   }
 }
 
@@ -400,7 +403,7 @@ pub fn Job.is_award_delivered(self) -> Bool {
 // it.
 pub fn Job.is_award_pending(self) -> Bool {
   @award is not none
-    and @called_off_at is none
+    and @called_off_at() is none
     and not (@is_award_delivered() or @has_winner_arrived() or @is_abandoned())
 }
 
@@ -411,14 +414,14 @@ pub fn Job.has_winner_arrived(self) -> Bool {
 pub fn Job.is_abandoned(self) -> Bool { @winning_offer() is some(offer) and offer.has_backed_out }
 
 fn Job.seek_contractor(edit self, events: [Event], now: Moment, stage_length: Duration) {
-  require @called_off_at is none
+  require @called_off_at() is none
   claim every id, offer in @offers { offer == ((old @offers).get(id) else Offer {}) }
 
   if @award is not none { return }
 
   if @first_to_accept(events) is some(contractor) {
     @award = Award { contractor, at: now }
-  } else if @next_stage_waits_for.is_empty() and @is_stage_over(now) {
+  } else if @unreached.is_empty() and @is_stage_over(now) {
     @open_stage(now + stage_length)
   }
 }
@@ -483,7 +486,7 @@ fn Job.first_to_accept(self, events: [Event]) -> Id? {
 
 // Adds offers for the most preferred tier that's left, if any. Earlier offers stay open.
 fn Job.open_stage(edit self, ends: Moment) {
-  require @called_off_at is none
+  require @called_off_at() is none
   claim every id, offer in @offers { offer == ((old @offers).get(id) else Offer {}) }
   claim every id: Id {
     @offers.has(id) == ((old @offers).has(id) or (old self).is_in_line(id))
@@ -492,8 +495,8 @@ fn Job.open_stage(edit self, ends: Moment) {
   claim @stage_ends
     == if any id, _ in @offers { not (old @offers).has(id) } { ends } else { old @stage_ends }
   claim every id: Id {
-    @next_stage_waits_for.has(id)
-      == ((old @next_stage_waits_for).has(id) or (@offers.has(id) and not (old @offers).has(id)))
+    @unreached.has(id)
+      == ((old @unreached).has(id) or (@offers.has(id) and not (old @offers).has(id)))
   }
 
   waiting = @waiting()
@@ -517,7 +520,7 @@ fn Job.open_stage(edit self, ends: Moment) {
 
     if contractor.tier == best.tier {
       @offers[contractor.id] = Offer {}
-      @next_stage_waits_for.add(contractor.id)
+      @unreached.add(contractor.id)
     }
   }
 
@@ -526,17 +529,13 @@ fn Job.open_stage(edit self, ends: Moment) {
 
 // Gives a stage its full time from when its first offer is confirmed, or passes it over.
 // `unreachable` has those whose offers failed in this turn while the offers service was up.
-// `answered_at` is when the turn's first notice to anyone in `next_stage_waits_for` was confirmed,
-// or if none was, when the turn had sent all that it could.
+// `answered_at` is when the turn's first notice to anyone that the next stage is waiting for was
+// confirmed, or if none was, when the turn had sent all that it could.
 pub fn Job.time_stage(edit self, unreachable: [Id], answered_at: Moment, stage_length: Duration) {
-  claim identical(self, Job {
-    ..old self,
-    stage_ends: @stage_ends,
-    next_stage_waits_for: @next_stage_waits_for,
-  })
+  claim identical(self, Job { ..old self, stage_ends: @stage_ends, unreached: @unreached })
 
   spec is_reached = any id, offer in old @offers {
-    (old @next_stage_waits_for).has(id) and offer.delivered == :offered
+    (old @unreached).has(id) and offer.delivered == :offered
   }
 
   claim @stage_ends == if is_reached { answered_at + stage_length } else { old @stage_ends }
@@ -545,20 +544,20 @@ pub fn Job.time_stage(edit self, unreachable: [Id], answered_at: Moment, stage_l
   // there's someone left to ask.
   spec is_passed_over = answered_at >= old @stage_ends
     and not (old self).waiting().is_empty()
-    and any id in unreachable { (old @next_stage_waits_for).has(id) }
+    and any id in unreachable { (old @unreached).has(id) }
   claim if is_reached or is_passed_over {
-    @next_stage_waits_for.is_empty()
+    @unreached.is_empty()
   } else {
-    @next_stage_waits_for == old @next_stage_waits_for
+    @unreached == old @unreached
   }
 
-  if @offers.any((id, offer) => @next_stage_waits_for.has(id) and offer.delivered == :offered) {
+  if @offers.any((id, offer) => @unreached.has(id) and offer.delivered == :offered) {
     @stage_ends = answered_at + stage_length
-    @next_stage_waits_for.clear()
+    @unreached.clear()
   } else if answered_at >= @stage_ends
-      and unreachable.any(id => @next_stage_waits_for.has(id))
+      and unreachable.any(id => @unreached.has(id))
       and not @waiting().is_empty() {
-    @next_stage_waits_for.clear()
+    @unreached.clear()
   }
 }
 
@@ -628,15 +627,15 @@ pub spec fn Job.has_won(self, contractor: Str) -> Bool {
 }
 
 pub spec fn Job.is_offer_called_off(self, contractor: Str) -> Bool {
-  @called_off_at is not none or (@award is not none and not @has_won(contractor))
+  @called_off_at() is not none or (@award is not none and not @has_won(contractor))
 }
 
 // The message is for someone who was asked, and tells them the truth about their offer.
 pub spec fn Job.bears_out(self, message: Message) -> Bool {
   @offers.has(message.contractor) and match message.notice {
-    :offered => @award is none and @called_off_at is none
+    :offered => @award is none and @called_off_at() is none
     :awarded => @has_won(message.contractor)
-      and @called_off_at is none
+      and @called_off_at() is none
       and not @offers[message.contractor].has_backed_out
     :canceled => @is_offer_called_off(message.contractor)
   }
@@ -646,7 +645,7 @@ pub spec fn Job.bears_out(self, message: Message) -> Bool {
 pub fn Job.canceled_at(self, contractor: Str) -> Moment? {
   claim (result is not none) == @is_offer_called_off(contractor)
 
-  if @award is some(award) and award.contractor != contractor { award.at } else { @called_off_at }
+  if @award is some(award) and award.contractor != contractor { award.at } else { @called_off_at() }
 }
 
 pub fn Job.notice_for(self, contractor: Str) -> Notice {

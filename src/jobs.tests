@@ -175,7 +175,7 @@ test "a winner who backs out isn't sent the award, and nobody else gets it" {
   step(edit job, 1, events)
   events.push(event("ann", :backed_out))
   step(edit job, 60, events)
-  expect flush(edit job) == "bo canceled" and job.called_off_at is none
+  expect flush(edit job) == "bo canceled" and job.called_off_at() is none
 }
 
 test "a repair that's completed after its winner backed out is called off" {
@@ -212,10 +212,10 @@ test "a completion with the award unconfirmed waits for the events, and goes by 
   var job = started()
   step(edit job, 1, [event("ann", :accepted)])
   job.advance(News { events: none, approval: :completed }, minute(2), 10m)
-  expect job.called_off_at is none and not job.is_completed
+  expect job.called_off_at() is none and not job.is_completed
 
   step(edit job, 3, events, :completed)
-  expect job.is_completed == is_completed and (job.called_off_at is none) == is_completed
+  expect job.is_completed == is_completed and (job.called_off_at() is none) == is_completed
 }
 
 test "a completion doesn't wait for the events if there's no winner, or they've backed out" {
@@ -226,7 +226,7 @@ test "a completion doesn't wait for the events if there's no winner, or they've 
   }
 
   job.advance(News { events: none, approval: :completed }, minute(3), 10m)
-  expect job.called_off_at == minute(3)
+  expect job.called_off_at() == minute(3)
 }
 
 test "each of the winner's delays counts once, even equal ones, up to one allowance" {

@@ -43,3 +43,18 @@ test "a damaged file isn't taken for a missing one" {
   )
   expect store.load("r1") fails error.Error(e) and e.operator_message().contains("is damaged")
 }
+
+test "a file that breaks a rule is refused with the fields that the rule is about" {
+  at = `"1970-01-01T00:00:00.000Z"`
+  (member, fields) = each(
+    (`"award":{"contractor":"ann","at":` + at + "}", `"offers" and "award"`),
+    (`"deadline":{"base":` + at + `,"latest":` + at + "}", `"award" and "deadline"`),
+    (copy `"is_completed":true`, `"award" and "is_completed"`),
+    (copy `"offers":{"bo":{}}`, `"repair" and "offers"`),
+  )
+  store = Store.open("state")
+  repair = `"repair":{"trade":"plumbing","summary":"","contractors":[]}`
+  io.save("state/open/r1.json", `{"job":{` + repair + `,"stage_ends":` + at + "," + member + "}}")
+  expect store.load("r1") fails error.Error(e)
+    and e.operator_message().ends_with("breaks a rule on {fields}")
+}

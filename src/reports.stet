@@ -37,7 +37,7 @@ pub fn report_on(job: Job, now: Moment, patience: Duration, held_up_since: Momen
   claim (result.status is :canceled) == is_canceled_for_good(job)
   claim (result.status is :completed) == is_completed_for_good(job)
   claim (result.status is :canceling)
-    == (job.called_off_at is not none and not is_canceled_for_good(job))
+    == (job.called_off_at() is not none and not is_canceled_for_good(job))
   claim (result.status is :abandoned) == (is_under_way(job) and has_left(job))
   claim (result.status is :on_site) == (is_under_way(job) and has_come(job) and not has_left(job))
   claim (result.status is :late) == (is_winner_awaited(job) and is_past_due(job, now))
@@ -72,13 +72,13 @@ pub fn report_on(job: Job, now: Moment, patience: Duration, held_up_since: Momen
   claim if is_held_up(job, now, patience, held_up_since)
       and not is_awarded(job)
       and not has_come(job)
-      and job.called_off_at is none
+      and job.called_off_at() is none
       and not job.is_completed {
     result.needs_manager
   }
 
   // Nor past the latest time, however much a winner is delayed, or for one who has backed out.
-  claim if job.called_off_at is none
+  claim if job.called_off_at() is none
       and not job.is_completed
       and (has_left(job)
         or (not has_come(job) and job.deadline is some(deadline) and now >= deadline.latest)) {
@@ -111,7 +111,7 @@ pub fn report_on(job: Job, now: Moment, patience: Duration, held_up_since: Momen
 }
 
 fn may_be_working_unpaid(job: Job) -> Bool {
-  job.called_off_at is not none
+  job.called_off_at() is not none
     and job.winning_offer() is some(offer)
     and offer.has_arrived
     and not offer.is_acknowledged
@@ -120,7 +120,7 @@ fn may_be_working_unpaid(job: Job) -> Bool {
 
 fn status_of(job: Job, now: Moment, patience: Duration, held_up_since: Moment?) -> Status {
   is_settled = job.unsettled().is_empty()
-  if job.called_off_at is not none {
+  if job.called_off_at() is not none {
     return if is_settled { :canceled } else { :canceling }
   }
 
@@ -155,18 +155,18 @@ spec fn is_cleared(offer: Offer) -> Bool {
 
 // The repair is called off, and nobody who was asked might still turn up.
 spec fn is_canceled_for_good(job: Job) -> Bool {
-  job.called_off_at is not none and every _, offer in job.offers { is_cleared(offer) }
+  job.called_off_at() is not none and every _, offer in job.offers { is_cleared(offer) }
 }
 
 // The landlord has said that it's completed, and only the winner might still turn up.
 spec fn is_completed_for_good(job: Job) -> Bool {
   job.is_completed
-    and job.called_off_at is none
+    and job.called_off_at() is none
     and every contractor, offer in job.offers { job.has_won(contractor) or is_cleared(offer) }
 }
 
 spec fn is_under_way(job: Job) -> Bool {
-  job.called_off_at is none and not is_completed_for_good(job)
+  job.called_off_at() is none and not is_completed_for_good(job)
 }
 
 // The offers service has confirmed the award.
@@ -194,7 +194,7 @@ spec fn is_past_due(job: Job, now: Moment) -> Bool {
 
 // The repair still needs a contractor, and everyone in the trade has been asked.
 spec fn is_last_stage(job: Job) -> Bool {
-  job.award is none and job.called_off_at is none and every listed in job.repair.contractors {
+  job.award is none and job.called_off_at() is none and every listed in job.repair.contractors {
     job.offers.has(listed.id) or not listed.trades.has(job.repair.trade)
   }
 }
@@ -215,7 +215,7 @@ spec fn is_held_up(job: Job, now: Moment, patience: Duration, held_up_since: Mom
 // A loser's silence is timed from the award, and anyone else's from when the repair was called off.
 spec fn is_past_patience(job: Job, contractor: Id, now: Moment, patience: Duration) -> Bool {
   since = if job.award is none or job.has_won(contractor) {
-    job.called_off_at
+    job.called_off_at()
   } else {
     job.award?.at
   }
@@ -225,7 +225,7 @@ spec fn is_past_patience(job: Job, contractor: Id, now: Moment, patience: Durati
 
 // The repair is called off, and its winner is there and hasn't acknowledged that.
 spec fn is_unpaid(job: Job) -> Bool {
-  job.called_off_at is not none
+  job.called_off_at() is not none
     and has_come(job)
     and not has_left(job)
     and job.award is some(award)

@@ -34,9 +34,9 @@ pub fn Dispatcher.take_turn(self, edit active: Active) -> Bool {
 
   // A withdrawal that's read is acted on, whatever else fails.
   claim Approvals.approval never returned :withdrawn
-    or active.progress.job.called_off_at is not none
-  claim if active.progress.job.called_off_at is not none {
-    any Dispatcher.deliver(_, _, job, _) returned _ { job.called_off_at is not none }
+    or active.progress.job.called_off_at() is not none
+  claim if active.progress.job.called_off_at() is not none {
+    any Dispatcher.deliver(_, _, job, _) returned _ { job.called_off_at() is not none }
   }
 
   // ## Saving and sending
@@ -51,7 +51,7 @@ pub fn Dispatcher.take_turn(self, edit active: Active) -> Bool {
   claim before Dispatcher.deliver(_, id, job, _) {
     id == old active.id
       and (is_on_disk(old active, Progress { ..old active.progress, job })
-        or (job.called_off_at is not none
+        or (job.called_off_at() is not none
           and job.repair == old active.progress.job.repair
           and every contractor, _ in old active.progress.job.offers { job.offers.has(contractor) }))
   }
@@ -157,7 +157,7 @@ pub fn Dispatcher.take_turn(self, edit active: Active) -> Bool {
   // Whether or not it fails, a turn goes back on no decision and forgets no offer.
   claim active.id == old active.id and active.progress.job.repair == was.repair
   claim was.award is none or active.progress.job.award == was.award
-  claim was.called_off_at is none or active.progress.job.called_off_at == was.called_off_at
+  claim was.called_off_at() is none or active.progress.job.called_off_at() == was.called_off_at()
   claim every contractor, _ in was.offers { active.progress.job.offers.has(contractor) }
   claim was.deadline is none or active.progress.job.deadline == was.deadline
   claim every contractor, offer in was.offers {
@@ -233,7 +233,7 @@ fn Dispatcher.save_and_send(
   // The approvals service remembers a withdrawal, so its cancellations needn't wait for the disk.
   // The save is tried again before the report.
   @save(edit active) catch e {
-    if active.progress.job.called_off_at is none {
+    if active.progress.job.called_off_at() is none {
       if is_noted { active.progress.job.drop_award_note() }
       fail e
     }
@@ -288,7 +288,7 @@ fn Dispatcher.deliver(self, id: Id, job: Job, approval: Approval?) -> List<Deliv
 
   // So once the job is given or withdrawn, a turn only sends to those who accepted.
   claim before Offers.send(_, _, _, message) {
-    (job.award is none and job.called_off_at is none) or job.has_accepted(message.contractor)
+    (job.award is none and job.called_off_at() is none) or job.has_accepted(message.contractor)
   }
 
   outbox = job.outbox(approval)
@@ -313,7 +313,7 @@ fn Dispatcher.time_by_answers(self, edit job: Job, news: News, deliveries: [Deli
   // If the events couldn't be read either, it's the service that failed, and not a contractor.
   unreachable = if news.events is none { List<Id>() } else { sending.unreachable(deliveries) }
   reached_at = sending.first_confirmed_at(deliveries, message => {
-    job.next_stage_waits_for.has(message.contractor)
+    job.is_next_stage_waiting_for(message.contractor)
   })
 
   job.time_stage(unreachable, reached_at else Clock.now(), @timing.stage)

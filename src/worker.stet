@@ -202,7 +202,7 @@ fn keep_pace(dispatcher: Dispatcher, id: Id, edit active: Active) {
 
 fn line_for(job: Job, now: Moment) -> Line {
   if job.outbox(:approved).any(message => not courier.carries(job, message)) { return :sending }
-  if job.award is not none or job.called_off_at is not none { return :watching }
+  if job.award is not none or job.called_off_at() is not none { return :watching }
   if not job.is_stage_over(now) { return :seeking }
   if job.waiting().is_empty() { :watching } else { :sending }
 }
